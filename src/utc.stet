@@ -1,0 +1,61 @@
+// Universal time, in whole seconds since 1970: its text, and its hours, days and months.
+import time { Date, TimeOfDay, Timestamp, YearMonth }
+import ./spans { Span, day, hour }
+
+// From the year 0 to the year 9999, which is what RFC 3339 can write.
+pub const all_time = Span { start: -62_167_219_200, end: 253_402_300_800 }
+
+// A time that a user wrote. A fraction of a second or a leap second is refused, since rounding it
+// could make one reading replace another.
+pub fn parse(text: Str) -> Int? {
+  timestamp = Timestamp.parse(text) catch _ { return none }
+  (second, nanoseconds) = timestamp.to_parts()
+  if nanoseconds != 0 or text.slice(17, 19) == "60" { return none }
+  second
+}
+
+pub fn text(second: Int) -> Text {
+  require all_time.has(second)
+
+  Timestamp.of(Moment.from_seconds(second)).format_fixed(0)
+}
+
+// Reads HH:MM or HH:MM:SS as the seconds since midnight.
+pub fn parse_time_of_day(text: Str) -> Int? {
+  claim if result is some(seconds) { 0 <= seconds < day }
+
+  shown = try TimeOfDay.parse(text)
+  if text.has('.') { return none }
+  shown.hour * hour + shown.minute * 60 + shown.second
+}
+
+// Reads a time of day that may have a sign, such as +01:00 or -03:30.
+pub fn parse_signed_time(text: Str) -> Int? {
+  claim if result is some(seconds) { -day < seconds < day }
+
+  if text.strip_prefix("-") is some(rest) { return -(try parse_time_of_day(rest)) }
+  parse_time_of_day(text.trim_prefix("+"))
+}
+
+pub fn hour_at(second: Int) -> Span {
+  start = second.floor_div(hour) * hour
+  Span { start, end: start + hour }
+}
+
+pub fn day_at(second: Int) -> Span {
+  start = second.floor_div(day) * day
+  Span { start, end: start + day }
+}
+
+pub fn month_at(second: Int) -> YearMonth {
+  Date.from_day_number(second.floor_div(day)).year_month()
+}
+
+pub fn month_span(month: YearMonth) -> Span {
+  claim result.start % day == 0 and result.end % day == 0
+
+  Span {
+    start: month.first_day().day_number() * day,
+    end: (month.last_day().day_number() + 1) * day,
+  }
+}
