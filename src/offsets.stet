@@ -1,6 +1,6 @@
 // Offset tables, which say how far a local clock is ahead of universal time.
 import ./rows { BadLine }
-import ./spans { Span }
+import ./spans { Span, SpanSet }
 import ./utc
 
 // A span of universal time during which the clocks don't change.
@@ -12,15 +12,64 @@ pub type Offsets { pub readonly eras: List<Era> }
     every i in 0..j { @eras[i].span.end <= @eras[j].span.start }
   }
 
-// Whether the table says that the local clock shows `local` at the universal time `second`.
-pub spec fn Offsets.shows(self, second: Int, local: Int) -> Bool {
-  any era in @eras { era.span.has(second) and local == second + era.offset }
-}
-
 // The local times from the table's start to its end.
 pub fn Offsets.local_range(self) -> Span {
   (first, last) = (@eras[0], @eras[@eras.size - 1])
   Span { start: first.span.start + first.offset, end: last.span.end + last.offset }
+}
+
+// All the universal times at which the local clock shows one of these times.
+pub fn Offsets.universal_times(self, local: SpanSet) -> SpanSet {
+  claim every second: Int {
+    result.has(second)
+      == any era in @eras { era.span.has(second) and local.has(second + era.offset) }
+  }
+
+  var times = SpanSet.new()
+  for at, era in @eras {
+    invariant every i in at..@eras.size { times.ends_by(@eras[i].span.start) }
+    invariant every second: Int {
+      times.has(second) == any i in 0..at {
+        @eras[i].span.has(second) and local.has(second + @eras[i].offset)
+      }
+    }
+
+    era.add_times(local, edit times)
+  }
+
+  times
+}
+
+fn Era.add_times(self, local: SpanSet, edit times: SpanSet) {
+  proved require times.ends_by(@span.start)
+  claim every limit: Int {
+    if (old times).ends_by(limit) and @span.end <= limit { times.ends_by(limit) }
+  }
+
+  claim every second: Int {
+    times.has(second)
+      == ((old times).has(second) or (@span.has(second) and local.has(second + @offset)))
+  }
+
+  for at, span in local.spans {
+    invariant every i in at..local.spans.size {
+      times.ends_by(max(@span.start, local.spans[i].start - @offset))
+    }
+
+    invariant every limit: Int {
+      if (old times).ends_by(limit) and @span.end <= limit { times.ends_by(limit) }
+    }
+
+    invariant every second: Int {
+      times.has(second)
+        == ((old times).has(second)
+          or (@span.has(second) and any i in 0..at {
+            local.spans[i].start <= second + @offset < local.spans[i].end
+          }))
+    }
+
+    times.append(@span.overlap(Span { start: span.start - @offset, end: span.end - @offset }))
+  }
 }
 
 // A row's offset holds until the next row. A row with none ends the table.
