@@ -1,0 +1,79 @@
+// Readings, and the summaries that stand for many of them.
+import bytes { Bytes }
+
+pub type Value = Decimal(6)
+pub data Reading { time: Int, value: Value }
+pub Reading is Bytes
+
+// `sum` is in millionths, as a Value's units are. It has room for the largest Value in every second
+// of ten thousand years.
+pub data Totals { count: Int = 0, sum: i128 = 0 }
+
+pub fn Totals.plus(self, other: Totals) -> Totals {
+  Totals { count: @count + other.count, sum: @sum + other.sum }
+}
+
+pub fn Totals.minus(self, other: Totals) -> Totals {
+  Totals { count: @count - other.count, sum: @sum - other.sum }
+}
+
+// In millionths, with a half rounded to even. It's none if there are no readings.
+pub fn Totals.mean(self) -> i128? { @sum.div_round(@count, :half_even) }
+
+// If several readings tie, these are the earliest. There's no way to subtract from them.
+pub data Extremes { low: Reading, high: Reading }
+
+pub fn Extremes.plus(self, other: Extremes) -> Extremes {
+  is_lower = (other.low.value, other.low.time) < (@low.value, @low.time)
+  is_higher = (@high.value, other.high.time) < (other.high.value, @high.time)
+  Extremes {
+    low: if is_lower { other.low } else { @low },
+    high: if is_higher { other.high } else { @high },
+  }
+}
+
+// A summary of one reading or more.
+pub data Summary { totals: Totals, extremes: Extremes }
+
+pub spec fn Summary.describes(self, readings: [Reading]) -> Bool {
+  (low, high) = (@extremes.low, @extremes.high)
+  @totals.count == readings.size
+    and @totals.sum == readings.sum(reading => reading.value.units)
+    and readings.has(low)
+    and readings.has(high)
+    and every reading in readings {
+      low.value <= reading.value <= high.value
+        and (reading.value != low.value or low.time <= reading.time)
+        and (reading.value != high.value or high.time <= reading.time)
+    }
+}
+
+pub fn Summary.of(reading: Reading) -> Summary {
+  Summary {
+    totals: Totals { count: 1, sum: reading.value.units },
+    extremes: Extremes { low: reading, high: reading },
+  }
+}
+
+pub fn Summary.plus(self, other: Summary) -> Summary {
+  Summary { totals: @totals.plus(other.totals), extremes: @extremes.plus(other.extremes) }
+}
+
+pub proof fn summaries_add_up(a: Summary, b: Summary, of_a: [Reading], of_b: [Reading]) {
+  require a.describes(of_a), b.describes(of_b)
+  claim a.plus(b).describes(of_a + of_b)
+}
+
+pub fn summarize(readings: [Reading]) -> Summary? {
+  claim (result is none) == readings.is_empty()
+  claim if result is some(summary) { summary.describes(readings) }
+
+  var summary = Summary.of(try readings.first())
+  for at in 1..readings.size {
+    invariant summary.describes(readings[..at])
+
+    summary = summary.plus(Summary.of(readings[at]))
+  }
+
+  summary
+}
