@@ -1,0 +1,123 @@
+// The file that holds a month: an index, then each hour's readings, then the summaries. It's never
+// changed once it's written. The checksum of each chunk is kept by whatever points to it.
+import bytes { Bytes }
+import io
+import time { YearMonth }
+import ./chunk { Chunk }
+import ./month { Block, Month }
+import ./spans { Span }
+import ./summary { Reading, Summary }
+
+pub data Extent { offset: Size, size: Size, checksum: u32 }
+
+// What the catalog knows of a month's file. `generation` is the change that wrote it.
+pub data Entry { month: YearMonth, generation: Size, count: Size, index: Extent }
+
+// Its offsets count from the end of the index.
+data Index { hours: Map<Int, HourEntry>, summaries: Extent }
+data HourEntry { count: Size, extent: Extent }
+Index is Bytes { is_saved = true }
+
+data Summaries { by_cell: Map<Span, Summary> }
+Summaries is Bytes { is_saved = true }
+
+pub data DamagedMonth { month: YearMonth }
+
+const suffix = ".month"
+
+pub fn Entry.file_name(self) -> Text { "{@month}.{@generation}{suffix}" }
+
+pub fn is_file_name(name: Str) -> Bool {
+  stem = name.strip_suffix(suffix) else return false
+  (month_text, some(generation)) = stem.cut('.') else return false
+  YearMonth.parse(month_text) is not none and generation.to_u64() is not none
+}
+
+fn append(edit body: List<u8>, chunk: Chunk) -> Extent {
+  extent = Extent { offset: body.size, size: chunk.bytes.size, checksum: chunk.checksum }
+  body.extend(chunk.bytes)
+  extent
+}
+
+// The file is durable when this returns.
+pub fn write(folder: Path, contents: Month, generation: Size) -> Entry {
+  var body = List<u8>(), hours = Map<Int, HourEntry>()
+  for start, block in contents.blocks {
+    hours[start] = HourEntry { count: block.count, extent: append(edit body, block.chunk) }
+  }
+
+  summaries = append(edit body, Chunk.of(Summaries { by_cell: contents.summaries }))
+  index = Chunk.of(Index { hours, summaries })
+  entry = Entry {
+    month: contents.name,
+    generation,
+    count: contents.count(),
+    index: Extent { offset: 0, size: index.bytes.size, checksum: index.checksum },
+  }
+
+  io.save_with("{folder}/{entry.file_name()}", add => {
+    add(index.bytes)
+    add(body)
+  })
+
+  entry
+}
+
+// A month whose index and summaries have been read. Its readings are read only on demand.
+pub type MonthFile {
+  pub readonly name: YearMonth,
+  pub readonly summaries: Map<Span, Summary>,
+  hours: Map<Int, HourEntry>,
+  body_offset: Size,
+  file: io.File,
+}
+
+// If the file has been cut short, the chunk is empty, which makes it a damaged one.
+fn read_chunk(file: io.File, base: Size, extent: Extent) -> Chunk {
+  Chunk {
+    bytes: file.read_exact(base + extent.offset, extent.size) else [],
+    checksum: extent.checksum,
+  }
+}
+
+pub fn open(folder: Path, entry: Entry) -> MonthFile {
+  file = io.open("{folder}/{entry.file_name()}") catch io.Error { reason: :missing, .. } {
+    fail DamagedMonth { month: entry.month }
+  }
+
+  index = read_chunk(file, 0, entry.index).value<Index>()
+    else fail DamagedMonth { month: entry.month }
+
+  // Summaries that are damaged can be rebuilt, so they just await repair.
+  summaries = read_chunk(file, entry.index.size, index.summaries).value<Summaries>()
+    else Summaries { by_cell: Map() }
+
+  MonthFile {
+    name: entry.month,
+    summaries: summaries.by_cell,
+    hours: index.hours,
+    body_offset: entry.index.size,
+    file,
+  }
+}
+
+// The start of each hour that has readings, in order.
+pub fn MonthFile.hour_starts(self) -> List<Int> { @hours.keys().sorted() }
+
+pub fn MonthFile.readings_in(self, start: Int) -> List<Reading> {
+  entry = @hours.get(start) else return []
+  month.unpack(read_chunk(@file, @body_offset, entry.extent), start)
+}
+
+// Reads all of the month, in order to change it.
+pub fn MonthFile.load(self) -> Month {
+  var blocks = Map<Int, Block>()
+  for start, entry in @hours {
+    blocks[start] = Block {
+      count: entry.count,
+      chunk: read_chunk(@file, @body_offset, entry.extent),
+    }
+  }
+
+  Month { name: @name, blocks, summaries: @summaries }
+}
