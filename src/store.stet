@@ -1,0 +1,132 @@
+// A folder that holds one series of readings: a file for each month, and a catalog that names them.
+//
+// A change writes new files for its months, and then replaces the catalog, which is the one step
+// that makes it happen. Changes take turns, and wait for readers.
+import bytes { Bytes }
+import file_trees
+import io
+import time { YearMonth }
+import ./chunk { Chunk }
+import ./month { Month }
+import ./month_file { Entry, MonthFile }
+import ./spans { Span }
+import ./utc
+
+// `months` is in order. `generation` counts the changes, and keeps a new file's name apart from the
+// name of the one that it replaces.
+data Catalog { generation: Size = 0, months: List<Entry> = [] }
+Catalog is Bytes { is_saved = true }
+
+pub table Problem | message: Str {
+  not_a_store     | "there's no store here (`rollups init` makes one)"
+  not_empty       | "a new store needs an empty folder"
+  damaged_catalog | "the store's catalog is damaged"
+}
+
+const catalog_name = "catalog"
+
+fn save_catalog(folder: Path, catalog: Catalog) {
+  claim if succeeds { io.save returned _ }
+
+  chunk = Chunk.of(catalog)
+  io.save("{folder}/{catalog_name}", concat([chunk.checksum.be_bytes(), chunk.bytes]))
+}
+
+fn read_catalog(folder: Path) -> Catalog {
+  saved = io.read("{folder}/{catalog_name}") catch io.Error { reason: :missing, .. } {
+    fail Problem.not_a_store
+  }
+
+  checksum = saved.be32(0) else fail Problem.damaged_catalog
+  Chunk { bytes: saved[4..], checksum }.value<Catalog>() else fail Problem.damaged_catalog
+}
+
+fn lock(folder: Path, shared: Bool) -> io.Lock {
+  io.lock("{folder}/", shared: shared) catch io.Error { reason: :missing, .. } {
+    fail Problem.not_a_store
+  }
+}
+
+// Makes an empty store, unless the folder already is a store.
+pub fn create(folder: Path) {
+  io.make_folders(folder)
+  _lock = lock(folder, shared: false)
+  names = io.list_names(folder)
+  if names.has(catalog_name) {
+    _ = read_catalog(folder)
+    io.sync(folder)  // Whoever made it may have been killed before it was durable.
+    return
+  }
+
+  // This also protects a store that has lost its catalog, whose months would be swept away.
+  if not names.all(name => file_trees.is_unfinished(name)) { fail Problem.not_empty }
+  save_catalog(folder, Catalog {})
+}
+
+pub type Store { folder: Path, catalog: Catalog }
+
+// Lets `look` read the store, which doesn't change meanwhile.
+pub fn read<R: Owned, E>(folder: Path, look: fn(Store) -> R fails E) -> R {
+  _lock = lock(folder, shared: true)
+  look(Store { folder, catalog: read_catalog(folder) })
+}
+
+// The months that have readings and overlap a span, in order.
+pub fn Store.months_in(self, span: Span) -> List<Entry> {
+  first = @catalog.months.partition_point(entry => utc.month_span(entry.month).end <= span.start)
+  later = @catalog.months[first..]
+  copy later[..later.partition_point(entry => utc.month_span(entry.month).start < span.end)]
+}
+
+pub fn Store.open(self, entry: Entry) -> MonthFile { month_file.open(@folder, entry) }
+
+// A store with changes that nobody else can see yet.
+pub type Draft { pub readonly store: Store }
+
+// A month to edit, which is empty if the store has no readings in it.
+pub fn Draft.load(self, name: YearMonth) -> Month {
+  entry = @store.catalog.months.first_where(entry => entry.month == name) else return Month { name }
+  @store.open(entry).load()
+}
+
+pub fn Draft.drop(edit self, name: YearMonth) {
+  @store.catalog.months.retain(entry => entry.month != name)
+}
+
+pub fn Draft.put(edit self, contents: Month) {
+  @drop(contents.name)
+  if contents.blocks.is_empty() { return }
+
+  entry = month_file.write(@store.folder, contents, @store.catalog.generation)
+  at = @store.catalog.months.partition_point(other => other.month < entry.month)
+  @store.catalog.months.insert(at, entry)
+}
+
+// Saves all that `edit_draft` does, durably, or else none of it.
+pub fn change<R, E>(folder: Path, edit_draft: fn(edit Draft) -> R fails E) -> R {
+  _lock = lock(folder, shared: false)
+  var draft = Draft { store: Store { folder, catalog: read_catalog(folder) } }
+  draft.store.catalog.generation += 1
+  outcome = edit_draft(edit draft)
+  commit(folder, draft.store.catalog)
+  outcome
+}
+
+// The catalog is saved even if no month has changed. The one that was read may be from a command
+// that was killed before it was durable, and a power cut would then bring back one that names
+// files which the sweep has removed.
+fn commit(folder: Path, catalog: Catalog) {
+  claim before io.remove(_, _) { save_catalog returned _ }
+
+  save_catalog(folder, catalog)
+  sweep(folder, catalog) catch e { Log.line("the change is saved, but old files remain: {e}") }
+}
+
+// Removes the files of replaced months, and those that an interrupted change left behind.
+fn sweep(folder: Path, catalog: Catalog) {
+  in_use = Set.of(catalog.months.map(entry => entry.file_name()))
+  for name in io.list_names(folder) {
+    is_ours = month_file.is_file_name(name) or file_trees.is_unfinished(name)
+    if is_ours and not in_use.has(name) { io.remove("{folder}/{name}", durable: false) }
+  }
+}

@@ -1,0 +1,62 @@
+import system { FakeDisk }
+import ./spans { day }
+import ./summary { Reading }
+
+with Fs, Disk, FileInfo, FileControl = FakeDisk.new()
+
+fn add_reading(edit draft: Draft, at: Int) {
+  var contents = draft.load(utc.month_at(at))
+  _ = contents.put([Reading { time: at, value: 1 }])
+  draft.put(contents)
+}
+
+fn counts(span: Span) -> List<Text> {
+  read("s", store => store.months_in(span).map(entry => "{entry.month}: {entry.count}"))
+}
+
+test "a change replaces its months' files, and leaves others' alone" {
+  create("s")
+  io.save("s/notes.txt", "mine")
+  change("s", (edit draft) => for at in [40 * day, 0] { add_reading(edit draft, at) })
+  change("s", (edit draft) => add_reading(edit draft, 1))
+
+  expect io.list_names("s") == ["1970-01.2.month", "1970-02.1.month", "catalog", "notes.txt"]
+  expect counts(utc.all_time) == ["1970-01: 2", "1970-02: 1"]
+  expect counts(Span { start: 0, end: 31 * day }) == ["1970-01: 2"]
+  expect counts(Span { start: 31 * day, end: 32 * day }) == ["1970-02: 1"]
+}
+
+test "a change that fails leaves no trace once the next is made" {
+  create("s")
+  expect change("s", (edit draft) => {
+    add_reading(edit draft, 0)
+    if draft.store.catalog.months.size == 1 { fail Problem.not_empty }
+  }) fails Problem.not_empty
+
+  expect counts(utc.all_time) == []
+
+  change("s", (edit draft) => add_reading(edit draft, 40 * day))
+  expect io.list_names("s") == ["1970-02.1.month", "catalog"]
+}
+
+test "creating a store never empties one" {
+  create("s")
+  change("s", (edit draft) => add_reading(edit draft, 0))
+  create("s")
+  expect counts(utc.all_time) == ["1970-01: 1"]
+
+  io.remove("s/catalog")
+  expect create("s") fails Problem.not_empty
+  expect counts(utc.all_time) fails Problem.not_a_store
+}
+
+test "a catalog that's changed or cut anywhere is refused" {
+  create("s")
+  change("s", (edit draft) => add_reading(edit draft, 0))
+  var damaged = io.read("s/catalog")
+  at = each(0..damaged.size)
+  if each(true, false) { damaged[at] ^= 1 } else { damaged.truncate(at) }
+  io.save("s/catalog", damaged)
+
+  expect counts(utc.all_time) fails Problem.damaged_catalog
+}
