@@ -6,17 +6,36 @@ import ./month { DamagedHour }
 import ./month_file { DamagedMonth }
 import ./readings
 import ./rows { BadLine }
+import ./spans { Span }
 import ./store
 import ./upkeep
 import ./utc
 
 // Stores a series of readings, and rolls them up by local days, peak hours and trading months.
 type Command =
-  | init(store: cli.File)                        // make an empty store in a folder
+  | init(store: cli.File)  // make an empty store in a folder
   | load(store: cli.File, file: cli.FileOrDash)  // add or correct readings, from CSV
-  | export(store: cli.File)                      // print every reading, as CSV
+  | delete(store: cli.File, Deletion)  // delete the readings in a span of time
+  | repair(store: cli.File)  // rebuild the summaries that await repair
+  | status(store: cli.File)  // count each month's readings, and its summaries that await repair
+  | export(store: cli.File)  // print every reading, as CSV
 
 Command is cli.Cli
+
+data Deletion {
+  from: Text,   // the first time to delete, such as 2026-03-29T06:00:00Z
+  until: Text,  // the first time after those to keep, or the word end
+}
+  where span_between(from, until) is not none,
+    "--from and --until need times such as 2026-03-29T06:00:00Z, in that order"
+
+Deletion is cli.Cli { from as "--from TIME", until as "--until TIME" }
+
+fn span_between(from: Str, until: Str) -> Span? {
+  start = try utc.parse(from)
+  end = if until == "end" { utc.all_time.end } else { try utc.parse(until) }
+  if start < end { Span { start, end } } else { none }
+}
 
 data BadFile { name: Text, bad: BadLine }
 
@@ -33,6 +52,12 @@ fn run(command: Command) {
   match command {
     :init(folder) => store.create(folder.path())
     :load(folder, file) => load(folder.path(), file)
+    :delete(folder, deletion) => {
+      span = span_between(deletion.from, deletion.until) else panic("a Deletion has a span")
+      Console.print("{upkeep.delete(folder.path(), span)} deleted")
+    }
+    :repair(folder) => Console.print("{upkeep.repair(folder.path())} repaired")
+    :status(folder) => io.write_stdout(upkeep.status(folder.path()))
     :export(folder) => io.with_stdout(add => upkeep.export(folder.path(), add))
   }
 }

@@ -1,5 +1,5 @@
 // These tests run the real main on a simulated machine.
-import server/scenarios { CommandResult, run_command }
+import server/scenarios { CommandResult, read_file_bytes, run_command, write_file }
 
 const first_readings = """
   time,value
@@ -64,5 +64,58 @@ test "a mistyped name is refused" with scenarios {
       == refusal("there's no store here (`rollups init` makes one)")
     expect run_command("load s x.csv") == refusal("x.csv: no such file or folder")
     expect run_command("lode s first.csv").exit_code == 2
+  })
+}
+
+const status_header = "month,readings,awaiting_repair\n"
+
+test "a correction leaves summaries to repair" with scenarios {
+  with_store(() => {
+    _ = output_of("load s later.csv")
+    expect output_of("status s") == "{status_header}2026-03,4,3\n2026-04,2,0\n2026-05,1,0\n"
+    expect output_of("repair s") == "3 repaired\n"
+    expect output_of("status s") == "{status_header}2026-03,4,0\n2026-04,2,0\n2026-05,1,0\n"
+  })
+}
+
+test "a deletion takes its first time and leaves its last" with scenarios {
+  with_store(() => {
+    expect output_of("delete s --from 2026-03-28T05:00:00Z --until 2026-03-29T04:00:00Z")
+      == "2 deleted\n"
+    expect output_of("delete s --from 2026-04-01T00:00:00Z --until end") == "1 deleted\n"
+    expect output_of("export s") == "time,value\n2026-03-28T04:30:00Z,1.5\n2026-03-29T04:00:00Z,4\n"
+    expect output_of("status s") == "{status_header}2026-03,2,3\n"
+    expect run_command(
+      "delete s --from 2026-04-01T00:00:00Z --until 2026-03-01T00:00:00Z"
+    ).exit_code == 2
+  })
+}
+
+// Cuts some bytes off the end of March's file, which is where its summaries are.
+fn cut_march(bytes_lost: Int) {
+  saved = read_file_bytes("s/2026-03.1.month") else panic("the first load wrote this")
+  write_file("s/2026-03.1.month", saved[..max(saved.size - bytes_lost, 0)])
+}
+
+test "damaged summaries await repair" with scenarios {
+  with_store(() => {
+    cut_march(1)
+    expect output_of("status s") == "{status_header}2026-03,4,7\n2026-04,1,0\n"
+    expect output_of("repair s") == "7 repaired\n"
+    expect output_of("export s") == first_readings
+  })
+}
+
+test "a damaged month can be deleted and loaded again" with scenarios {
+  with_store(() => {
+    cut_march(1_000_000)
+    expect run_command(each("status s", "repair s", "load s first.csv")) == refusal(
+      "the file for 2026-03 is damaged or missing: delete all of that month, and load it again"
+    )
+
+    expect output_of("delete s --from 2026-03-01T00:00:00Z --until 2026-04-01T00:00:00Z")
+      == "4 deleted\n"
+    expect output_of("load s first.csv") == "4 added, 0 corrected, 1 unchanged\n"
+    expect output_of("export s") == first_readings
   })
 }

@@ -104,6 +104,10 @@ pub fn open(folder: Path, entry: Entry) -> MonthFile {
 // The start of each hour that has readings, in order.
 pub fn MonthFile.hour_starts(self) -> List<Int> { @hours.keys().sorted() }
 
+pub fn MonthFile.awaiting_repair(self) -> List<Span> {
+  month.awaiting_repair(@hours.keys(), @summaries)
+}
+
 pub fn MonthFile.readings_in(self, start: Int) -> List<Reading> {
   entry = @hours.get(start) else return []
   month.unpack(read_chunk(@file, @body_offset, entry.extent), start)

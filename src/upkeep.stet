@@ -2,6 +2,7 @@
 import io
 import ./month { Changes }
 import ./readings
+import ./spans { Span }
 import ./store
 import ./summary { Reading }
 import ./utc
@@ -18,6 +19,56 @@ pub fn put(folder: Path, batch: [Reading]) -> Changes {
     }
 
     total
+  })
+}
+
+// Returns how many readings were deleted. A whole month isn't read, so a damaged one can be
+// deleted.
+pub fn delete(folder: Path, span: Span) -> Int {
+  store.change(folder, (edit draft) => {
+    var total = 0
+    for entry in draft.store.months_in(span) {
+      if span.contains(utc.month_span(entry.month)) {
+        draft.drop(entry.month)
+        total += entry.count
+        continue
+      }
+
+      var contents = draft.load(entry.month)
+      deleted = contents.delete(span)
+      if deleted > 0 { draft.put(contents) }
+      total += deleted
+    }
+
+    total
+  })
+}
+
+// Returns how many summaries were rebuilt.
+pub fn repair(folder: Path) -> Int {
+  store.change(folder, (edit draft) => {
+    var total = 0
+    for entry in draft.store.months_in(utc.all_time) {
+      file = draft.store.open(entry)
+      if file.awaiting_repair().is_empty() { continue }
+
+      var contents = file.load()
+      total += contents.repair()
+      draft.put(contents)
+    }
+
+    total
+  })
+}
+
+pub fn status(folder: Path) -> Text {
+  store.read(folder, stored => {
+    var lines = "month,readings,awaiting_repair\n"
+    for entry in stored.months_in(utc.all_time) {
+      lines.add("{entry.month},{entry.count},{stored.open(entry).awaiting_repair().size}\n")
+    }
+
+    lines
   })
 }
 
