@@ -23,6 +23,18 @@ pub fn Totals.mean(self) -> i128? { @sum.div_round(@count, :half_even) }
 // If several readings tie, these are the earliest. There's no way to subtract from them.
 pub data Extremes { low: Reading, high: Reading }
 
+// Whether neither of these would take the place of the low or the high.
+pub spec fn Extremes.encloses(self, low: Reading, high: Reading) -> Bool {
+  (@low.value < low.value or (@low.value == low.value and @low.time <= low.time))
+    and (@high.value > high.value or (@high.value == high.value and @high.time <= high.time))
+}
+
+pub spec fn Extremes.describes(self, readings: [Reading]) -> Bool {
+  readings.has(@low)
+    and readings.has(@high)
+    and every reading in readings { @encloses(reading, reading) }
+}
+
 pub fn Extremes.plus(self, other: Extremes) -> Extremes {
   is_lower = (other.low.value, other.low.time) < (@low.value, @low.time)
   is_higher = (@high.value, other.high.time) < (other.high.value, @high.time)
@@ -36,16 +48,9 @@ pub fn Extremes.plus(self, other: Extremes) -> Extremes {
 pub data Summary { totals: Totals, extremes: Extremes }
 
 pub spec fn Summary.describes(self, readings: [Reading]) -> Bool {
-  (low, high) = (@extremes.low, @extremes.high)
   @totals.count == readings.size
     and @totals.sum == readings.sum(reading => reading.value.units)
-    and readings.has(low)
-    and readings.has(high)
-    and every reading in readings {
-      low.value <= reading.value <= high.value
-        and (reading.value != low.value or low.time <= reading.time)
-        and (reading.value != high.value or high.time <= reading.time)
-    }
+    and @extremes.describes(readings)
 }
 
 pub fn Summary.of(reading: Reading) -> Summary {

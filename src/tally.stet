@@ -1,0 +1,118 @@
+// Adds up a plan's pieces, once each has been read.
+import ./planner { Goal, Piece, Stock, plan, times_counted }
+import ./spans { SpanSet }
+import ./summary { Extremes, Reading, Summary, Totals }
+
+part proofs/tally
+
+// A piece, and what it holds. That's none if it has no readings.
+pub data Share { piece: Piece, summary: Summary? }
+
+pub spec fn Share.signed_count(self) -> Int {
+  summary = @summary else return 0
+  if @piece.is_added { summary.totals.count } else { -summary.totals.count }
+}
+
+pub spec fn Share.signed_sum(self) -> Int {
+  summary = @summary else return 0
+  if @piece.is_added { Int(summary.totals.sum) } else { -Int(summary.totals.sum) }
+}
+
+pub fn totals_of(shares: [Share]) -> Totals {
+  claim result.count == shares.sum(share => share.signed_count())
+  claim result.sum == shares.sum(share => share.signed_sum())
+
+  var totals = Totals {}
+  for share in shares {
+    summary = share.summary else continue
+    totals = if share.piece.is_added {
+      totals.plus(summary.totals)
+    } else {
+      totals.minus(summary.totals)
+    }
+  }
+
+  totals
+}
+
+pub spec fn are_extremes_of(extremes: Extremes?, shares: [Share]) -> Bool {
+  found = extremes else return every share in shares { share.summary is none }
+  (any share in shares { share.summary is some(own) and own.extremes.low == found.low })
+    and (any share in shares {
+      share.summary is some(own) and own.extremes.high == found.high
+    })
+    and every share in shares {
+      if share.summary is some(own) { found.encloses(own.extremes.low, own.extremes.high) }
+    }
+}
+
+pub fn extremes_of(shares: [Share]) -> Extremes? {
+  require shares.all(share => share.piece.is_added)
+  claim are_extremes_of(result, shares)
+
+  var extremes: Extremes? = none
+  for at, share in shares {
+    invariant are_extremes_of(extremes, shares[..at])
+
+    summary = share.summary else continue
+    extremes = extremes?.plus(summary.extremes) else summary.extremes
+  }
+
+  extremes
+}
+
+// Whether a share holds what the readings in its span come to.
+pub spec fn Share.is_true_to(self, readings: [Reading]) -> Bool {
+  inside = readings.filter(reading => @piece.span.has(reading.time))
+  if @summary is some(summary) { summary.describes(inside) } else { inside.size == 0 }
+}
+
+// Whether `shares` are the pieces that the planner chose for a month with these readings, each of
+// them read correctly.
+pub spec fn are_read_from(
+  shares: [Share],
+  pieces: [Piece],
+  stock: Stock,
+  readings: [Reading],
+) -> Bool {
+  shares.map(share => share.piece) == pieces
+    and (every share in shares { share.is_true_to(readings) })
+    and every reading in readings {
+      stock.month.has(reading.time) and stock.may_hold(reading.time)
+    }
+}
+
+// Whatever is added or subtracted, the count and the sum are those of the wanted readings.
+pub proof fn totals_match_the_readings(
+  stock: Stock,
+  wanted: SpanSet,
+  goal: Goal,
+  shares: [Share],
+  readings: [Reading],
+) {
+  require stock.month.start % spans.hour == 0, stock.month.end % spans.hour == 0
+  require are_read_from(shares, plan(stock, wanted, goal), stock, readings)
+
+  spec chosen = readings.filter(reading => wanted.has(reading.time))
+  claim totals_of(shares).count == chosen.size
+  claim totals_of(shares).sum == chosen.sum(reading => reading.value.units)
+
+  counts_match(wanted, shares, readings)
+  sums_match(wanted, shares, readings)
+}
+
+// The low and the high are those of the wanted readings, and never a neighbor's.
+pub proof fn extremes_match_the_readings(
+  stock: Stock,
+  wanted: SpanSet,
+  shares: [Share],
+  readings: [Reading],
+) {
+  require stock.month.start % spans.hour == 0, stock.month.end % spans.hour == 0
+  require are_read_from(shares, plan(stock, wanted, :extremes), stock, readings)
+
+  spec chosen = readings.filter(reading => wanted.has(reading.time))
+  claim if extremes_of(shares) is some(found) { found.describes(chosen) } else { chosen.size == 0 }
+
+  extremes_match(wanted, shares, readings, extremes_of(shares))
+}
