@@ -2,9 +2,14 @@
 import cli
 import io
 import system
+import time { Date }
+import ./calendar { Calendar }
 import ./month { DamagedHour }
 import ./month_file { DamagedMonth }
+import ./offsets
+import ./query { Grouping, NotCovered, Question }
 import ./readings
+import ./report
 import ./rows { BadLine }
 import ./spans { Span }
 import ./store
@@ -15,12 +20,34 @@ import ./utc
 type Command =
   | init(store: cli.File)  // make an empty store in a folder
   | load(store: cli.File, file: cli.FileOrDash)  // add or correct readings, from CSV
+  | query(store: cli.File, Query)  // print totals and extremes for local periods, as CSV
   | delete(store: cli.File, Deletion)  // delete the readings in a span of time
   | repair(store: cli.File)  // rebuild the summaries that await repair
   | status(store: cli.File)  // count each month's readings, and its summaries that await repair
   | export(store: cli.File)  // print every reading, as CSV
 
 Command is cli.Cli
+
+data Query {
+  offsets: cli.File,  // the offset table, as CSV with the columns from and offset
+  from: Date,         // the first trading day
+  to: Date,           // the last trading day
+  by: Grouping = :day,
+  totals_only: Bool,  // leave out lows and highs, which lets the planner subtract
+} where from <= to, "--from is after --to"
+
+Query is cli.Cli { from as "--from DATE", to as "--to DATE", by as "--by" }
+
+fn Query.question(self) -> Question {
+  // Pieces that give extremes give totals too, so one plan serves for both.
+  Question {
+    from: @from,
+    to: @to,
+    by: @by,
+    calendar: Calendar {},
+    goal: if @totals_only { :totals } else { :extremes },
+  }
+}
 
 data Deletion {
   from: Text,   // the first time to delete, such as 2026-03-29T06:00:00Z
@@ -48,10 +75,32 @@ fn load(folder: Path, file: cli.FileOrDash) {
   )
 }
 
+// Nothing is printed until every period has its answer.
+fn answer(folder: Path, options: Query) {
+  input = io.read(options.offsets.path())
+  offset_table = offsets.parse(input.utf8_lossy()) catch bad {
+    fail BadFile { name: options.offsets.text(), bad }
+  }
+
+  question = options.question()
+  var output: Text = report.header(question.goal)
+  store.read(folder, stored => {
+    query.each_answer(
+      stored,
+      offset_table,
+      question,
+      found => output.add(report.row(found, question.goal)),
+    )
+  })
+
+  io.write_stdout(output)
+}
+
 fn run(command: Command) {
   match command {
     :init(folder) => store.create(folder.path())
     :load(folder, file) => load(folder.path(), file)
+    :query(folder, options) => answer(folder.path(), options)
     :delete(folder, deletion) => {
       span = span_between(deletion.from, deletion.until) else panic("a Deletion has a span")
       Console.print("{upkeep.delete(folder.path(), span)} deleted")
@@ -69,6 +118,7 @@ fn main() -> u8 {
       io.Error(e) => e.unquoted()
       store.Problem(problem) => problem.message
       BadFile(file) => "{file.name}, line {file.bad.line}: {file.bad.reason}"
+      NotCovered(gap) => "the offset table doesn't cover all of {report.period_text(gap.period)}"
       DamagedHour(hour) =>
         "the hour from {utc.text(hour.start)} is damaged: delete all of it, and load it again"
       DamagedMonth(damaged) => "the file for {damaged.month} is damaged or missing: delete all of that month, and load it again"

@@ -21,6 +21,14 @@ const later_readings = """
 
   """
 
+const berlin = """
+  from,offset
+  2025-10-26T01:00:00Z,+01:00
+  2026-03-29T01:00:00Z,+02:00
+  2026-10-25T01:00:00Z,+01:00
+  2027-03-28T01:00:00Z,end
+  """
+
 // Runs a command that has to succeed, and returns what it printed.
 fn output_of(arguments: Str, input: Str = "") -> Text {
   outcome = run_command(arguments, input: input)
@@ -34,7 +42,7 @@ fn refusal(message: Str) -> CommandResult {
 
 // Runs a scene on a machine whose store, s, has the first readings.
 fn with_store(scene: fn()) {
-  files = [("first.csv", first_readings), ("later.csv", later_readings)]
+  files = [("first.csv", first_readings), ("later.csv", later_readings), ("berlin.csv", berlin)]
   scenarios.run(main, autostart: false, files: files.map(x => (x.0, x.1.bytes)), () => {
     expect output_of("init s") == ""
     expect output_of("load s first.csv") == "5 added, 0 corrected, 0 unchanged\n"
@@ -117,5 +125,67 @@ test "a damaged month can be deleted and loaded again" with scenarios {
       == "4 deleted\n"
     expect output_of("load s first.csv") == "4 added, 0 corrected, 1 unchanged\n"
     expect output_of("export s") == first_readings
+  })
+}
+
+// The rows of a query's answer, without the header.
+fn rows_of(options: Str) -> List<Text> {
+  output_of("query s --offsets berlin.csv {options}").lines()[1..].map(line => Text(line))
+}
+
+// Loads a reading of 1 for every hour of some days.
+fn load_hourly(first: Str, days: Int) {
+  start = utc.parse("{first}T00:00:00Z") else panic("not a date")
+  rows = List.filled_by(days * 24, at => "{utc.text(start + at * 3600)},1")
+  _ = output_of("load s -", "time,value\n{rows.join("\n")}")
+}
+
+test "each local day has a row, even if it has no readings" with scenarios {
+  with_store(() => {
+    expect output_of("query s --offsets berlin.csv --from 2026-03-29 --to 2026-03-30") == """
+      period,hours,count,sum,mean,low,low_at,high,high_at,pieces
+      2026-03-29,23,2,11,5.5,4,2026-03-29T04:00:00Z,7,2026-03-29T03:59:59Z,add day 2026-03-29
+      2026-03-30,24,0,0,,,,,,
+
+      """
+  })
+}
+
+test "a month's totals subtract, and its extremes only add" with scenarios {
+  with_store(() => {
+    load_hourly("2026-09-29", 35)
+    october = "--from 2026-10-01 --to 2026-10-31 --by month"
+    expect rows_of("{october} --totals-only") == [
+      "2026-10-01..2026-10-31,745,745,745,1,add hour 2026-09-30T22..2026-09-30T23; "
+        + "add month 2026-10; subtract hour 2026-10-31T23",
+    ]
+    expect rows_of(october) == [
+      "2026-10-01..2026-10-31,745,745,745,1,1,2026-09-30T22:00:00Z,1,2026-09-30T22:00:00Z,"
+        + "add hour 2026-09-30T22..2026-09-30T23; add day 2026-10-01..2026-10-30; "
+        + "add hour 2026-10-31T00..2026-10-31T22",
+    ]
+  })
+}
+
+test "a corrected high is right before its repair and after it" with scenarios {
+  with_store(() => {
+    _ = output_of("load s later.csv")
+    numbers = "2026-03-29,23,2,7,3.5,3,2026-03-29T03:59:59Z,4,2026-03-29T04:00:00Z"
+    expect rows_of("--from 2026-03-29 --to 2026-03-29")
+      == ["{numbers},add readings 2026-03-29T03:00:00..2026-03-29T03:59:59; add hour 2026-03-29T04"]
+
+    _ = output_of("repair s")
+    expect rows_of("--from 2026-03-29 --to 2026-03-29") == ["{numbers},add day 2026-03-29"]
+  })
+}
+
+test "a question that the offset table can't answer prints nothing" with scenarios {
+  with_store(() => {
+    expect run_command("query s --offsets berlin.csv --from 2027-03-01 --to 2027-04-01")
+      == refusal("the offset table doesn't cover all of 2027-03-28")
+    expect run_command("query s --offsets first.csv --from 2026-03-01 --to 2026-03-01")
+      == refusal("first.csv, line 1: expected a header with the columns from and offset")
+    expect run_command("query s --offsets berlin.csv --from 2026-03-02 --to 2026-03-01").exit_code
+      == 2
   })
 }

@@ -104,6 +104,10 @@ pub fn open(folder: Path, entry: Entry) -> MonthFile {
 // The start of each hour that has readings, in order.
 pub fn MonthFile.hour_starts(self) -> List<Int> { @hours.keys().sorted() }
 
+pub fn MonthFile.hour_counts(self) -> Map<Int, Size> {
+  Map.of_pairs(@hours.map((start, entry) => (start, entry.count)))
+}
+
 pub fn MonthFile.awaiting_repair(self) -> List<Span> {
   month.awaiting_repair(@hours.keys(), @summaries)
 }

@@ -1,0 +1,97 @@
+// Answers a question from a store, a period at a time.
+import time { Date }
+import ./calendar { Calendar, Period }
+import ./month_file { Entry, MonthFile }
+import ./offsets { Offsets }
+import ./planner { Goal, Piece, Stock }
+import ./spans { Span, SpanSet }
+import ./store { Store }
+import ./summary { Summary, summarize }
+import ./tally { Share }
+import ./utc
+
+pub type Grouping = day | month
+
+// `from` and `to` are the first and last trading days.
+pub data Question { from: Date, to: Date, by: Grouping, calendar: Calendar, goal: Goal }
+  where from <= to
+
+// `bypassed` has the summaries that overlap the period, but await repair.
+pub data Answer {
+  period: Period,
+  times: SpanSet,
+  shares: List<Share> = [],
+  bypassed: List<Span> = [],
+}
+
+pub data NotCovered { period: Period }
+
+// A month is cut short where the question starts or ends inside it.
+fn Question.periods(self) -> List<Period> {
+  (first, last) = (@from.day_number(), @to.day_number())
+  match @by {
+    :day => List.filled_by(last - first + 1, at => Period { first: first + at, last: first + at })
+    :month => @from.year_month().through(@to.year_month()).map(month => Period {
+      first: max(first, month.first_day().day_number()),
+      last: min(last, month.last_day().day_number()),
+    })
+  }
+}
+
+type OpenMonth { file: MonthFile, stock: Stock, awaiting_repair: List<Span> }
+
+fn OpenMonth.new(stored: Store, entry: Entry) -> OpenMonth {
+  file = stored.open(entry)
+  stock = Stock {
+    month: utc.month_span(entry.month),
+    counts: file.hour_counts(),
+    ready: Set.of(file.summaries.keys()),
+  }
+
+  OpenMonth { stock, awaiting_repair: file.awaiting_repair(), file }
+}
+
+fn OpenMonth.read(self, piece: Piece) -> Summary? {
+  match piece.source {
+    :summary => @file.summaries.get(piece.span) else panic("a plan uses only ready summaries")
+    :readings => {
+      in_hour = @file.readings_in(utc.hour_at(piece.span.start).start)
+      summarize(in_hour.filter(reading => piece.span.has(reading.time)))
+    }
+  }
+}
+
+fn OpenMonth.add_to(self, edit answer: Answer, goal: Goal) {
+  for piece in planner.plan(@stock, answer.times, goal) {
+    answer.shares.push(Share { piece, summary: @read(piece) })
+  }
+
+  answer.bypassed.extend(@awaiting_repair.filter(cell => answer.times.overlaps(cell)))
+}
+
+fn months_of(stored: Store, times: SpanSet) -> List<Entry> {
+  (some(first), some(last)) = (times.spans.first(), times.spans.last()) else return []
+  stored.months_in(Span { start: first.start, end: last.end })
+}
+
+pub fn each_answer(stored: Store, offsets: Offsets, question: Question, handle: fn(Answer)) {
+  // Periods come in order, so a month is kept open only until a period doesn't need it.
+  var open = List<OpenMonth>()
+  for period in question.periods() {
+    times = question.calendar.spans(offsets, period) else fail NotCovered { period }
+    entries = months_of(stored, times)
+    if entries.first() is some(first) { open.retain(month => month.file.name >= first.month) }
+
+    var answer = Answer { period, times }
+    for entry in entries {
+      if not open.any(month => month.file.name == entry.month) {
+        open.push(OpenMonth(stored, entry))
+      }
+
+      month = open.first_where(month => month.file.name == entry.month) else panic("it's open")
+      month.add_to(edit answer, question.goal)
+    }
+
+    handle(answer)
+  }
+}

@@ -1,0 +1,102 @@
+// Answers as text.
+import time { Date }
+import ./calendar { Period }
+import ./planner { Goal, Piece }
+import ./query { Answer }
+import ./spans { Span, day, hour }
+import ./summary { Reading }
+import ./tally
+import ./utc
+
+fn millionths(units: i128) -> Text {
+  sign = if units < 0 { "-" } else { "" }
+  fraction = Int(units.abs() % 1_000_000).zero_pad(6)
+  "{sign}{units.abs() / 1_000_000}.{fraction}".without_trailing_zeros()
+}
+
+fn hours(seconds: Int) -> Text {
+  millionths((i128(seconds) * 1_000_000).div_round(hour, :half_even) else panic("an hour isn't 0"))
+}
+
+pub fn period_text(period: Period) -> Text {
+  first = Date.from_day_number(period.first)
+  if period.first == period.last { return "{first}" }
+  "{first}..{Date.from_day_number(period.last)}"
+}
+
+// `width` is how much of a timestamp it takes to name one.
+table Unit | width: Size {
+  month    | 7
+  day      | 10
+  hour     | 13
+  readings | 19
+}
+
+fn unit_of_cell(cell: Span) -> Unit {
+  if cell.seconds() == hour { :hour } else if cell.seconds() == day { :day } else { :month }
+}
+
+// Pieces of one kind that follow each other with no gap.
+data Run { is_added: Bool, unit: Unit, span: Span }
+
+fn Run.of(piece: Piece) -> Run {
+  unit: Unit = if piece.source is :readings { :readings } else { unit_of_cell(piece.span) }
+  Run { is_added: piece.is_added, unit, span: piece.span }
+}
+
+// Names the first and the last unit in a span, as in "hour 2026-03-28T05..2026-03-28T23".
+fn units_text(unit: Unit, span: Span) -> Text {
+  (first, last) = (utc.text(span.start), utc.text(span.end - 1))
+  if first[..unit.width] == last[..unit.width] { return "{unit.name} {first[..unit.width]}" }
+  "{unit.name} {first[..unit.width]}..{last[..unit.width]}"
+}
+
+fn Run.text(self) -> Text {
+  verb = if @is_added { "add" } else { "subtract" }
+  "{verb} {units_text(@unit, @span)}"
+}
+
+fn pieces_text(answer: Answer) -> Text {
+  var runs = List<Run>()
+  for share in answer.shares {
+    run = Run.of(share.piece)
+    if edit runs.last() is some(last)
+        and (last.is_added, last.unit, last.span.end) == (run.is_added, run.unit, run.span.start) {
+      last.span.end = run.span.end
+    } else {
+      runs.push(run)
+    }
+  }
+
+  runs.map(run => run.text()).join("; ")
+}
+
+pub table header(goal: Goal) -> Str {
+  :totals   => "period,hours,count,sum,mean,pieces\n"
+  :extremes => "period,hours,count,sum,mean,low,low_at,high,high_at,pieces\n"
+}
+
+fn extreme_cells(reading: Reading?) -> Text {
+  found = reading else return ","
+  "{millionths(found.value.units)},{utc.text(found.time)}"
+}
+
+// A row of CSV. No cell can hold a comma or a quote.
+pub fn row(answer: Answer, goal: Goal) -> Text {
+  totals = tally.totals_of(answer.shares)
+  var cells: List<Text> = [
+    period_text(answer.period),
+    hours(answer.times.seconds()),
+    "{totals.count}",
+    millionths(totals.sum),
+    totals.mean().map(mean => millionths(mean)) else "",
+  ]
+
+  if goal is :extremes {
+    extremes = tally.extremes_of(answer.shares)
+    cells.extend([extreme_cells(extremes?.low), extreme_cells(extremes?.high)])
+  }
+
+  cells.push(pieces_text(answer))
+  "{cells.join(",")}\n"
+}
