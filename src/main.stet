@@ -2,16 +2,14 @@
 import cli
 import io
 import system
-import time { Date }
-import ./calendar { Calendar }
 import ./month { DamagedHour }
 import ./month_file { DamagedMonth }
 import ./offsets
-import ./query { Grouping, NotCovered, Question }
+import ./options { Deletion, Mistake, Query }
+import ./query { NotCovered }
 import ./readings
 import ./report
 import ./rows { BadLine }
-import ./spans { Span }
 import ./store
 import ./upkeep
 import ./utc
@@ -28,42 +26,6 @@ type Command =
 
 Command is cli.Cli
 
-data Query {
-  offsets: cli.File,  // the offset table, as CSV with the columns from and offset
-  from: Date,         // the first trading day
-  to: Date,           // the last trading day
-  by: Grouping = :day,
-  totals_only: Bool,  // leave out lows and highs, which lets the planner subtract
-} where from <= to, "--from is after --to"
-
-Query is cli.Cli { from as "--from DATE", to as "--to DATE", by as "--by" }
-
-fn Query.question(self) -> Question {
-  // Pieces that give extremes give totals too, so one plan serves for both.
-  Question {
-    from: @from,
-    to: @to,
-    by: @by,
-    calendar: Calendar {},
-    goal: if @totals_only { :totals } else { :extremes },
-  }
-}
-
-data Deletion {
-  from: Text,   // the first time to delete, such as 2026-03-29T06:00:00Z
-  until: Text,  // the first time after those to keep, or the word end
-}
-  where span_between(from, until) is not none,
-    "--from and --until need times such as 2026-03-29T06:00:00Z, in that order"
-
-Deletion is cli.Cli { from as "--from TIME", until as "--until TIME" }
-
-fn span_between(from: Str, until: Str) -> Span? {
-  start = try utc.parse(from)
-  end = if until == "end" { utc.all_time.end } else { try utc.parse(until) }
-  if start < end { Span { start, end } } else { none }
-}
-
 data BadFile { name: Text, bad: BadLine }
 
 fn load(folder: Path, file: cli.FileOrDash) {
@@ -76,13 +38,13 @@ fn load(folder: Path, file: cli.FileOrDash) {
 }
 
 // Nothing is printed until every period has its answer.
-fn answer(folder: Path, options: Query) {
-  input = io.read(options.offsets.path())
+fn answer(folder: Path, asked: Query) {
+  question = asked.question()
+  input = io.read(asked.offsets.path())
   offset_table = offsets.parse(input.utf8_lossy()) catch bad {
-    fail BadFile { name: options.offsets.text(), bad }
+    fail BadFile { name: asked.offsets.text(), bad }
   }
 
-  question = options.question()
   var output: Text = report.header(question.goal)
   store.read(folder, stored => {
     query.each_answer(
@@ -100,11 +62,9 @@ fn run(command: Command) {
   match command {
     :init(folder) => store.create(folder.path())
     :load(folder, file) => load(folder.path(), file)
-    :query(folder, options) => answer(folder.path(), options)
-    :delete(folder, deletion) => {
-      span = span_between(deletion.from, deletion.until) else panic("a Deletion has a span")
-      Console.print("{upkeep.delete(folder.path(), span)} deleted")
-    }
+    :query(folder, asked) => answer(folder.path(), asked)
+    :delete(folder, deletion) =>
+      Console.print("{upkeep.delete(folder.path(), deletion.span())} deleted")
     :repair(folder) => Console.print("{upkeep.repair(folder.path())} repaired")
     :status(folder) => io.write_stdout(upkeep.status(folder.path()))
     :export(folder) => io.with_stdout(add => upkeep.export(folder.path(), add))
@@ -115,6 +75,7 @@ fn main() -> u8 {
   command = cli.read<Command>("rollups") catch e { return cli.report(e) }
   run(command) catch failure {
     message: Text = match failure {
+      Mistake(mistake) => return cli.report(cli.invalid("rollups", mistake.message))
       io.Error(e) => e.unquoted()
       store.Problem(problem) => problem.message
       BadFile(file) => "{file.name}, line {file.bad.line}: {file.bad.reason}"

@@ -189,3 +189,42 @@ test "a question that the offset table can't answer prints nothing" with scenari
       == 2
   })
 }
+
+// The period, hours, count and sum of each row.
+fn totals_of(arguments: Str) -> List<Text> {
+  rows_of("{arguments} --totals-only").map(row => row.split(',').list()[..4].join(","))
+}
+
+test "gas days meet at six on the local clock, across a missing hour" with scenarios {
+  with_store(() => {
+    expect totals_of("--from 2026-03-27 --to 2026-03-29 --day-start 06:00")
+      == ["2026-03-27,24,1,1.5", "2026-03-28,23,2,5", "2026-03-29,24,1,4"]
+    expect totals_of("--from 2026-03-29 --to 2026-04-01 --day-start -01:00 --by month")
+      == ["2026-03-29..2026-03-31,71,2,11", "2026-04-01,24,1,10"]
+  })
+}
+
+test "a month's peak and off-peak hours add up to all of it" with scenarios {
+  with_store(() => {
+    load_hourly("2026-09-29", 35)
+    october = "--from 2026-10-01 --to 2026-10-31 --by month"
+    expect totals_of("{october} --peak 08:00-20:00") == ["2026-10-01..2026-10-31,264,264,264"]
+    expect totals_of("{october} --off-peak 08:00-20:00") == ["2026-10-01..2026-10-31,481,481,481"]
+    expect totals_of("{october} --peak 02:00-03:00 --peak-days sun")
+      == ["2026-10-01..2026-10-31,5,5,5"]
+  })
+}
+
+test "options that make no sense are refused" with scenarios {
+  with_store(() => {
+    wrong = each(
+      "--day-start 6",
+      "--peak 08:00-20:00 --off-peak 08:00-20:00",
+      "--peak-days mon",
+      "--peak 08:00-20:00 --peak-days weekdays",
+      "--by year",
+    )
+    outcome = run_command("query s --offsets berlin.csv --from 2026-03-02 --to 2026-03-02 {wrong}")
+    expect (outcome.exit_code, outcome.stdout) == (2, "")
+  })
+}

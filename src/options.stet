@@ -1,0 +1,104 @@
+// The options of the commands that have any.
+import cli
+import time { Date }
+import ./calendar { Calendar, DayStart, Hours, Peak }
+import ./query { Grouping, Question }
+import ./spans { Span }
+import ./utc
+
+pub data Deletion {
+  from: Text,   // the first time to delete, such as 2026-03-29T06:00:00Z
+  until: Text,  // the first time after that to keep, or the word end
+}
+  where span_between(from, until) is not none,
+    "--from and --until need times such as 2026-03-29T06:00:00Z, in that order"
+
+pub Deletion is cli.Cli { from as "--from TIME", until as "--until TIME" }
+
+pub fn Deletion.span(self) -> Span {
+  span_between(@from, @until) else panic("its `where` tests this")
+}
+
+fn span_between(from: Str, until: Str) -> Span? {
+  start = try utc.parse(from)
+  end = if until == "end" { utc.all_time.end } else { try utc.parse(until) }
+  if start < end { Span { start, end } } else { none }
+}
+
+pub data Query {
+  offsets: cli.File,          // the offset table, as CSV with the columns from and offset
+  from: Date,                 // the first trading day
+  to: Date,                   // the last trading day
+  by: Grouping = :day,        // what each row is for
+  day_start: Text = "00:00",  // when a trading day starts; -01:00 is 23:00 the evening before
+  peak: Text?,                // take only these local hours of the peak days, such as 08:00-20:00
+  off_peak: Text?,            // take all but these local hours of the peak days
+  peak_days: Text?,           // such as mon-sat or sat,sun (default: mon-fri)
+  totals_only: Bool,          // leave out lows and highs, which lets the planner subtract
+}
+
+pub Query is cli.Cli {
+  from as "--from DATE"
+  to as "--to DATE"
+  by as "--by"
+  day_start as "--day-start HH:MM"
+  peak as "--peak HH:MM-HH:MM"
+  off_peak as "--off-peak HH:MM-HH:MM"
+  peak_days as "--peak-days DAYS"
+}
+
+pub table Mistake    | message: LogLine {
+  backwards          | "--from is after --to"
+  bad_day_start      | "--day-start needs a time such as 06:00 or -01:00"
+  bad_window         | "peak hours need two different times, such as 08:00-20:00"
+  bad_days           | "--peak-days needs days such as mon-fri or sat,sun"
+  peak_and_off_peak  | "give --peak or --off-peak, but not both"
+  days_without_hours | "--peak-days needs --peak or --off-peak"
+}
+
+pub fn Query.question(self) -> Question {
+  if @from > @to { fail Mistake.backwards }
+  day_start = utc.parse_signed_time(@day_start) else fail Mistake.bad_day_start
+  hours: Hours = match (@peak, @off_peak) {
+    (some(_), some(_)) => fail Mistake.peak_and_off_peak
+    (some(window), none) => :peak(parse_peak(window, @peak_days))
+    (none, some(window)) => :off_peak(parse_peak(window, @peak_days))
+    (none, none) => if @peak_days is none { :all } else { fail Mistake.days_without_hours }
+  }
+
+  Question {
+    from: @from,
+    to: @to,
+    by: @by,
+    calendar: Calendar { day_start, hours },
+    // Pieces that give extremes give totals too, so one plan serves for both.
+    goal: if @totals_only { :totals } else { :extremes },
+  }
+}
+
+// The whole day is written 00:00-24:00, since 08:00-08:00 could as well mean no time at all.
+fn parse_peak(window: Str, days: Str?) -> Peak {
+  (from_text, some(until_text)) = window.cut('-') else fail Mistake.bad_window
+  from = utc.parse_time_of_day(from_text) else fail Mistake.bad_window
+  weekdays = parse_weekdays(days else "mon-fri") else fail Mistake.bad_days
+  if until_text == "24:00" { return Peak { from, until: 0, weekdays } }
+
+  until = utc.parse_time_of_day(until_text) else fail Mistake.bad_window
+  if from == until { fail Mistake.bad_window }
+  Peak { from, until, weekdays }
+}
+
+type Weekday = mon | tue | wed | thu | fri | sat | sun
+
+// A range may run past Sunday, as sun-thu does.
+fn parse_weekdays(text: Str) -> [Bool; 7]? {
+  var weekdays = [false; 7]
+  for range in text.lower_ascii().split(',') {
+    (first_name, last_name) = range.cut('-')
+    first = Int(try Weekday.from_name(first_name))
+    last = Int(try Weekday.from_name(last_name else first_name))
+    for step in 0..=(last - first).floor_mod(7) { weekdays[(first + step) % 7] = true }
+  }
+
+  weekdays
+}
