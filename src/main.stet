@@ -45,15 +45,13 @@ fn answer(folder: Path, asked: Query) {
     fail BadFile { name: asked.offsets.text(), bad }
   }
 
-  var output: Text = report.header(question.goal)
-  store.read(folder, stored => {
-    query.each_answer(
-      stored,
-      offset_table,
-      question,
-      found => output.add(report.row(found, question.goal)),
+  goal = question.goal
+  var output: Text = if asked.explain { "" } else { report.header(goal) }
+  store.read(folder, stored => query.each_answer(stored, offset_table, question, found => {
+    output.add(
+      if asked.explain { report.explanation(found, goal) } else { report.row(found, goal) }
     )
-  })
+  }))
 
   io.write_stdout(output)
 }

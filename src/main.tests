@@ -228,3 +228,21 @@ test "options that make no sense are refused" with scenarios {
     expect (outcome.exit_code, outcome.stdout) == (2, "")
   })
 }
+
+test "an explanation shows the spans, what was bypassed, and each piece" with scenarios {
+  with_store(() => {
+    _ = output_of("load s later.csv")
+    gas_day = "--from 2026-03-28 --to 2026-03-28 --day-start 06:00"
+    expect output_of("query s --offsets berlin.csv {gas_day} --explain") == """
+      2026-03-28: 23 hours
+        from 2026-03-28T05:00:00Z until 2026-03-29T04:00:00Z
+        bypass hour 2026-03-29T03, which awaits repair
+        bypass day 2026-03-29, which awaits repair
+        bypass month 2026-03, which awaits repair
+        add hour 2026-03-28T05: count 1, sum -2, low -2, high -2
+        add readings 2026-03-29T03:00:00..2026-03-29T03:59:59: count 1, sum 3, low 3, high 3
+        in all: count 2, sum 1, low -2, high 3
+
+      """
+  })
+}

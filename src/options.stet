@@ -35,6 +35,7 @@ pub data Query {
   off_peak: Text?,            // take all but these local hours of the peak days
   peak_days: Text?,           // such as mon-sat or sat,sun (default: mon-fri)
   totals_only: Bool,          // leave out lows and highs, which lets the planner subtract
+  explain: Bool,              // print the exact spans and each piece's figures, in place of CSV
 }
 
 pub Query is cli.Cli {

@@ -4,7 +4,7 @@ import ./calendar { Period }
 import ./planner { Goal, Piece }
 import ./query { Answer }
 import ./spans { Span, day, hour }
-import ./summary { Reading }
+import ./summary { Extremes, Reading, Totals }
 import ./tally
 import ./utc
 
@@ -99,4 +99,33 @@ pub fn row(answer: Answer, goal: Goal) -> Text {
 
   cells.push(pieces_text(answer))
   "{cells.join(",")}\n"
+}
+
+fn figures(totals: Totals, extremes: Extremes?) -> Text {
+  text = "count {totals.count}, sum {millionths(totals.sum)}"
+  found = extremes else return text
+  "{text}, low {millionths(found.low.value.units)}, high {millionths(found.high.value.units)}"
+}
+
+// The working behind a row: its exact spans, the summaries that it bypassed, and each piece.
+pub fn explanation(answer: Answer, goal: Goal) -> Text {
+  var text = "{period_text(answer.period)}: {hours(answer.times.seconds())} hours\n"
+  for span in answer.times.spans {
+    text.add("  from {utc.text(span.start)} until {utc.text(span.end)}\n")
+  }
+
+  for cell in answer.bypassed {
+    text.add("  bypass {units_text(unit_of_cell(cell), cell)}, which awaits repair\n")
+  }
+
+  has_extremes = goal is :extremes
+  for share in answer.shares {
+    totals = share.summary?.totals else Totals {}
+    extremes = if has_extremes { share.summary?.extremes } else { none }
+    text.add("  {Run.of(share.piece).text()}: {figures(totals, extremes)}\n")
+  }
+
+  extremes = if has_extremes { tally.extremes_of(answer.shares) } else { none }
+  text.add("  in all: {figures(tally.totals_of(answer.shares), extremes)}\n")
+  text
 }
