@@ -1,5 +1,7 @@
 // These tests run the real main on a simulated machine.
-import server/scenarios { CommandResult, read_file_bytes, run_command, write_file }
+import server/scenarios {
+  CommandResult, check_all_or_nothing, check_concurrent, read_file_bytes, run_command, write_file,
+}
 
 const first_readings = """
   time,value
@@ -245,4 +247,42 @@ test "an explanation shows the spans, what was bypassed, and each piece" with sc
 
       """
   })
+}
+
+// Every command that writes, and one that reads several months.
+table Use | arguments: Str {
+  init    | "init s"
+  load    | "load s later.csv"
+  delete  | "delete s --from 2026-03-29T00:00:00Z --until 2026-04-01T00:05:00Z"
+  repair  | "repair s"
+  query   | "query s --offsets berlin.csv --from 2026-03-01 --to 2026-05-31 --by month"
+}
+
+const state: List<Text> = ["export s", "status s", Use.query.arguments]
+
+// Gives a repair something to do in two months.
+fn correct_two_months() {
+  _ = output_of("load s -", "time,value\n2026-03-28T05:00:00Z,-3\n2026-04-01T00:00:00Z,11")
+}
+
+test "two commands at once act as if one ran after the other" with scenarios {
+  set_time_limit(120s)
+  (first, second) = (each(Use.all), each(Use.all))
+  with_store(() => {
+    correct_two_months()
+    check_concurrent(first.arguments, second.arguments, reads: state)
+  })
+}
+
+test "whatever fails, a change is made whole or not at all" with scenarios {
+  set_time_limit(120s)
+  change = each(Use.load, Use.delete, Use.repair)
+  with_store(() => {
+    correct_two_months()
+    check_all_or_nothing(change.arguments, reads: state)
+  })
+}
+
+test "whatever fails, a new store is made whole or not at all" with scenarios {
+  with_store(() => check_all_or_nothing("init t", reads: ["status t"]))
 }

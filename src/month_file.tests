@@ -25,6 +25,7 @@ test "only a month's file has such a name" {
 }
 
 test "wherever a file is changed or cut, what's read is right or is refused" {
+  run_as_written()  // It does its own damage, at every byte.
   io.make_folders("s")
   entry = write("s", sample(), 1)
   path: Path = "s/{entry.file_name()}"
