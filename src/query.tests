@@ -1,0 +1,140 @@
+// Compares answers with a model that has no spans, summaries or plans. It looks at the local clock
+// for each reading, and adds the reading to that period.
+import random { Rng }
+import system { FakeDisk }
+import ./calendar { Hours, Peak }
+import ./summary { Extremes, Reading, Totals, Value }
+import ./upkeep
+
+with Fs, Disk, FileInfo, FileControl = FakeDisk.new()
+
+// The readings are from late November 1969 to early February 1970.
+const earliest = -35 * 86_400
+const latest = 35 * 86_400
+
+// Mostly on an hour or a half hour, where boundaries meet.
+fn round_somehow(edit rng: Rng, seconds: Int) -> Int {
+  unit = [3600, 3600, 1800, 1][rng.below(4)]
+  seconds.floor_div(unit) * unit
+}
+
+fn any_time(edit rng: Rng) -> Int {
+  seconds = earliest + rng.below(latest - earliest)
+  round_somehow(edit rng, seconds)
+}
+
+fn any_clock_time(edit rng: Rng) -> Int {
+  seconds = rng.below(86_400)
+  round_somehow(edit rng, seconds)
+}
+
+fn any_signed_time(edit rng: Rng) -> Int { any_clock_time(edit rng) * [1, -1][rng.below(2)] }
+
+fn any_question(edit rng: Rng) -> Question {
+  var weekdays = [false; 7]
+  for edit is_peak in weekdays { is_peak = rng.below(4) > 0 }
+  peak = Peak { from: any_clock_time(edit rng), until: any_clock_time(edit rng), weekdays }
+  hours: [Hours; 4] = [:all, :all, :peak(peak), :off_peak(peak)]
+  Question {
+    from: Date.from_day_number(-rng.below(40)),
+    to: Date.from_day_number(rng.below(40)),
+    by: Grouping.all[rng.below(2)],
+    calendar: Calendar { day_start: any_signed_time(edit rng), hours: hours[rng.below(4)] },
+    goal: Goal.all[rng.below(2)],
+  }
+}
+
+// When each offset starts. The clocks may jump by anything up to two days, either way.
+fn any_clock_changes(edit rng: Rng) -> List<(Int, Int)> {
+  var changes = Map.of_pairs([(earliest * 2, any_signed_time(edit rng))])
+  for _ in 0..rng.below(8) { changes[any_time(edit rng)] = any_signed_time(edit rng) }
+  changes.map((from, offset) => (from, offset)).sorted()
+}
+
+fn table_text(changes: [(Int, Int)]) -> Text {
+  var text = "from,offset\n"
+  for (from, offset) in changes {
+    sign = if offset < 0 { "-" } else { "+" }
+    text.add("{utc.text(from)},{sign}{utc.text(offset.abs())[11..19]}\n")
+  }
+
+  text
+}
+
+// The first day of the period that a reading counts in, if any.
+fn period_of(second: Int, changes: [(Int, Int)], question: Question) -> Date? {
+  (_, offset) = changes.last_where(((from, _)) => from <= second) else panic("before the table")
+  date = time.date(Moment.from_seconds(second + offset - question.calendar.day_start))
+  clock = (second + offset).floor_mod(86_400)
+  is_chosen = match question.calendar.hours {
+    :all => true
+    :peak(peak) => is_peak_time(peak, date, clock)
+    :off_peak(peak) => not is_peak_time(peak, date, clock)
+  }
+
+  if not is_chosen or date < question.from or date > question.to { return none }
+  if question.by is :day { return date }
+  if date.with_day(1) < question.from { question.from } else { date.with_day(1) }
+}
+
+fn is_peak_time(peak: Peak, date: Date, clock: Int) -> Bool {
+  if not peak.weekdays[date.weekday() - 1] { return false }
+  if peak.from < peak.until { return peak.from <= clock < peak.until }
+  not (peak.until <= clock < peak.from)
+}
+
+fn check_question(model: Map<Int, Value>, changes: [(Int, Int)], question: Question) {
+  var expected = Map<Date, List<Reading>>()
+  for at, value in model {
+    period = period_of(at, changes, question) else continue
+    expected.get_or_insert(period, []).push(Reading { time: at, value })
+  }
+
+  offset_table = offsets.parse(table_text(changes))
+  store.read("s", stored => each_answer(stored, offset_table, question, answer => {
+    readings = expected.swap_remove(Date.from_day_number(answer.period.first)) else []
+    expect tally.totals_of(answer.shares)
+      == Totals { count: readings.size, sum: readings.sum(reading => reading.value.units) }
+    if question.goal is :extremes {
+      extremes = tally.extremes_of(answer.shares)
+      expect extremes?.low == readings.min_by(reading => (reading.value, reading.time))
+      expect extremes?.high == readings.min_by(reading => (-reading.value, reading.time))
+    }
+  }))
+
+  expect expected.is_empty()
+}
+
+fn put_some(edit rng: Rng, edit model: Map<Int, Value>, count: Int) {
+  var batch = Map<Int, Value>()
+  for _ in 0..count {
+    batch[any_time(edit rng)] = Value.units(rng.below(200) - 100)
+  }
+
+  for at, value in batch { model[at] = value }
+  _ = upkeep.put("s", batch.map((at, value) => Reading { time: at, value }).sorted_by(r => r.time))
+}
+
+test "answers match the readings, through corrections, deletions and repairs" {
+  run_as_written()
+  set_time_limit(120s)
+  var rng = random.new(each(0..60)), model = Map<Int, Value>()
+  store.create("s")
+  put_some(edit rng, edit model, [30, 4000, 4000][rng.below(3)])
+  for _ in 0..6 {
+    for _ in 0..3 {
+      check_question(model, any_clock_changes(edit rng), any_question(edit rng))
+    }
+
+    match rng.below(3) {
+      0 => put_some(edit rng, edit model, [3, 100][rng.below(2)])
+      1 => {
+        start = any_time(edit rng)
+        end = start + 1 + rng.below([5000, 200_000, 4_000_000][rng.below(3)])
+        _ = upkeep.delete("s", Span { start, end })
+        model.retain((at, _) => at < start or at >= end)
+      }
+      else => _ = upkeep.repair("s")
+    }
+  }
+}
