@@ -28,6 +28,8 @@ Command is cli.Cli
 
 data BadFile { name: Text, bad: BadLine }
 
+fn print(text: Str) { io.with_stdout(add => add(text)) }
+
 fn load(folder: Path, file: cli.FileOrDash) {
   input = io.reader_or_stdin(file.path()).read_all()
   batch = readings.parse(input.utf8_lossy()) catch bad { fail BadFile { name: file.text(), bad } }
@@ -53,7 +55,7 @@ fn answer(folder: Path, asked: Query) {
     )
   }))
 
-  io.write_stdout(output)
+  print(output)
 }
 
 fn run(command: Command) {
@@ -64,7 +66,7 @@ fn run(command: Command) {
     :delete(folder, deletion) =>
       Console.print("{upkeep.delete(folder.path(), deletion.span())} deleted")
     :repair(folder) => Console.print("{upkeep.repair(folder.path())} repaired")
-    :status(folder) => io.write_stdout(upkeep.status(folder.path()))
+    :status(folder) => print(upkeep.status(folder.path()))
     :export(folder) => io.with_stdout(add => upkeep.export(folder.path(), add))
   }
 }

@@ -1,6 +1,7 @@
 // These tests run the real main on a simulated machine.
 import server/scenarios {
-  CommandResult, check_all_or_nothing, check_concurrent, read_file_bytes, run_command, write_file,
+  CommandResult, check_all_or_nothing, check_concurrent, read_file_bytes, run_command,
+  start_command, write_file,
 }
 
 const first_readings = """
@@ -285,4 +286,12 @@ test "whatever fails, a change is made whole or not at all" with scenarios {
 
 test "whatever fails, a new store is made whole or not at all" with scenarios {
   with_store(() => check_all_or_nothing("init t", reads: ["status t"]))
+}
+
+test "a reader that goes away ends the tool quietly" with scenarios {
+  with_store(() => {
+    process = start_command(each(state))
+    process.close_output()
+    expect process.wait_for_exit(1m) == 141
+  })
 }
