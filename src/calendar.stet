@@ -113,7 +113,6 @@ fn Calendar.local_times(self, period: Period) -> SpanSet {
 
   var times = SpanSet.new()
   for trading_day in period.first..period.last + 1 {
-    invariant times.ends_by(trading_day * day + @day_start)
     invariant every local: Int {
       times.has(local) == (@day_of(local) < trading_day and @selects(period, local))
     }

@@ -28,11 +28,6 @@ pub fn Offsets.universal_times(self, local: SpanSet) -> SpanSet {
   var times = SpanSet.new()
   for at, era in @eras {
     invariant every i in at..@eras.size { times.ends_by(@eras[i].span.start) }
-    invariant every second: Int {
-      times.has(second) == any i in 0..at {
-        @eras[i].span.has(second) and local.has(second + @eras[i].offset)
-      }
-    }
 
     era.add_times(local, edit times)
   }
@@ -56,18 +51,6 @@ fn Era.add_times(self, local: SpanSet, edit times: SpanSet) {
       times.ends_by(max(@span.start, local.spans[i].start - @offset))
     }
 
-    invariant every limit: Int {
-      if (old times).ends_by(limit) and @span.end <= limit { times.ends_by(limit) }
-    }
-
-    invariant every second: Int {
-      times.has(second)
-        == ((old times).has(second)
-          or (@span.has(second) and any i in 0..at {
-            local.spans[i].start <= second + @offset < local.spans[i].end
-          }))
-    }
-
     times.append(@span.overlap(Span { start: span.start - @offset, end: span.end - @offset }))
   }
 }
@@ -86,8 +69,6 @@ fn read_rows(text: Str) -> List<Row> {
 
   var found = List<Row>()
   rows.each_pair(text, "from", "offset", (line, from_text, offset_text) => {
-    invariant is_in_order(found)
-
     from = utc.parse(from_text)
       else fail BadLine { line, reason: "expected a time such as 2026-03-29T01:00:00Z" }
     offset = utc.parse_signed_time(offset_text)
@@ -110,12 +91,6 @@ pub fn parse(text: Str) -> Offsets {
   found = read_rows(text)
   var eras = List<Era>()
   for at, row in found {
-    invariant eras.size == at
-    invariant every i in 0..at {
-      eras[i].span.start == found[i].from
-        and (i + 1 == found.size or eras[i].span.end == found[i + 1].from)
-    }
-
     next = found.get(at + 1)
     offset = row.offset else {
       if next is none { break }

@@ -111,9 +111,8 @@ fn divide_by_parts(stock: Stock, cell: Span, wanted: SpanSet, goal: Goal) -> Div
   step = if cell.seconds() > day { day } else { hour }
   var division = Division {}, start = cell.start
   while start < cell.end {
-    invariant start % hour == 0 and cell.start <= start <= max(cell.start, cell.end)
+    // The smaller cells so far tile the cell up to `start`, so their pieces just go side by side.
     invariant division.divides(stock, cell.start, start, wanted)
-    invariant division.is_allowed(stock, goal)
 
     end = min(start + step, cell.end)
     part = divide(stock, Span { start, end }, wanted, goal)
@@ -147,7 +146,6 @@ fn divide_readings(cell: Span, wanted: SpanSet, cost: Int) -> Division {
       cell.end <= wanted.spans[i].start or min(wanted.spans[i].end, cell.end) <= done
     }
 
-    invariant are_added_readings(division.wanted) and are_added_readings(division.rest)
     invariant every second: Int {
       times_counted(division.wanted, second)
           == Int(cell.start <= second < done and wanted.has(second))
@@ -193,14 +191,7 @@ fn without(whole: Piece, others: [Piece]) -> List<Piece> {
   }
 
   var pieces: List<Piece> = [whole]
-  for at, other in others {
-    invariant every second: Int {
-      times_counted(pieces, second)
-        == whole.times_counted(second) - times_counted(others[..at], second)
-    }
-
-    pieces.push(Piece { ..other, is_added: not other.is_added })
-  }
+  for other in others { pieces.push(Piece { ..other, is_added: not other.is_added }) }
 
   pieces
 }

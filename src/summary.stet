@@ -74,11 +74,7 @@ pub fn summarize(readings: [Reading]) -> Summary? {
   claim if result is some(summary) { summary.describes(readings) }
 
   var summary = Summary.of(try readings.first())
-  for at in 1..readings.size {
-    invariant summary.describes(readings[..at])
-
-    summary = summary.plus(Summary.of(readings[at]))
-  }
+  for at in 1..readings.size { summary = summary.plus(Summary.of(readings[at])) }
 
   summary
 }

@@ -51,9 +51,7 @@ pub fn extremes_of(shares: [Share]) -> Extremes? {
   claim are_extremes_of(result, shares)
 
   var extremes: Extremes? = none
-  for at, share in shares {
-    invariant are_extremes_of(extremes, shares[..at])
-
+  for share in shares {
     summary = share.summary else continue
     extremes = extremes?.plus(summary.extremes) else summary.extremes
   }

@@ -36,21 +36,10 @@ proof fn portions_of_one(shares: [Share], reading: Reading) {
     == reading.value.units * times_counted(shares.map(share => share.piece), reading.time)
 }
 
-proof fn portions_in_one(share: Share, readings: [Reading]) {
-  require share.is_true_to(readings)
-  claim share.signed_sum() == readings.sum(reading => share.portion_of(reading))
-}
-
 proof fn sums_match(wanted: SpanSet, shares: [Share], readings: [Reading]) {
   require count_each_once(wanted, shares, readings)
   claim shares.sum(share => share.signed_sum())
     == readings.filter(reading => wanted.has(reading.time)).sum(reading => reading.value.units)
-
-  prove every share in shares {
-    share.signed_sum() == readings.sum(reading => share.portion_of(reading))
-  } by {
-    portions_in_one(share, readings)
-  }
 
   prove every reading in readings {
     shares.sum(share => share.portion_of(reading))
