@@ -168,7 +168,7 @@ fn add_readings(edit pieces: List<Piece>, span: Span, cost: Int) {
   if not span.is_empty() { pieces.push(Piece { source: :readings, span, cost }) }
 }
 
-pub fn cost_of(pieces: [Piece]) -> Int { pieces.sum(piece => piece.cost) }
+fn cost_of(pieces: [Piece]) -> Int { pieces.sum(piece => piece.cost) }
 
 // Chooses between `direct` and the whole less `others`.
 fn cheaper(direct: [Piece], whole: Piece, others: [Piece], goal: Goal) -> List<Piece> {
