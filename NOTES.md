@@ -12,3 +12,17 @@
 4. A summary that awaits repair is never used.
 5. A change is saved whole or not at all, and once it's acknowledged, no crash or other command loses it.
 6. A damaged file, or an offset table that doesn't reach my dates, never gives me a wrong number.
+
+## Other rules
+- A trading day is named for the date on which it starts, or for the next if `--day-start` is negative. Its weekday is that date's, even for its hours after midnight. A trading month is the trading days with that month's dates.
+- With `--by month`, a month is cut short where `--from` or `--to` falls inside it, and its row names the days that it covers.
+- A period with no readings has a count and a sum of 0, and no mean, low or high. A date that a country skipped has 0 hours.
+- A mean is of the readings, not weighted by time. It and `hours` are rounded to six places, with halves to even.
+- If several readings tie for the low or the high, the earliest is given.
+- A reading from before an offset table's start, or after its end, is in no period.
+- A summary costs 1, and reading from an hour's own readings costs 1 plus their number. An hour with no readings needs no piece, so a piece may reach outside its period over such hours.
+- A load is refused whole if any line is bad, or if it gives two values for one time. A line that repeats another counts once. A blank value, a fraction of a second and a leap second are bad. Other columns are ignored.
+- A query that fails prints no rows. An export that fails may have printed some.
+- Damaged readings stop any command that needs them, including a repair, until their whole hour or month is deleted. A damaged catalog stops every command, and has to come from a backup of the folder.
+- A change waits for other changes, and for commands that are reading, such as an export into a pager.
+- `init` leaves an existing store as it is, and refuses any other folder that isn't empty.
