@@ -56,7 +56,7 @@ These hold for every call that returns.
 - A plan for a stored month counts each wanted second once and no other, in every hour that has readings. It subtracts nothing for a low or a high, and uses only summaries that it's told are ready. (src/planner.stet)
 - If each piece of that plan holds what its readings come to, then the count, sum, low and high are those of the wanted readings. (src/tally.stet)
 - A summary that's made from readings, or from two right summaries, is right. (src/summary.stet)
-- Stored bytes that don't match their checksum are never decoded. (src/chunk.stet)
+- The function that decodes stored bytes refuses any that don't match their checksum. That every read goes through it is only tested. (src/chunk.stet)
 
 ## What's only tested
 - That stored summaries stay right, or else await repair, through loads, corrections and deletions. So are listing a query's periods, reading the pieces, joining the months of a period, and the mean. Whole answers are compared with a model that looks at each reading, under random offset tables, and on a million readings through the built program.
