@@ -3,6 +3,7 @@
 import random { Rng }
 import system { FakeDisk }
 import ./calendar { Hours, Peak }
+import ./report
 import ./summary { Extremes, Reading, Totals, Value }
 import ./upkeep
 
@@ -83,6 +84,86 @@ fn is_peak_time(peak: Peak, date: Date, clock: Int) -> Bool {
   not (peak.until <= clock < peak.from)
 }
 
+// The readings in a printed piece, such as "add hour 1970-01-01T22..1970-01-01T23", and its sign.
+fn read_piece(text: Str, stored: [Reading]) -> (Int, [Reading]) {
+  [verb, unit, range] = text.split(' ').list() else panic("not a piece: {text}")
+  (first, last) = range.cut_text("..")
+  final = last else first
+  width = match unit {
+    "month" => 7
+    "day" => 10
+    "hour" => 13
+    else => 19
+  }
+
+  expect (first.size, final.size) == (width, width)
+
+  from = utc.parse(first + "0000-00-01T00:00:00Z"[width..]) else panic("not a time: {text}")
+  through = "{final}{"0000-00-31T23:59:59Z"[width..]}"
+  start = stored.partition_point(reading => reading.time < from)
+  end = stored.partition_point(reading => utc.text(reading.time) <= through)
+  expect verb == "add" or verb == "subtract"
+  (if verb == "add" { 1 } else { -1 }, stored[start..end])
+}
+
+fn lowest(readings: [Reading]) -> Reading? { readings.min_by(r => (r.value, r.time)) }
+
+fn highest(readings: [Reading]) -> Reading? { readings.min_by(r => (-r.value, r.time)) }
+
+fn shown(value: Value) -> Text { value.text().without_trailing_zeros() }
+
+// A row's figures are those of its readings, and so is what its printed pieces come to.
+fn check_row(row: Str, goal: Goal, readings: [Reading], stored: [Reading]) {
+  cells = row.trim().split(',').list()
+  sum = readings.sum(reading => reading.value.units)
+  mean = sum.mul_div(1, readings.size, :half_even).map(units => shown(Value.units(units))) else ""
+  var expected: List<Text> = ["{readings.size}", shown(Value.units(sum)), mean]
+  if goal is :extremes {
+    for extreme in [lowest(readings), highest(readings)] {
+      expected.push(extreme.map(found => "{shown(found.value)},{utc.text(found.time)}") else ",")
+    }
+  }
+
+  expect cells[2..cells.size - 1].join(",") == expected.join(",")
+
+  var times_counted = Map<Int, Int>()
+  for piece in cells[cells.size - 1].split_text("; ") {
+    if piece.is_empty() { continue }
+    (sign, inside) = read_piece(piece, stored)
+    expect sign == 1 or goal is :totals
+    for reading in inside { times_counted.get_or_insert(reading.time, 0) += sign }
+  }
+
+  times_counted.retain((_, times) => times != 0)
+  expect times_counted == Map.of(readings, reading => (reading.time, 1))
+}
+
+fn figures_of(readings: [Reading], goal: Goal) -> Text {
+  totals = "count {readings.size}, sum {shown(readings.sum(reading => reading.value))}"
+  (:extremes, some(low), some(high)) =
+    (goal, lowest(readings), highest(readings)) else return totals
+  "{totals}, low {shown(low.value)}, high {shown(high.value)}"
+}
+
+// Each piece that's explained has the figures of its own readings, and the last line has the row's.
+fn check_explanation(text: Str, goal: Goal, readings: [Reading], stored: [Reading]) {
+  var count = 0
+  for line in text.lines() {
+    if not line.starts_with("  add ") and not line.starts_with("  subtract ") { continue }
+    (piece, figures) = line.trim().cut_text(": ")
+    (sign, inside) = read_piece(piece, stored)
+    expect figures == figures_of(inside, goal)
+    count += sign * inside.size
+  }
+
+  expect count == readings.size
+  expect text.ends_with("  in all: {figures_of(readings, goal)}\n")
+}
+
+fn in_order(model: Map<Int, Value>) -> List<Reading> {
+  model.map((at, value) => Reading { time: at, value }).sorted_by(reading => reading.time)
+}
+
 fn check_question(model: Map<Int, Value>, changes: [(Int, Int)], question: Question) {
   var expected = Map<Date, List<Reading>>()
   for at, value in model {
@@ -91,15 +172,19 @@ fn check_question(model: Map<Int, Value>, changes: [(Int, Int)], question: Quest
   }
 
   offset_table = offsets.parse(table_text(changes))
+  all = in_order(model)
   store.read("s", stored => each_answer(stored, offset_table, question, answer => {
     readings = expected.swap_remove(Date.from_day_number(answer.period.first)) else []
     expect tally.totals_of(answer.shares)
       == Totals { count: readings.size, sum: readings.sum(reading => reading.value.units) }
     if question.goal is :extremes {
       extremes = tally.extremes_of(answer.shares)
-      expect extremes?.low == readings.min_by(reading => (reading.value, reading.time))
-      expect extremes?.high == readings.min_by(reading => (-reading.value, reading.time))
+      expect extremes?.low == lowest(readings)
+      expect extremes?.high == highest(readings)
     }
+
+    check_row(report.row(answer, question.goal), question.goal, readings, all)
+    check_explanation(report.explanation(answer, question.goal), question.goal, readings, all)
   }))
 
   expect expected.is_empty()
@@ -112,7 +197,7 @@ fn put_some(edit rng: Rng, edit model: Map<Int, Value>, count: Int) {
   }
 
   for at, value in batch { model[at] = value }
-  _ = upkeep.put("s", batch.map((at, value) => Reading { time: at, value }).sorted_by(r => r.time))
+  _ = upkeep.put("s", in_order(batch))
 }
 
 test "answers match the readings, through corrections, deletions and repairs" {

@@ -5,7 +5,7 @@ import ./planner { Goal, Piece }
 import ./query { Answer }
 import ./spans { Span, day, hour }
 import ./summary { Extremes, Reading, Totals }
-import ./tally
+import ./tally { Share }
 import ./utc
 
 fn millionths(units: i128) -> Text {
@@ -56,9 +56,28 @@ fn Run.text(self) -> Text {
   "{verb} {units_text(@unit, @span)}"
 }
 
-fn pieces_text(answer: Answer) -> Text {
+spec fn Run.times_counted(self, second: Int) -> Int {
+  if not @span.has(second) { 0 } else if @is_added { 1 } else { -1 }
+}
+
+fn runs_of(shares: [Share]) -> List<Run> {
+  // The runs that are printed count each second just as the pieces did.
+  claim if every share in shares { not share.piece.span.is_empty() } {
+    every second: Int {
+      result.sum(run => run.times_counted(second))
+        == shares.sum(share => share.piece.times_counted(second))
+    }
+  }
+
   var runs = List<Run>()
-  for share in answer.shares {
+  for at, share in shares {
+    invariant if every each in shares { not each.piece.span.is_empty() } {
+      (every run in runs { not run.span.is_empty() }) and every second: Int {
+        runs.sum(run => run.times_counted(second))
+          == shares[..at].sum(each => each.piece.times_counted(second))
+      }
+    }
+
     run = Run.of(share.piece)
     if edit runs.last() is some(last)
         and (last.is_added, last.unit, last.span.end) == (run.is_added, run.unit, run.span.start) {
@@ -68,8 +87,10 @@ fn pieces_text(answer: Answer) -> Text {
     }
   }
 
-  runs.map(run => run.text()).join("; ")
+  runs
 }
+
+fn pieces_text(answer: Answer) -> Text { runs_of(answer.shares).map(run => run.text()).join("; ") }
 
 pub table header(goal: Goal) -> Str {
   :totals   => "period,hours,count,sum,mean,pieces\n"
