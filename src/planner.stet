@@ -30,11 +30,24 @@ pub spec fn times_counted(pieces: [Piece], second: Int) -> Int {
   pieces.sum(piece => piece.times_counted(second))
 }
 
-spec fn are_allowed(pieces: [Piece], stock: Stock, goal: Goal) -> Bool {
-  every piece in pieces {
-    (piece.is_added or goal is :totals)
-      and (piece.source is :readings or stock.ready.has(piece.span))
+// Whether a piece can be had for its cost. A summary costs 1. Readings come from a single hour, and
+// cost 1 plus the number that the hour has.
+pub spec fn Stock.offers(self, piece: Piece) -> Bool {
+  start = piece.span.start - piece.span.start.floor_mod(hour)
+  match piece.source {
+    :summary => @ready.has(piece.span) and piece.cost == 1
+    :readings => piece.span.end <= start + hour
+      and @counts.get(start) is some(count)
+      and piece.cost == 1 + count
   }
+}
+
+pub spec fn are_inside(pieces: [Piece], start: Int, end: Int) -> Bool {
+  every piece in pieces { start <= piece.span.start < piece.span.end <= end }
+}
+
+spec fn are_allowed(pieces: [Piece], stock: Stock, goal: Goal) -> Bool {
+  every piece in pieces { (piece.is_added or goal is :totals) and stock.offers(piece) }
 }
 
 pub fn plan(stock: Stock, wanted: SpanSet, goal: Goal) -> List<Piece> {
@@ -58,6 +71,10 @@ pub fn plan(stock: Stock, wanted: SpanSet, goal: Goal) -> List<Piece> {
     if piece.source is :summary { stock.ready.has(piece.span) }
   }
 
+  // Each piece is costed by the rule, and none reaches into another month.
+  claim every piece in result { stock.offers(piece) }
+  claim if not stock.month.is_empty() { are_inside(result, stock.month.start, stock.month.end) }
+
   divide(stock, stock.month, wanted, goal).wanted
 }
 
@@ -77,10 +94,15 @@ spec fn Division.is_allowed(self, stock: Stock, goal: Goal) -> Bool {
   are_allowed(@wanted, stock, goal) and are_allowed(@rest, stock, goal)
 }
 
+spec fn Division.is_inside(self, start: Int, end: Int) -> Bool {
+  are_inside(@wanted, start, end) and are_inside(@rest, start, end)
+}
+
 fn divide(stock: Stock, cell: Span, wanted: SpanSet, goal: Goal) -> Division {
   proved require cell.start % hour == 0 and cell.end % hour == 0
   claim result.divides(stock, cell.start, cell.end, wanted)
   claim result.is_allowed(stock, goal)
+  claim if not cell.is_empty() { result.is_inside(cell.start, cell.end) }
 
   if not stock.ready.has(cell) { return divide_by_parts(stock, cell, wanted, goal) }
 
@@ -100,6 +122,7 @@ fn divide_by_parts(stock: Stock, cell: Span, wanted: SpanSet, goal: Goal) -> Div
   proved require cell.start % hour == 0 and cell.end % hour == 0
   claim result.divides(stock, cell.start, cell.end, wanted)
   claim result.is_allowed(stock, goal)
+  claim if not cell.is_empty() { result.is_inside(cell.start, cell.end) }
 
   if cell.seconds() == hour {
     count = stock.counts.get(cell.start) else return Division {}
@@ -124,8 +147,10 @@ fn divide_by_parts(stock: Stock, cell: Span, wanted: SpanSet, goal: Goal) -> Div
   division
 }
 
-spec fn are_added_readings(pieces: [Piece]) -> Bool {
-  every piece in pieces { piece.is_added and piece.source is :readings }
+spec fn are_added_readings(pieces: [Piece], cost: Int) -> Bool {
+  every piece in pieces {
+    piece.is_added and piece.source is :readings and piece.cost == cost
+  }
 }
 
 fn divide_readings(cell: Span, wanted: SpanSet, cost: Int) -> Division {
@@ -136,7 +161,8 @@ fn divide_readings(cell: Span, wanted: SpanSet, cost: Int) -> Division {
         == Int(cell.start <= second < cell.end and not wanted.has(second))
   }
 
-  claim are_added_readings(result.wanted) and are_added_readings(result.rest)
+  claim are_added_readings(result.wanted, cost) and are_added_readings(result.rest, cost)
+  claim result.is_inside(cell.start, cell.end)
 
   var division = Division {}, done = cell.start
   for at, span in wanted.spans {
@@ -187,7 +213,7 @@ fn without(whole: Piece, others: [Piece]) -> List<Piece> {
 
   claim every piece in result {
     piece == whole
-      or any other in others { piece.source == other.source and piece.span == other.span }
+      or any other in others { piece == Piece { ..other, is_added: not other.is_added } }
   }
 
   var pieces: List<Piece> = [whole]
