@@ -1,16 +1,41 @@
 // Offset tables, which say how far a local clock is ahead of universal time.
 import ./rows { BadLine }
-import ./spans { Span, SpanSet }
+import ./spans { Span, SpanSet, day }
 import ./utc
 
+// In seconds.
+pub type Offset = Int where -day < it < day
+
 // A span of universal time during which the clocks don't change.
-pub data Era { span: Span, offset: Int }
+pub data Era { span: Span, offset: Offset }
 
 pub type Offsets { pub readonly eras: List<Era> }
   claim @eras.size > 0
   claim every j in 0..@eras.size {
     every i in 0..j { @eras[i].span.end <= @eras[j].span.start }
   }
+  // Each era starts just as the one before it ends.
+  claim every i in 1..@eras.size { @eras[i - 1].span.end == @eras[i].span.start }
+
+// The universal times from the table's start to its end.
+pub fn Offsets.range(self) -> Span {
+  Span { start: @eras[0].span.start, end: @eras[@eras.size - 1].span.end }
+}
+
+// The local clock shows one time at each second of the table, so no reading falls between two eras.
+pub proof fn each_second_has_one_era(offsets: Offsets, second: Int) {
+  require offsets.range().has(second)
+  claim any era in offsets.eras { era.span.has(second) }
+  claim every j in 0..offsets.eras.size {
+    every i in 0..j {
+      not (offsets.eras[i].span.has(second) and offsets.eras[j].span.has(second))
+    }
+  }
+
+  prove every i in 0..offsets.eras.size {
+    offsets.eras[i].span.end <= second or any era in offsets.eras { era.span.has(second) }
+  }
+}
 
 // The local times from the table's start to its end.
 pub fn Offsets.local_range(self) -> Span {
@@ -56,7 +81,7 @@ fn Era.add_times(self, local: SpanSet, edit times: SpanSet) {
 }
 
 // A row's offset holds until the next row. A row with none ends the table.
-data Row { line: Int, from: Int, offset: Int? }
+data Row { line: Int, from: Int, offset: Offset? }
 
 spec fn is_in_order(found: [Row]) -> Bool {
   every j in 0..found.size {
@@ -87,8 +112,27 @@ fn read_rows(text: Str) -> List<Row> {
 }
 
 // Reads CSV with the columns `from` and `offset`.
-pub fn parse(text: Str) -> Offsets {
-  found = read_rows(text)
+pub fn parse(text: Str) -> Offsets { offsets_of(read_rows(text)) }
+
+fn offsets_of(found: [Row]) -> Offsets {
+  proved require is_in_order(found)
+
+  // Rows are refused only if they give no offset, or go on after their end.
+  claim succeeds
+    == ((any row in found { row.offset is not none })
+      and every i in 1..found.size { found[i - 1].offset is not none })
+
+  // Each row with an offset is an era, which lasts until the next row.
+  claim if succeeds {
+    result.eras.size == found.size - Int(found[found.size - 1].offset is none)
+      and every i, era in result.eras {
+        era.span.start == found[i].from
+          and found[i].offset == era.offset
+          and era.span.end
+            == if i + 1 < found.size { found[i + 1].from } else { utc.all_time.end - 1 }
+      }
+  }
+
   var eras = List<Era>()
   for at, row in found {
     next = found.get(at + 1)

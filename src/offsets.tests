@@ -42,3 +42,8 @@ test "a table needs a header and an offset" {
   text = each("", "from,offset", "from,offset\n1970-01-01T00:00:00Z,end", "time,offset\n")
   expect parse(text) fails BadLine { line: 1, .. }
 }
+
+test "a table may run from the first second that can be written to the last" {
+  text = "from,offset\n0000-01-01T00:00:00Z,-23:59:59\n9999-12-31T23:59:59Z,{each("end", "+01:00")}"
+  expect parse(text).range() == Span { start: utc.all_time.start, end: utc.all_time.end - 1 }
+}

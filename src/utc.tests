@@ -23,3 +23,7 @@ test "the hour, the day and the month of a time before 1970" {
   expect day_at(-1) == Span { start: -day, end: 0 }
   expect month_span(month_at(-1)) == Span { start: -31 * day, end: 0 }
 }
+
+test "an offset can't take a time outside the years that can be written" {
+  expect parse(each("0000-01-01T00:00:00+00:01", "9999-12-31T23:59:59-00:01")) is none
+}
