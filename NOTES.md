@@ -1,6 +1,7 @@
 # Notes
 
 ## Open questions
+- **Should a period right at an end of the offset table be refused?** Rule 6 can't be kept there by the table alone. If the clocks go back just where it starts or ends, the period has time outside it, and its row is short of that. Refusing would be sure, but would turn down the first and last days of a table that covers exactly the dates that are asked for. So here the row is printed, with a warning, and the exit code is 0.
 - **Which day has a repeated hour, if the day starts inside it?** SPEC.md doesn't say. Here a reading belongs to the day that the local clock showed when it was taken. So if days start at 02:30 and the clocks go back from 03:00 to 02:00, both runs of 02:00 to 02:30 are in the old day, and both runs of 02:30 to 03:00 are in the new one. A contract might instead start the day once, at the first 02:30. Days that start at 00:00 or 06:00 in Europe are the same either way.
 - **What puts a summary in need of repair?** Here it's a corrected or deleted reading, since a high or a low can't be taken back, or damage on disk. New readings, however late, go straight into their summaries.
 - **Do peak hours leave out public holidays?** Here they don't. They go by the weekday alone.
@@ -20,6 +21,7 @@
 - A mean is of the readings, not weighted by time. It and `hours` are rounded to six places, with halves to even.
 - If several readings tie for the low or the high, the earliest is given.
 - A reading from before an offset table's start, or after its end, is in no period.
+- A period is warned of as near an end of the table if its local times, read as universal ones, come within 24 hours of the table's start or end. No offset can reach further.
 - A summary costs 1, and reading from an hour's own readings costs 1 plus their number. An hour with no readings needs no piece, so a piece may reach outside its period over such hours.
 - A load is refused whole if any line is bad, or if it gives two values for one time. A line that repeats another counts once. A blank value, a fraction of a second and a leap second are bad. Other columns are ignored.
 - A query that fails prints no rows. An export that fails may have printed some.

@@ -48,6 +48,8 @@ It exits with 1 if a command fails, and with 2 if the command line is wrong.
 
 **An offset table** has the columns `from` and `offset`, as in [samples/berlin.csv](samples/berlin.csv). Each offset holds until the next row. A last row with the offset `end` says where the table stops, and without one the last offset goes on. A period that reaches outside the table is refused.
 
+**Let the table run two days past your dates, at both ends.** It can't tell what the clocks do outside it, so if they go back just where it starts or ends, a period that it seems to cover is short of the repeated time. Santiago's 2026-04-04 has 25 hours, but 24 by a table that ends at `2026-04-05T03:00:00Z`. A query answers for a period that's so near an end, with a warning on standard error.
+
 Periods are local dates. Every other time that's printed is universal, and `a..b` includes both ends.
 
 ## What's proved

@@ -3,7 +3,7 @@
 // What the local clock shows at a second decides which trading day it's in, and whether it's a peak
 // time. So a repeated hour is taken twice and a missing one never, with no special case for either.
 import time { DayNumber }
-import ./offsets { Offsets }
+import ./offsets { Offset, Offsets }
 import ./spans { Span, SpanSet, day }
 
 // In seconds after midnight. It's negative if a day starts on the evening before its date.
@@ -136,6 +136,41 @@ pub fn Calendar.spans(self, offsets: Offsets, period: Period) -> SpanSet? {
 
   if not offsets.local_range().contains(@local_span(period)) { return none }
   offsets.universal_times(@local_times(period))
+}
+
+// A table can't tell what the clocks do outside it. If they go back just where it starts or ends, a
+// period that it seems to cover can have more hours out there.
+pub fn Calendar.is_near_an_end(self, offsets: Offsets, period: Period) -> Bool {
+  // Otherwise no offset at all could bring a second from outside the table into the period.
+  claim if not result {
+    every second: Int {
+      every offset: Offset {
+        offsets.range().has(second) or not @selects(period, second + offset)
+      }
+    }
+  }
+
+  known = offsets.range()
+  not Span { start: known.start + day, end: known.end - day }.contains(@local_span(period))
+}
+
+// Even near an end of the table, a period that's answered can only miss a second if the clocks go
+// back: from a larger offset before the table, or to a smaller one after it.
+pub proof fn only_going_back_hides_time(
+  calendar: Calendar,
+  offsets: Offsets,
+  period: Period,
+  second: Int,
+  offset: Offset,
+) {
+  require not offsets.range().has(second), calendar.selects(period, second + offset)
+  claim if calendar.spans(offsets, period) is not none {
+    if second < offsets.range().start {
+      offset > offsets.eras[0].offset
+    } else {
+      offset < offsets.eras[offsets.eras.size - 1].offset
+    }
+  }
 }
 
 // No time is lost or counted twice where two periods meet, whatever the clocks do there.

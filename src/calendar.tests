@@ -80,3 +80,11 @@ test "a day that's partly outside the table has no answer" {
   expect shown(Calendar {}, each("2025-10-26", "2027-03-28")) == "not covered"
   expect shown(Calendar {}, each("2025-10-27", "2027-03-27")) != "not covered"
 }
+
+test "a day is near an end of the table if any offset could reach it from outside" {
+  table_of_2026 =
+    offsets.parse("from,offset\n2026-01-01T00:00:00Z,+00:00\n2027-01-01T00:00:00Z,end")
+  expect Calendar {}.is_near_an_end(table_of_2026, days("2026-01-01", "2026-06-30"))
+  expect Calendar {}.is_near_an_end(table_of_2026, days("2026-07-01", "2026-12-31"))
+  expect not Calendar {}.is_near_an_end(table_of_2026, days("2026-01-02", "2026-12-30"))
+}

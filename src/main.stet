@@ -2,6 +2,7 @@
 import cli
 import io
 import system
+import ./calendar { Period }
 import ./month { DamagedHour }
 import ./month_file { DamagedMonth }
 import ./offsets
@@ -49,11 +50,20 @@ fn answer(folder: Path, asked: Query) {
 
   goal = question.goal
   var output: Text = if asked.explain { "" } else { report.header(goal) }
+  var doubtful = List<Period>()
   store.read(folder, stored => query.each_answer(stored, offset_table, question, found => {
+    if question.calendar.is_near_an_end(offset_table, found.period) { doubtful.push(found.period) }
     output.add(
       if asked.explain { report.explanation(found, goal) } else { report.row(found, goal) }
     )
   }))
+
+  for period in doubtful {
+    io.print_error(
+      "rollups: warning: {report.period_text(period)} is near an end of the offset table, and may "
+        + "be short of some hours if the clocks go back there"
+    )
+  }
 
   print(output)
 }

@@ -193,6 +193,43 @@ test "a question that the offset table can't answer prints nothing" with scenari
   })
 }
 
+// Asks for one day's totals by a table with these rows.
+fn ask_by_table(rows: Str, date: Str) -> CommandResult {
+  write_file("table.csv", "from,offset\n{rows}")
+  run_command("query s --offsets table.csv --from {date} --to {date} --totals-only")
+}
+
+const totals_header = "period,hours,count,sum,mean,pieces\n"
+
+fn warning(date: Str) -> Text {
+  "rollups: warning: {date} is near an end of the offset table, and may be short of some hours if "
+    + "the clocks go back there\n"
+}
+
+test "a table that ends just as the clocks go back gives a warning" with scenarios {
+  with_store(() => {
+    santiago = "2025-09-07T04:00:00Z,-03:00\n2026-04-05T03:00:00Z"
+    expect ask_by_table("{santiago},-04:00", "2026-04-04")
+      == CommandResult { stdout: "{totals_header}2026-04-04,25,0,0,,\n" }
+    expect ask_by_table("{santiago},end", "2026-04-04") == CommandResult {
+      stdout: "{totals_header}2026-04-04,24,0,0,,\n",
+      stderr: warning("2026-04-04"),
+    }
+  })
+}
+
+test "a table that starts just as the clocks go back gives a warning" with scenarios {
+  with_store(() => {
+    havana = "2026-11-01T05:00:00Z,-05:00"
+    expect ask_by_table("2026-03-08T05:00:00Z,-04:00\n{havana}", "2026-11-01")
+      == CommandResult { stdout: "{totals_header}2026-11-01,25,0,0,,\n" }
+    expect ask_by_table(havana, "2026-11-01") == CommandResult {
+      stdout: "{totals_header}2026-11-01,24,0,0,,\n",
+      stderr: warning("2026-11-01"),
+    }
+  })
+}
+
 // The period, hours, count and sum of each row.
 fn totals_of(arguments: Str) -> List<Text> {
   rows_of("{arguments} --totals-only").map(row => row.split(',').list()[..4].join(","))
