@@ -16,6 +16,9 @@ pub type Offsets { pub readonly eras: List<Era> }
   }
   // Each era starts just as the one before it ends.
   claim every i in 1..@eras.size { @eras[i - 1].span.end == @eras[i].span.start }
+  claim every era in @eras {
+    utc.all_time.start <= era.span.start <= era.span.end < utc.all_time.end
+  }
 
 // The universal times from the table's start to its end.
 pub fn Offsets.range(self) -> Span {
@@ -84,7 +87,7 @@ fn Era.add_times(self, local: SpanSet, edit times: SpanSet) {
 data Row { line: Int, from: Int, offset: Offset? }
 
 spec fn is_in_order(found: [Row]) -> Bool {
-  every j in 0..found.size {
+  (every row in found { utc.all_time.has(row.from) }) and every j in 0..found.size {
     every i in 0..j { found[i].from < found[j].from }
   }
 }

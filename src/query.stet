@@ -1,5 +1,5 @@
 // Answers a question from a store, a period at a time.
-import time { Date }
+import time { Date, DayNumber, YearMonth }
 import ./calendar { Calendar, Period }
 import ./month_file { Entry, MonthFile }
 import ./offsets { Offsets }
@@ -9,6 +9,8 @@ import ./store { Store }
 import ./summary { Summary, summarize }
 import ./tally { Share }
 import ./utc
+
+part proofs/query
 
 pub type Grouping = day | month
 
@@ -26,16 +28,57 @@ pub data Answer {
 
 pub data NotCovered { period: Period }
 
+// Whether the periods run from one day to another, in order and with no gap.
+spec fn run_between(periods: [Period], first: Int, last: Int) -> Bool {
+  periods.size > 0
+    and periods[0].first == first
+    and periods[periods.size - 1].last == last
+    and (every period in periods { period.first <= period.last })
+    and every i in 1..periods.size { periods[i - 1].last + 1 == periods[i].first }
+}
+
 // A month is cut short where the question starts or ends inside it.
 fn Question.periods(self) -> List<Period> {
+  claim run_between(result, @from.day_number(), @to.day_number())
+
+  // Each is one day, or goes on until its month or the question ends.
+  claim every period in result {
+    month_end = Date.from_day_number(period.first).year_month().last_day().day_number()
+    period.last == if @by is :day { period.first } else { min(@to.day_number(), month_end) }
+  }
+
+  proof time.epoch_day_is_monotonic(@to, @from)
+
   (first, last) = (@from.day_number(), @to.day_number())
   match @by {
     :day => List.filled_by(last - first + 1, at => Period { first: first + at, last: first + at })
-    :month => @from.year_month().through(@to.year_month()).map(month => Period {
-      first: max(first, month.first_day().day_number()),
-      last: min(last, month.last_day().day_number()),
-    })
+    :month => {
+      months = @from.year_month().through(@to.year_month())
+      prove months.size
+        == utc.month_number(@to.year_month()) - utc.month_number(@from.year_month()) + 1
+      prove every i, month in months {
+        utc.month_number(month) == utc.month_number(@from.year_month()) + i
+      }
+
+      proof months_run_between(months, @from, @to)
+      months.map(month => month_between(month, first, last))
+    }
   }
+}
+
+fn month_between(month: YearMonth, first: DayNumber, last: DayNumber) -> Period {
+  Period {
+    first: max(first, month.first_day().day_number()),
+    last: min(last, month.last_day().day_number()),
+  }
+}
+
+// Each day that's asked for is in one period, and no other day is in any.
+pub proof fn periods_take_each_day_once(question: Question, day: Int) {
+  claim question.periods().count(period => period.first <= day <= period.last)
+    == Int(question.from.day_number() <= day <= question.to.day_number())
+
+  each_day_once(question.periods(), question.from.day_number(), question.to.day_number(), day)
 }
 
 type OpenMonth { file: MonthFile, stock: Stock, awaiting_repair: List<Span> }

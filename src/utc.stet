@@ -8,6 +8,8 @@ pub const all_time = Span { start: -62_167_219_200, end: 253_402_300_800 }
 // A time that a user wrote. A fraction of a second or a leap second is refused, since rounding it
 // could make one reading replace another.
 pub fn parse(text: Str) -> Int? {
+  claim if result is some(second) { all_time.has(second) }
+
   timestamp = Timestamp.parse(text) catch _ { return none }
   (second, nanoseconds) = timestamp.to_parts()
   if nanoseconds != 0 or text.slice(17, 19) == "60" { return none }
@@ -53,9 +55,40 @@ pub fn month_at(second: Int) -> YearMonth {
 
 pub fn month_span(month: YearMonth) -> Span {
   claim result.start % day == 0 and result.end % day == 0
+  claim 28 * day <= result.end - result.start <= 31 * day and all_time.contains(result)
 
   Span {
     start: month.first_day().day_number() * day,
     end: (month.last_day().day_number() + 1) * day,
   }
+}
+
+pub spec fn month_number(month: YearMonth) -> Int { month.year * 12 + month.month }
+
+// Months follow each other with no gap, and don't overlap.
+pub proof fn months_are_in_order(one: YearMonth, other: YearMonth) {
+  claim (one < other) == (month_number(one) < month_number(other))
+  claim if one < other { month_span(one).end <= month_span(other).start }
+  claim if month_number(one) + 1 == month_number(other) {
+    month_span(one).end == month_span(other).start
+  }
+
+  time.epoch_day_is_monotonic(one.last_day(), other.first_day())
+  time.year_length(one.year)
+}
+
+pub proof fn a_month_has_its_dates(month: YearMonth, date: Date) {
+  claim (month.first_day().day_number() <= date.day_number() <= month.last_day().day_number())
+    == (date.year_month() == month)
+
+  time.epoch_day_is_monotonic(date, month.first_day())
+  time.epoch_day_is_monotonic(month.last_day(), date)
+}
+
+pub proof fn a_month_has_its_seconds(month: YearMonth, second: Int) {
+  require all_time.has(second)
+  claim month_span(month).has(second) == (month_at(second) == month)
+
+  time.date_round_trip_from_day(second.floor_div(day))
+  a_month_has_its_dates(month, Date.from_day_number(second.floor_div(day)))
 }
