@@ -5,9 +5,15 @@
 import bytes { Bytes }
 import time { YearMonth }
 import ./chunk { Chunk }
+import ./history {
+  History, after_deleting, after_loading, are_in_order, are_the_same, between, has_time,
+  have_distinct_times,
+}
 import ./spans { Span, day, hour }
 import ./summary { Reading, Summary, summarize }
 import ./utc
+
+part proofs/month
 
 // An hour's readings, in order. They stay encoded until they're needed, so a change to a month
 // costs little for its other hours, and damage to one hour gets in the way of no other.
@@ -30,6 +36,50 @@ pub data Month {
   summaries: Map<Span, Summary> = Map(),
 }
 
+// Whether these are the readings of the hour from `start`, in order.
+pub spec fn is_hour_of(listed: [Reading], held: [Reading], start: Int) -> Bool {
+  are_in_order(listed) and every reading: Reading {
+    listed.has(reading) == (held.has(reading) and start <= reading.time < start + hour)
+  }
+}
+
+// A damaged block needn't have its readings, so long as it doesn't pass for having others.
+spec fn Block.holds(self, held: [Reading], start: Int) -> Bool {
+  @count > 0
+    and @count == between(held, start, start + hour).size
+    and if @chunk.value<BlockContents>() is some(contents) {
+      is_hour_of(contents.readings, held, start)
+    }
+}
+
+spec fn blocks_hold(blocks: Map<Int, Block>, month: Span, held: [Reading]) -> Bool {
+  have_distinct_times(held)
+    and (every reading in held { blocks.has(reading.time - reading.time.floor_mod(hour)) })
+    and every start, block in blocks {
+      start % hour == 0 and month.has(start) and block.holds(held, start)
+    }
+}
+
+spec fn is_cell(cell: Span, month: Span) -> Bool {
+  cell == month
+    or (cell.start % day == 0 and cell.end == cell.start + day)
+    or (cell.start % hour == 0 and cell.end == cell.start + hour)
+}
+
+pub spec fn are_right(summaries: Map<Span, Summary>, month: Span, held: [Reading]) -> Bool {
+  every cell, summary in summaries {
+    is_cell(cell, month) and summary.describes(between(held, cell.start, cell.end))
+  }
+}
+
+// Whether the month has just these readings, and each summary that it keeps is right for them.
+pub spec fn Month.holds(self, held: [Reading]) -> Bool {
+  blocks_hold(@blocks, utc.month_span(@name), held)
+    and are_right(@summaries, utc.month_span(@name), held)
+}
+
+pub proof fn a_new_month_holds_nothing(name: YearMonth) { claim Month { name }.holds([]) }
+
 pub data Changes { added: Int = 0, corrected: Int = 0, unchanged: Int = 0 }
 
 pub fn Changes.plus(self, other: Changes) -> Changes {
@@ -42,6 +92,19 @@ pub fn Changes.plus(self, other: Changes) -> Changes {
 
 // The cells that hold a second, smallest first.
 fn cells_at(second: Int) -> [Span; 3] {
+  claim result[0].start == second - second.floor_mod(hour)
+    and result[0].end == result[0].start + hour
+  claim result[1].start == second - second.floor_mod(day) and result[1].end == result[1].start + day
+  claim every name: YearMonth {
+    if utc.month_span(name).has(second) { result[2] == utc.month_span(name) }
+  }
+
+  prove every name: YearMonth {
+    if utc.month_span(name).has(second) { utc.month_at(second) == name }
+  } by {
+    utc.a_month_has_its_seconds(name, second)
+  }
+
   [utc.hour_at(second), utc.day_at(second), utc.month_span(utc.month_at(second))]
 }
 
@@ -61,11 +124,22 @@ pub fn awaiting_repair(hours: [Int], summaries: Map<Span, Summary>) -> List<Span
 pub fn Month.count(self) -> Int { @blocks.map((_, block) => block.count).sum() }
 
 fn Month.readings_in(self, start: Int) -> List<Reading> {
+  claim every past: History {
+    if succeeds
+        and start % hour == 0
+        and blocks_hold(@blocks, utc.month_span(@name), past.readings) {
+      is_hour_of(result, past.readings, start)
+    }
+  }
+
   block = @blocks.get(start) else return []
   unpack(block.chunk, start)
 }
 
 fn Month.set_readings(edit self, start: Int, take readings: List<Reading>) {
+  claim @name == old @name and identical(@summaries, old @summaries)
+  claim is_set_to(@blocks, old @blocks, start, old readings)
+
   if readings.is_empty() {
     _ = @blocks.swap_remove(start)
   } else {
@@ -77,6 +151,11 @@ fn Month.has_readings_in(self, cell: Span) -> Bool { @blocks.any((start, _) => c
 
 // A high or a low can't be taken back, so a reading that's changed or gone spoils its summaries.
 fn Month.discard_summaries_at(edit self, second: Int) {
+  claim @name == old @name and identical(@blocks, old @blocks)
+  claim if utc.month_span(@name).has(second) {
+    are_discarded(@summaries, old @summaries, utc.month_span(@name), second)
+  }
+
   for cell in cells_at(second) { _ = @summaries.swap_remove(cell) }
 }
 
@@ -131,21 +210,105 @@ fn Month.put_in_hour(edit self, start: Int, readings: [Reading]) -> Changes {
 
 // Returns how many readings were deleted. A whole hour isn't read, so a damaged one can be deleted.
 pub fn Month.delete(edit self, span: Span) -> Int {
-  var deleted = 0
-  for start in @blocks.keys() {
-    cell = utc.hour_at(start)
-    if cell.overlap(span).is_empty() { continue }
+  claim @name == old @name
+  claim every past: History {
+    if succeeds and (old self).holds(past.readings) {
+      @holds(after_deleting(past.readings, span))
+        and result == past.readings.size - after_deleting(past.readings, span).size
+    }
+  }
 
-    var kept = List<Reading>()
-    if not span.contains(cell) {
-      kept = @readings_in(start).filter(reading => not span.has(reading.time))
+  var deleted = 0
+  starts = @blocks.keys()
+  for at, start in starts {
+    invariant @name == old @name
+    invariant every past: History {
+      if (old self).holds(past.readings) {
+        left = deleted_in_hours(past.readings, span, starts[..at])
+        @holds(left) and deleted == past.readings.size - left.size
+      }
     }
 
-    block = @blocks.get(start) else panic("each hour is visited once")
-    if kept.size == block.count { continue }
-    deleted += block.count - kept.size
-    @discard_summaries_at(start)
-    @set_readings(start, kept)
+    spec before = self
+    spec deleted_before = deleted
+    deleted += @delete_in_hour(start, span)
+    prove every past: History {
+      if (old self).holds(past.readings) {
+        left = deleted_in_hours(past.readings, span, starts[..at + 1])
+        @holds(left) and deleted == past.readings.size - left.size
+      }
+    } by {
+      spec so_far = History { readings: deleted_in_hours(past.readings, span, starts[..at]) }
+      prove before.holds(so_far.readings)
+      prove starts[..at + 1][..at] == starts[..at]
+    }
+  }
+
+  prove every past: History {
+    if (old self).holds(past.readings) {
+      deleted_in_hours(past.readings, span, starts) == after_deleting(past.readings, span)
+    }
+  } by {
+    all_hours_are_deleted(past.readings, span, starts)
+  }
+
+  deleted
+}
+
+fn Month.delete_in_hour(edit self, start: Int, span: Span) -> Int {
+  claim @name == old @name
+  claim every past: History {
+    if succeeds and (old self).holds(past.readings) and start % hour == 0 {
+      left = deleted_in_hour(past.readings, span, start)
+      @holds(left) and result == past.readings.size - left.size
+    }
+  }
+
+  cell = utc.hour_at(start)
+  if cell.overlap(span).is_empty() {
+    prove every past: History {
+      if start % hour == 0 { deleted_in_hour(past.readings, span, start) == past.readings }
+    }
+
+    return 0
+  }
+
+  var kept = List<Reading>()
+  if not span.contains(cell) {
+    kept = @readings_in(start).filter(reading => not span.has(reading.time))
+  }
+
+  block = @blocks.get(start) else panic("each hour is visited once")
+  deleted = block.count - kept.size
+  prove every past: History {
+    if @holds(past.readings) {
+      left = deleted_in_hour(past.readings, span, start)
+      is_hour_of(kept, left, start)
+        and deleted == past.readings.size - left.size
+        and (deleted != 0 or left == past.readings)
+    }
+  } by {
+    prove is_hour_of(kept, deleted_in_hour(past.readings, span, start), start)
+    deletion_counts(past.readings, span, start, kept)
+  }
+
+  if deleted == 0 { return 0 }
+  @discard_summaries_at(start)
+  spec listed = kept
+  @set_readings(start, kept)
+  prove every past: History {
+    if (old self).holds(past.readings) { @holds(deleted_in_hour(past.readings, span, start)) }
+  } by {
+    spec left = deleted_in_hour(past.readings, span, start)
+    blocks_follow(old @blocks, @blocks, utc.month_span(@name), start, listed, past.readings, left)
+    discarding_is_enough(
+      old @summaries,
+      @summaries,
+      utc.month_span(@name),
+      start,
+      past.readings,
+      left,
+    )
   }
 
   deleted

@@ -1,0 +1,83 @@
+// The readings that a store ought to hold, for claims to compare it with. None of this is built.
+import ./spans { Span }
+import ./summary { Reading, Summary }
+
+// In any order.
+pub spec data History { readings: List<Reading> }
+
+pub spec fn have_distinct_times(readings: [Reading]) -> Bool {
+  every j in 0..readings.size {
+    every i in 0..j { readings[i].time != readings[j].time }
+  }
+}
+
+pub spec fn are_in_order(readings: [Reading]) -> Bool {
+  every j in 0..readings.size {
+    every i in 0..j { readings[i].time < readings[j].time }
+  }
+}
+
+pub spec fn between(readings: [Reading], start: Int, end: Int) -> [Reading] {
+  claim every reading: Reading {
+    result.has(reading) == (readings.has(reading) and start <= reading.time < end)
+  }
+
+  claim if have_distinct_times(readings) { have_distinct_times(result) }
+
+  readings.filter(reading => start <= reading.time < end)
+}
+
+pub spec fn after_deleting(readings: [Reading], span: Span) -> [Reading] {
+  claim every reading: Reading {
+    result.has(reading) == (readings.has(reading) and not span.has(reading.time))
+  }
+
+  claim if have_distinct_times(readings) { have_distinct_times(result) }
+
+  readings.filter(reading => not span.has(reading.time))
+}
+
+pub spec fn has_time(readings: [Reading], time: Int) -> Bool {
+  any reading in readings { reading.time == time }
+}
+
+// Each reading in the batch takes the place of any other at its time.
+pub spec fn after_loading(readings: [Reading], batch: [Reading]) -> [Reading] {
+  claim every reading: Reading {
+    result.has(reading)
+      == (batch.has(reading) or (readings.has(reading) and not has_time(batch, reading.time)))
+  }
+
+  claim if have_distinct_times(readings) and have_distinct_times(batch) {
+    have_distinct_times(result)
+  }
+
+  readings.filter(reading => not has_time(batch, reading.time)) + batch
+}
+
+pub spec fn are_the_same(one: [Reading], other: [Reading]) -> Bool {
+  have_distinct_times(one)
+    and have_distinct_times(other)
+    and every reading: Reading { one.has(reading) == other.has(reading) }
+}
+
+proof fn occurs_once(readings: [Reading], reading: Reading) {
+  require have_distinct_times(readings)
+  claim readings.count_of(reading) == Int(readings.has(reading))
+}
+
+pub proof fn order_is_ignored(one: [Reading], other: [Reading]) {
+  require are_the_same(one, other)
+  claim one.size == other.size
+  claim every summary: Summary { summary.describes(one) == summary.describes(other) }
+
+  prove every reading in one + other { one.count_of(reading) == other.count_of(reading) } by {
+    occurs_once(one, reading)
+    occurs_once(other, reading)
+  }
+
+  prove is_permutation(one, other)
+
+  permutation_size(one, other)
+  permutation_sum(one, other, reading => reading.value.units)
+}
