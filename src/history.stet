@@ -81,3 +81,37 @@ pub proof fn order_is_ignored(one: [Reading], other: [Reading]) {
   permutation_size(one, other)
   permutation_sum(one, other, reading => reading.value.units)
 }
+
+pub proof fn neighbors_give_the_order(readings: [Reading]) {
+  require every i in 1..readings.size { readings[i - 1].time < readings[i].time }
+  claim are_in_order(readings)
+}
+
+pub proof fn loading_in_two_parts(readings: [Reading], first: [Reading], second: [Reading]) {
+  require every reading in first { not has_time(second, reading.time) }
+  claim after_loading(after_loading(readings, first), second)
+    == after_loading(readings, first + second)
+
+  prove every reading in readings {
+    has_time(first + second, reading.time)
+      == (has_time(first, reading.time) or has_time(second, reading.time))
+  }
+
+  filter_twice(
+    readings,
+    reading => not has_time(first, reading.time),
+    reading => not has_time(second, reading.time),
+    reading => not has_time(first + second, reading.time),
+  )
+  filter_all(first, reading => not has_time(second, reading.time))
+}
+
+pub proof fn filter_twice(
+  held: [Reading],
+  first: fn(Reading) -> Bool,
+  second: fn(Reading) -> Bool,
+  both: fn(Reading) -> Bool,
+) {
+  require every reading in held { both(reading) == (first(reading) and second(reading)) }
+  claim held.filter(first).filter(second) == held.filter(both)
+}

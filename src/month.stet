@@ -162,7 +162,25 @@ fn Month.discard_summaries_at(edit self, second: Int) {
 // This has to be called before the new readings are stored, to tell an empty cell from one that
 // awaits repair.
 fn Month.add_to_summaries_at(edit self, second: Int, added: Summary) {
-  for cell in cells_at(second) {
+  claim @name == old @name and identical(@blocks, old @blocks)
+  claim if utc.month_span(@name).has(second) {
+    are_added_to(@summaries, old @summaries, @blocks, utc.month_span(@name), second, added)
+  }
+
+  cells = cells_at(second)
+  for at, cell in cells {
+    invariant @name == old @name and identical(@blocks, old @blocks)
+    invariant if utc.month_span(@name).has(second) {
+      (every i in at..3 { @summaries.get(cells[i]) == (old @summaries).get(cells[i]) })
+        and every each, summary in @summaries {
+          if any i in 0..at { cells[i] == each } {
+            is_added_to(summary, (old @summaries).get(each), @blocks, each, added)
+          } else {
+            (old @summaries).get(each) == summary
+          }
+        }
+    }
+
     if edit @summaries.get(cell) is some(summary) {
       summary = summary.plus(added)
     } else if not @has_readings_in(cell) {
@@ -173,22 +191,166 @@ fn Month.add_to_summaries_at(edit self, second: Int, added: Summary) {
 
 // Stores readings, each in place of any other at its time.
 pub fn Month.put(edit self, readings: [Reading]) -> Changes {
-  require readings.all(reading => utc.month_at(reading.time) == @name)
+  require readings.all(
+    reading => utc.all_time.has(reading.time) and utc.month_at(reading.time) == @name
+  )
   require every i in 1..readings.size { readings[i - 1].time < readings[i].time }
-
-  var changes = Changes {}
-  for run in readings.chunks_by(reading => utc.hour_at(reading.time).start) {
-    changes = changes.plus(@put_in_hour(utc.hour_at(run[0].time).start, run))
+  claim @name == old @name
+  claim every past: History {
+    if succeeds and (old self).holds(past.readings) {
+      @holds(after_loading(past.readings, readings))
+    }
   }
 
+  var changes = Changes {}
+  spec var done = 0
+  runs = readings.chunks_by(reading => utc.hour_at(reading.time).start)
+  prove are_in_order(readings) by { history.neighbors_give_the_order(readings) }
+  for at, run in runs {
+    invariant @name == old @name and 0 <= done <= readings.size
+    invariant runs[at..] == readings[done..].chunks_by(reading => utc.hour_at(reading.time).start)
+    invariant every past: History {
+      if (old self).holds(past.readings) { @holds(after_loading(past.readings, readings[..done])) }
+    }
+
+    prove done + run.size <= readings.size and run == readings[done..done + run.size]
+    prove runs[at + 1..]
+      == readings[done + run.size..].chunks_by(reading => utc.hour_at(reading.time).start)
+    prove every reading in run {
+      utc.hour_at(reading.time).start == utc.hour_at(run[0].time).start
+    }
+
+    proof utc.a_month_has_its_seconds(@name, run[0].time)
+    spec before = self
+    changes = changes.plus(@put_in_hour(utc.hour_at(run[0].time).start, run))
+    prove every past: History {
+      if (old self).holds(past.readings) {
+        @holds(after_loading(past.readings, readings[..done + run.size]))
+      }
+    } by {
+      spec so_far = History { readings: after_loading(past.readings, readings[..done]) }
+      prove before.holds(so_far.readings)
+      history.loading_in_two_parts(past.readings, readings[..done], run)
+      prove readings[..done] + run == readings[..done + run.size]
+    }
+
+    spec done += run.size
+  }
+
+  prove done == readings.size
   changes
 }
 
 fn Month.put_in_hour(edit self, start: Int, readings: [Reading]) -> Changes {
-  var stored = @readings_in(start), added = List<Reading>(), corrected = 0
-  for reading in readings {
+  proved require start % hour == 0, utc.month_span(@name).has(start), are_in_order(readings)
+  proved require every reading in readings { start <= reading.time < start + hour }
+  claim @name == old @name
+  claim every past: History {
+    if succeeds and (old self).holds(past.readings) {
+      @holds(after_loading(past.readings, readings))
+    }
+  }
+
+  var stored = @readings_in(start)
+  spec was = stored
+  (added, corrected) = correct(edit stored, readings)
+  if corrected > 0 {
+    @discard_summaries_at(start)
+  } else if summarize(added) is some(summary) {
+    @add_to_summaries_at(start, summary)
+  }
+
+  prove every past: History {
+    if (old self).holds(past.readings) {
+      are_right(@summaries, utc.month_span(@name), after_loading(past.readings, readings))
+    }
+  } by {
+    spec after = after_loading(past.readings, readings)
+    hour_is_loaded(past.readings, start, was, readings, stored + added)
+    if corrected > 0 {
+      discarding_is_enough(
+        old @summaries,
+        @summaries,
+        utc.month_span(@name),
+        start,
+        past.readings,
+        after,
+      )
+    } else {
+      prove are_the_same(after, past.readings + added) by {
+        nothing_is_replaced(past.readings, after, start, was, added)
+      }
+
+      if summarize(added) is some(summary) {
+        adding_is_right(
+          old @summaries,
+          @summaries,
+          @blocks,
+          utc.month_span(@name),
+          start,
+          summary,
+          past.readings,
+          added,
+        )
+      } else {
+        prove past.readings + added == past.readings
+      }
+
+      right_in_any_order(@summaries, utc.month_span(@name), past.readings + added, after)
+    }
+  }
+
+  stored.extend(added)
+  spec unsorted = stored
+  stored.sort_by_int(reading => reading.time)
+  spec listed = stored
+  @set_readings(start, stored)
+  prove every past: History {
+    if (old self).holds(past.readings) {
+      blocks_hold(@blocks, utc.month_span(@name), after_loading(past.readings, readings))
+    }
+  } by {
+    spec after = after_loading(past.readings, readings)
+    hour_is_loaded(past.readings, start, was, readings, unsorted)
+    prove have_distinct_times(listed)
+    prove every reading: Reading { listed.has(reading) == unsorted.has(reading) }
+    prove are_in_order(listed)
+    blocks_follow(old @blocks, @blocks, utc.month_span(@name), start, listed, past.readings, after)
+  }
+
+  Changes { added: added.size, corrected, unchanged: readings.size - added.size - corrected }
+}
+
+// Gives the stored readings their new values. Returns the readings that are at new times, and how
+// many values changed.
+fn correct(edit stored: List<Reading>, readings: [Reading]) -> (List<Reading>, Int) {
+  claim result.1 >= 0 and (result.1 > 0 or stored == old stored)
+  claim if are_in_order(old stored) and are_in_order(readings) {
+    are_the_same(stored + result.0, after_loading(old stored, readings))
+  }
+
+  var added = List<Reading>(), corrected = 0
+  for done, reading in readings {
+    invariant corrected >= 0 and (corrected > 0 or stored == old stored)
+    invariant stored.size == old stored.size
+      and every i in 0..stored.size { stored[i].time == (old stored)[i].time }
+    invariant if are_in_order(old stored) and are_in_order(readings) {
+      every i in 0..stored.size {
+        if has_time(readings[..done], stored[i].time) {
+          readings[..done].has(stored[i])
+        } else {
+          stored[i] == (old stored)[i]
+        }
+      }
+    }
+
+    invariant if are_in_order(old stored) {
+      added == readings[..done].filter(each => not has_time(old stored, each.time))
+    }
+
     at = stored.partition_point(other => other.time < reading.time)
     if at == stored.size or stored[at].time != reading.time {
+      prove if are_in_order(old stored) { not has_time(old stored, reading.time) }
       added.push(reading)
     } else if stored[at] != reading {
       stored[at] = reading
@@ -196,16 +358,13 @@ fn Month.put_in_hour(edit self, start: Int, readings: [Reading]) -> Changes {
     }
   }
 
-  if corrected > 0 {
-    @discard_summaries_at(start)
-  } else if summarize(added) is some(summary) {
-    @add_to_summaries_at(start, summary)
+  prove if are_in_order(old stored) and are_in_order(readings) {
+    are_the_same(stored + added, after_loading(old stored, readings))
+  } by {
+    corrections_and_additions(old stored, stored, readings)
   }
 
-  stored.extend(added)
-  stored.sort_by_int(reading => reading.time)
-  @set_readings(start, stored)
-  Changes { added: added.size, corrected, unchanged: readings.size - added.size - corrected }
+  (added, corrected)
 }
 
 // Returns how many readings were deleted. A whole hour isn't read, so a damaged one can be deleted.

@@ -60,7 +60,30 @@ pub fn Summary.of(reading: Reading) -> Summary {
   }
 }
 
+// Whether this is the summary of two others' readings together.
+pub spec fn Summary.joins(self, a: Summary, b: Summary) -> Bool {
+  @totals.count == a.totals.count + b.totals.count
+    and @totals.sum == a.totals.sum + b.totals.sum
+    and (@extremes.low == a.extremes.low or @extremes.low == b.extremes.low)
+    and (@extremes.high == a.extremes.high or @extremes.high == b.extremes.high)
+    and @extremes.encloses(a.extremes.low, a.extremes.high)
+    and @extremes.encloses(b.extremes.low, b.extremes.high)
+}
+
+pub proof fn Summary.joining_is_right(
+  self,
+  a: Summary,
+  b: Summary,
+  of_a: [Reading],
+  of_b: [Reading],
+) {
+  require @joins(a, b), a.describes(of_a), b.describes(of_b)
+  claim @describes(of_a + of_b)
+}
+
 pub fn Summary.plus(self, other: Summary) -> Summary {
+  claim result.joins(self, other)
+
   Summary { totals: @totals.plus(other.totals), extremes: @extremes.plus(other.extremes) }
 }
 

@@ -136,23 +136,13 @@ proof fn hours_are_deleted(held: [Reading], span: Span, starts: [Int]) {
         == (is_in_hours(reading.time, earlier) or last <= reading.time < last + hour)
     }
 
-    filter_twice(
+    history.filter_twice(
       held,
       reading => not (span.has(reading.time) and is_in_hours(reading.time, earlier)),
       reading => not (span.has(reading.time) and last <= reading.time < last + hour),
       reading => not (span.has(reading.time) and is_in_hours(reading.time, starts)),
     )
   }
-}
-
-proof fn filter_twice(
-  held: [Reading],
-  first: fn(Reading) -> Bool,
-  second: fn(Reading) -> Bool,
-  both: fn(Reading) -> Bool,
-) {
-  require every reading in held { both(reading) == (first(reading) and second(reading)) }
-  claim held.filter(first).filter(second) == held.filter(both)
 }
 
 proof fn all_hours_are_deleted(held: [Reading], span: Span, starts: [Int]) {
@@ -171,4 +161,157 @@ proof fn deletion_counts(held: [Reading], span: Span, start: Int, kept: [Reading
   claim if held.size == left.size { left == held }
 
   history.order_is_ignored(kept, between(left, start, start + hour))
+}
+
+// Whether `summary` is a cell's earlier one with `added` in it, or is `added` in a cell that was
+// empty.
+spec fn is_added_to(
+  summary: Summary,
+  earlier: Summary?,
+  blocks: Map<Int, Block>,
+  cell: Span,
+  added: Summary,
+) -> Bool {
+  if earlier is some(was) {
+    summary.joins(was, added)
+  } else {
+    summary == added and every start, _ in blocks { not cell.has(start) }
+  }
+}
+
+spec fn are_added_to(
+  summaries: Map<Span, Summary>,
+  earlier: Map<Span, Summary>,
+  blocks: Map<Int, Block>,
+  month: Span,
+  second: Int,
+  added: Summary,
+) -> Bool {
+  every cell, summary in summaries {
+    if is_cell(cell, month) and cell.has(second) {
+      is_added_to(summary, earlier.get(cell), blocks, cell, added)
+    } else {
+      earlier.get(cell) == summary
+    }
+  }
+}
+
+proof fn corrections_and_additions(was: [Reading], stored: [Reading], batch: [Reading]) {
+  require are_in_order(was), are_in_order(batch), stored.size == was.size
+  require every i in 0..was.size {
+    stored[i].time == was[i].time
+      and if has_time(batch, stored[i].time) { batch.has(stored[i]) } else { stored[i] == was[i] }
+  }
+
+  spec added = batch.filter(each => not has_time(was, each.time))
+  claim are_the_same(stored + added, after_loading(was, batch))
+
+  prove have_distinct_times(added)
+  prove have_distinct_times(stored + added)
+  prove every reading in batch { stored.has(reading) or added.has(reading) }
+  prove every reading in was { has_time(batch, reading.time) or stored.has(reading) }
+  prove every reading in stored + added { after_loading(was, batch).has(reading) }
+}
+
+proof fn hour_is_loaded(
+  held: [Reading],
+  start: Int,
+  was: [Reading],
+  batch: [Reading],
+  now: [Reading],
+) {
+  require have_distinct_times(held), is_hour_of(was, held, start), are_in_order(batch)
+  require every reading in batch { start <= reading.time < start + hour }
+  require are_the_same(now, after_loading(was, batch))
+  claim differ_only_in(held, after_loading(held, batch), start)
+  claim every reading: Reading {
+    now.has(reading)
+      == (after_loading(held, batch).has(reading) and start <= reading.time < start + hour)
+  }
+}
+
+proof fn nothing_is_replaced(
+  before: [Reading],
+  after: [Reading],
+  start: Int,
+  was: [Reading],
+  added: [Reading],
+) {
+  require differ_only_in(before, after, start),
+    is_hour_of(was, before, start),
+    have_distinct_times(was + added)
+  require every reading: Reading {
+    (was + added).has(reading) == (after.has(reading) and start <= reading.time < start + hour)
+  }
+
+  claim are_the_same(after, before + added)
+
+  prove every reading in added { start <= reading.time < start + hour } by {
+    prove (was + added).has(reading)
+  }
+
+  prove every reading in added { not has_time(was, reading.time) }
+  prove every reading in added { not has_time(before, reading.time) }
+  prove have_distinct_times(added)
+  prove have_distinct_times(before + added)
+}
+
+proof fn adding_is_right(
+  earlier: Map<Span, Summary>,
+  summaries: Map<Span, Summary>,
+  blocks: Map<Int, Block>,
+  month: Span,
+  start: Int,
+  summary: Summary,
+  before: [Reading],
+  added: [Reading],
+) {
+  require month.start % day == 0, month.end % day == 0, start % hour == 0
+  require blocks_hold(blocks, month, before), are_right(earlier, month, before)
+  require are_added_to(summaries, earlier, blocks, month, start, summary), summary.describes(added)
+  require every reading in added { start <= reading.time < start + hour }
+  claim are_right(summaries, month, before + added)
+
+  prove every cell, own in summaries {
+    is_cell(cell, month) and own.describes(between(before + added, cell.start, cell.end))
+  } by {
+    spec had = between(before, cell.start, cell.end)
+    prove is_cell(cell, month)
+    if cell.has(start) {
+      filter_all(added, reading => cell.start <= reading.time < cell.end)
+      prove between(before + added, cell.start, cell.end) == had + added
+      if not earlier.has(cell) {
+        prove every reading in before { not cell.has(reading.time) } by {
+          prove not cell.has(reading.time - reading.time.floor_mod(hour))
+        }
+
+        prove had.size == 0
+        prove had + added == added
+      } else if earlier.get(cell) is some(was) {
+        own.joining_is_right(was, summary, had, added)
+      }
+    } else {
+      filter_none(added, reading => cell.start <= reading.time < cell.end)
+      prove between(before + added, cell.start, cell.end) == had
+    }
+  }
+}
+
+proof fn right_in_any_order(
+  summaries: Map<Span, Summary>,
+  month: Span,
+  one: [Reading],
+  other: [Reading],
+) {
+  require are_right(summaries, month, one), are_the_same(other, one)
+  claim are_right(summaries, month, other)
+
+  prove every cell, summary in summaries {
+    summary.describes(between(other, cell.start, cell.end))
+  } by {
+    history.order_is_ignored(
+      between(one, cell.start, cell.end),
+      between(other, cell.start, cell.end),
+    )
+  }
 }
