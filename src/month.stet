@@ -10,7 +10,7 @@ import ./history {
   have_distinct_times,
 }
 import ./spans { Span, day, hour }
-import ./summary { Reading, Summary, summarize }
+import ./summary { Reading, Summary, is_summary_of, summarize }
 import ./utc
 
 part proofs/month
@@ -108,13 +108,55 @@ fn cells_at(second: Int) -> [Span; 3] {
   [utc.hour_at(second), utc.day_at(second), utc.month_span(utc.month_at(second))]
 }
 
+pub spec fn awaits_repair(
+  cell: Span,
+  month: Span,
+  hours: [Int],
+  summaries: Map<Span, Summary>,
+) -> Bool {
+  is_cell(cell, month) and not summaries.has(cell) and any start in hours { cell.has(start) }
+}
+
 // The cells that await repair, given the starts of the hours with readings. Each comes after the
 // cells inside it.
 pub fn awaiting_repair(hours: [Int], summaries: Map<Span, Summary>) -> List<Span> {
+  claim every name: YearMonth {
+    month = utc.month_span(name)
+    if every start in hours { month.has(start) } {
+      every cell: Span {
+        result.has(cell) == awaits_repair(cell, month, hours, summaries)
+      }
+    }
+  }
+
+  claim every j in 0..result.size {
+    every i in 0..j {
+      not (result[i].contains(result[j]) and result[j].seconds() < result[i].seconds())
+    }
+  }
+
   var cells = Set<Span>()
-  for start in hours {
-    for cell in cells_at(start) {
+  for at, start in hours {
+    invariant every name: YearMonth {
+      month = utc.month_span(name)
+      if every each in hours { month.has(each) } {
+        every cell: Span {
+          cells.has(cell) == awaits_repair(cell, month, hours[..at], summaries)
+        }
+      }
+    }
+
+    spec before = cells
+    around = cells_at(start)
+    for cell in around {
       if not summaries.has(cell) { cells.add(cell) }
+    }
+
+    prove every cell: Span {
+      cells.has(cell)
+        == (before.has(cell)
+          or (not summaries.has(cell)
+            and (cell == around[0] or cell == around[1] or cell == around[2])))
     }
   }
 
@@ -475,23 +517,104 @@ fn Month.delete_in_hour(edit self, start: Int, span: Span) -> Int {
 
 // Rebuilds the summaries that await repair, and returns how many there were.
 pub fn Month.repair(edit self) -> Int {
+  claim @name == old @name and identical(@blocks, old @blocks)
+  claim every past: History {
+    if succeeds and (old self).holds(past.readings) {
+      @holds(past.readings) and every cell: Span { not @lacks_summary(cell) }
+    }
+  }
+
   cells = awaiting_repair(@blocks.keys(), @summaries)
-  for cell in cells {
+  for at, cell in cells {
+    invariant @name == old @name and identical(@blocks, old @blocks)
+    invariant every past: History {
+      if (old self).holds(past.readings) {
+        @holds(past.readings) and every other: Span {
+          if @lacks_summary(other) { cells[at..].has(other) }
+        }
+      }
+    }
+
+    prove every past: History {
+      if (old self).holds(past.readings) {
+        is_cell(cell, utc.month_span(@name)) and @is_ready_below(cell)
+      }
+    } by {
+      prove cells.has(cell)
+    }
+
     @summaries[cell] = @rebuild(cell) else panic("a cell that awaits repair has readings")
   }
 
   cells.size
 }
 
+spec fn Month.lacks_summary(self, cell: Span) -> Bool {
+  is_cell(cell, utc.month_span(@name))
+    and not @summaries.has(cell)
+    and any start, _ in @blocks { cell.has(start) }
+}
+
+spec fn Month.is_ready_below(self, cell: Span) -> Bool {
+  every part: Span {
+    if cell.contains(part) and part.end - part.start < cell.end - cell.start {
+      not @lacks_summary(part)
+    }
+  }
+}
+
 // An hour is rebuilt from its readings, and a larger cell from the summaries just below it.
 fn Month.rebuild(self, cell: Span) -> Summary? {
-  if cell.seconds() == hour { return summarize(@readings_in(cell.start)) }
+  claim every past: History {
+    if succeeds
+        and @holds(past.readings)
+        and is_cell(cell, utc.month_span(@name))
+        and @is_ready_below(cell) {
+      is_summary_of(result, between(past.readings, cell.start, cell.end))
+    }
+  }
+
+  if cell.seconds() == hour {
+    readings = @readings_in(cell.start)
+    prove every past: History {
+      if @holds(past.readings) and is_cell(cell, utc.month_span(@name)) {
+        inside = between(past.readings, cell.start, cell.end)
+        readings.size == inside.size
+          and every each: Summary { each.describes(readings) == each.describes(inside) }
+      }
+    } by {
+      history.order_is_ignored(readings, between(past.readings, cell.start, cell.end))
+    }
+
+    return summarize(readings)
+  }
 
   step = if cell.seconds() == day { hour } else { day }
-  var total: Summary? = none
-  for start in cell.start..cell.end by step {
-    part = @summaries.get(Span { start, end: start + step }) else continue
-    total = total?.plus(part) else part
+  var total: Summary? = none, start = cell.start
+  while start < cell.end {
+    invariant if is_cell(cell, utc.month_span(@name)) {
+      cell.start <= start <= cell.end and start % step == 0
+    }
+
+    invariant every past: History {
+      if @holds(past.readings) and is_cell(cell, utc.month_span(@name)) and @is_ready_below(cell) {
+        is_summary_of(total, between(past.readings, cell.start, start))
+      }
+    }
+
+    below = Span { start, end: start + step }
+    spec so_far = total
+    if @summaries.get(below) is some(part) { total = total?.plus(part) else part }
+    prove every past: History {
+      if @holds(past.readings) and is_cell(cell, utc.month_span(@name)) and @is_ready_below(cell) {
+        is_summary_of(total, between(past.readings, cell.start, below.end))
+      }
+    } by {
+      prove not @lacks_summary(below) and is_cell(below, utc.month_span(@name))
+      one_more_cell(self, past.readings, cell.start, below, so_far, total)
+    }
+
+    start = below.end
   }
 
   total

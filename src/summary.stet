@@ -53,6 +53,10 @@ pub spec fn Summary.describes(self, readings: [Reading]) -> Bool {
     and @extremes.describes(readings)
 }
 
+pub spec fn is_summary_of(summary: Summary?, readings: [Reading]) -> Bool {
+  if summary is some(found) { found.describes(readings) } else { readings.size == 0 }
+}
+
 pub fn Summary.of(reading: Reading) -> Summary {
   Summary {
     totals: Totals { count: 1, sum: reading.value.units },

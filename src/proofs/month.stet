@@ -315,3 +315,46 @@ proof fn right_in_any_order(
     )
   }
 }
+
+proof fn one_more_cell(
+  month: Month,
+  held: [Reading],
+  from: Int,
+  cell: Span,
+  so_far: Summary?,
+  total: Summary?,
+) {
+  require month.holds(held),
+    is_cell(cell, utc.month_span(month.name)),
+    not month.lacks_summary(cell)
+  require from <= cell.start, is_summary_of(so_far, between(held, from, cell.start))
+  require if month.summaries.get(cell) is some(part) {
+    if so_far is some(earlier) {
+      total is some(both) and both.joins(earlier, part)
+    } else {
+      total == part
+    }
+  } else {
+    total == so_far
+  }
+
+  claim is_summary_of(total, between(held, from, cell.end))
+
+  (early, late) = (between(held, from, cell.start), between(held, cell.start, cell.end))
+  prove have_distinct_times(early + late)
+  history.order_is_ignored(early + late, between(held, from, cell.end))
+  if month.summaries.get(cell) is some(part) {
+    if so_far is some(earlier) and total is some(both) {
+      both.joining_is_right(earlier, part, early, late)
+    } else {
+      prove early + late == late
+    }
+  } else {
+    prove every reading in held { not cell.has(reading.time) } by {
+      prove not cell.has(reading.time - reading.time.floor_mod(hour))
+    }
+
+    prove late.size == 0
+    prove early + late == early
+  }
+}
