@@ -30,10 +30,33 @@ pub fn unpack(chunk: Chunk, start: Int) -> List<Reading> {
 }
 
 // `blocks` has each hour that has readings, by its start.
-pub data Month {
+pub type Month {
+  pub readonly name: YearMonth,
+  pub readonly blocks: Map<Int, Block> = Map(),
+  pub readonly summaries: Map<Span, Summary> = Map(),
+}
+  // No change, even one that's added later, leaves a summary that's wrong for the readings.
+  claim every pub method {
+    every past: History {
+      if succeeds and (old self).holds(past.readings) {
+        any now: History { @holds(now.readings) }
+      }
+    }
+  }
+
+pub fn Month.new(name: YearMonth) -> Month {
+  claim result.name == name and result.holds([])
+
+  Month { name }
+}
+
+// A month as it was saved. No proof covers the trip through its file.
+pub fn Month.restored(
   name: YearMonth,
-  blocks: Map<Int, Block> = Map(),
-  summaries: Map<Span, Summary> = Map(),
+  take blocks: Map<Int, Block>,
+  take summaries: Map<Span, Summary>,
+) -> Month {
+  Month { name, blocks, summaries }
 }
 
 // Whether these are the readings of the hour from `start`, in order.
@@ -77,8 +100,6 @@ pub spec fn Month.holds(self, held: [Reading]) -> Bool {
   blocks_hold(@blocks, utc.month_span(@name), held)
     and are_right(@summaries, utc.month_span(@name), held)
 }
-
-pub proof fn a_new_month_holds_nothing(name: YearMonth) { claim Month { name }.holds([]) }
 
 pub data Changes { added: Int = 0, corrected: Int = 0, unchanged: Int = 0 }
 
@@ -280,6 +301,14 @@ pub fn Month.put(edit self, readings: [Reading]) -> Changes {
   }
 
   prove done == readings.size
+  prove every past: History {
+    if (old self).holds(past.readings) {
+      any now: History { @holds(now.readings) }
+    }
+  } by {
+    is_held(self, History { readings: after_loading(past.readings, readings) })
+  }
+
   changes
 }
 
@@ -451,6 +480,14 @@ pub fn Month.delete(edit self, span: Span) -> Int {
     }
   } by {
     all_hours_are_deleted(past.readings, span, starts)
+  }
+
+  prove every past: History {
+    if (old self).holds(past.readings) {
+      any now: History { @holds(now.readings) }
+    }
+  } by {
+    is_held(self, History { readings: after_deleting(past.readings, span) })
   }
 
   deleted

@@ -127,5 +127,5 @@ pub fn MonthFile.load(self) -> Month {
     }
   }
 
-  Month { name: @name, blocks, summaries: @summaries }
+  Month.restored(@name, blocks, @summaries)
 }

@@ -6,7 +6,7 @@ with Fs, Disk, FileInfo, FileControl = FakeDisk.new()
 const readings: List<Reading> = [Reading { time: 5, value: 1.5 }, Reading { time: 3600, value: -2 }]
 
 fn sample() -> Month {
-  var contents = Month { name: YearMonth { year: 1970, month: 1 } }
+  var contents = Month(YearMonth { year: 1970, month: 1 })
   _ = contents.put(readings)
   contents
 }

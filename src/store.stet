@@ -85,7 +85,7 @@ pub type Draft { pub readonly store: Store }
 
 // A month to edit, which is empty if the store has no readings in it.
 pub fn Draft.load(self, name: YearMonth) -> Month {
-  entry = @store.catalog.months.first_where(entry => entry.month == name) else return Month { name }
+  entry = @store.catalog.months.first_where(entry => entry.month == name) else return Month(name)
   @store.open(entry).load()
 }
 

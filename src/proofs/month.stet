@@ -358,3 +358,8 @@ proof fn one_more_cell(
     prove early + late == early
   }
 }
+
+proof fn is_held(month: Month, held: History) {
+  require month.holds(held.readings)
+  claim any now: History { month.holds(now.readings) }
+}
