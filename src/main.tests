@@ -287,6 +287,16 @@ test "an explanation shows the spans, what was bypassed, and each piece" with sc
   })
 }
 
+test "an explanation leaves out the summaries that don't touch its period" with scenarios {
+  with_store(() => {
+    _ = output_of("load s later.csv")
+    expect output_of("query s --offsets berlin.csv --from 2026-03-28 --to 2026-03-28 --explain")
+        .lines()
+        .filter(line => line.contains("bypass"))
+      == ["  bypass month 2026-03, which awaits repair"]
+  })
+}
+
 // Every command that writes, and one that reads several months.
 table Use | arguments: Str {
   init    | "init s"

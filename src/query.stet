@@ -105,6 +105,16 @@ fn OpenMonth.read(self, piece: Piece) -> Summary? {
 }
 
 fn OpenMonth.add_to(self, edit answer: Answer, goal: Goal) {
+  // A summary that awaits repair is listed as bypassed just if it shares a second with the period.
+  claim if succeeds {
+    every cell: Span {
+      answer.bypassed.has(cell)
+        == ((old answer).bypassed.has(cell)
+          or (@awaiting_repair.has(cell)
+            and any second: Int { cell.has(second) and answer.times.has(second) }))
+    }
+  }
+
   for piece in planner.plan(@stock, answer.times, goal) {
     answer.shares.push(Share { piece, summary: @read(piece) })
   }

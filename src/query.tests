@@ -174,19 +174,52 @@ fn check_explanation(text: Str, goal: Goal, readings: [Reading], stored: [Readin
   expect text.ends_with("  in all: {figures_of(readings, goal)}\n")
 }
 
-fn in_order(model: Map<Int, Value>) -> List<Reading> {
-  model.map((at, value) => Reading { time: at, value }).sorted_by(reading => reading.time)
+fn in_order(values: Map<Int, Value>) -> List<Reading> {
+  values.map((at, value) => Reading { time: at, value }).sorted_by(reading => reading.time)
 }
 
-fn check_question(model: Map<Int, Value>, changes: [(Int, Int)], question: Question) {
+// `spoiled` has the hours, days and months that await repair.
+data Model { values: Map<Int, Value> = Map(), spoiled: Set<Span> = Set() }
+
+fn cells_around(second: Int) -> [Span; 3] {
+  [utc.hour_at(second), utc.day_at(second), utc.month_span(utc.month_at(second))]
+}
+
+fn Model.put(edit self, at: Int, value: Value) {
+  if @values.get(at) is some(was) and was != value { @spoiled.extend(cells_around(at)) }
+  @values[at] = value
+}
+
+fn Model.delete(edit self, start: Int, end: Int) {
+  for at in @values.keys() {
+    if start <= at < end { @spoiled.extend(cells_around(at)) }
+  }
+
+  @values.retain((at, _) => at < start or at >= end)
+  in_use = Set.of(@values.keys().flat_map(at => copy cells_around(at)[..]))
+  @spoiled = @spoiled.intersection(in_use)
+}
+
+// The summaries that await repair are never used, and are listed if they touch the period.
+fn check_bypassed(answer: Answer, spoiled: Set<Span>) {
+  touched = spoiled.filter(
+    cell => answer.times.spans.any(span => span.start < cell.end and cell.start < span.end)
+  )
+  expect Set.of(answer.bypassed) == touched and answer.bypassed.size == touched.size
+  expect not answer.shares.any(
+    share => share.piece.source is :summary and spoiled.has(share.piece.span)
+  )
+}
+
+fn check_question(model: Model, changes: [(Int, Int)], question: Question) {
   var expected = Map<Date, List<Reading>>()
-  for at, value in model {
+  for at, value in model.values {
     period = period_of(at, changes, question) else continue
     expected.get_or_insert(period, []).push(Reading { time: at, value })
   }
 
   offset_table = offsets.parse(table_text(changes))
-  all = in_order(model)
+  all = in_order(model.values)
   store.read("s", stored => each_answer(stored, offset_table, question, answer => {
     readings = expected.swap_remove(Date.from_day_number(answer.period.first)) else []
     expect tally.totals_of(answer.shares)
@@ -197,6 +230,7 @@ fn check_question(model: Map<Int, Value>, changes: [(Int, Int)], question: Quest
       expect extremes?.high == highest(readings)
     }
 
+    check_bypassed(answer, model.spoiled)
     check_row(report.row(answer, question.goal), question.goal, readings, all)
     check_explanation(report.explanation(answer, question.goal), question.goal, readings, all)
   }))
@@ -204,20 +238,20 @@ fn check_question(model: Map<Int, Value>, changes: [(Int, Int)], question: Quest
   expect expected.is_empty()
 }
 
-fn put_some(edit rng: Rng, edit model: Map<Int, Value>, count: Int) {
+fn put_some(edit rng: Rng, edit model: Model, count: Int) {
   var batch = Map<Int, Value>()
   for _ in 0..count {
     batch[any_time(edit rng)] = Value.units(rng.below(200) - 100)
   }
 
-  for at, value in batch { model[at] = value }
+  for at, value in batch { model.put(at, value) }
   _ = upkeep.put("s", in_order(batch))
 }
 
 test "answers match the readings, through corrections, deletions and repairs" {
   run_as_written()
   set_time_limit(120s)
-  var rng = random.new(each(0..60)), model = Map<Int, Value>()
+  var rng = random.new(each(0..60)), model = Model {}
   store.create("s")
   put_some(edit rng, edit model, [30, 4000, 4000][rng.below(3)])
   for _ in 0..6 {
@@ -231,9 +265,12 @@ test "answers match the readings, through corrections, deletions and repairs" {
         start = any_time(edit rng)
         end = start + 1 + rng.below([5000, 200_000, 4_000_000][rng.below(3)])
         _ = upkeep.delete("s", Span { start, end })
-        model.retain((at, _) => at < start or at >= end)
+        model.delete(start, end)
       }
-      else => _ = upkeep.repair("s")
+      else => {
+        expect upkeep.repair("s") == model.spoiled.size
+        model.spoiled = Set()
+      }
     }
   }
 }

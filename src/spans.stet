@@ -70,8 +70,11 @@ pub fn SpanSet.contains(self, span: Span) -> Bool {
 
 // Whether any of a span's seconds is in the set.
 pub fn SpanSet.overlaps(self, span: Span) -> Bool {
-  claim if not result {
-    every second: Int { not (span.has(second) and @has(second)) }
+  claim result == any second: Int { span.has(second) and @has(second) }
+
+  prove every own in @spans {
+    first = max(own.start, span.start)
+    own.overlap(span).is_empty() or (span.has(first) and @has(first))
   }
 
   @spans.any(own => not own.overlap(span).is_empty())
