@@ -41,6 +41,10 @@ fn append(edit body: List<u8>, chunk: Chunk) -> Extent {
 
 // The file is durable when this returns.
 pub fn write(folder: Path, contents: Month, generation: Size) -> Entry {
+  claim if succeeds {
+    result.month == contents.name and result.generation == generation
+  }
+
   var body = List<u8>(), hours = Map<Int, HourEntry>()
   for start, block in contents.blocks {
     hours[start] = HourEntry { count: block.count, extent: append(edit body, block.chunk) }

@@ -17,6 +17,24 @@ import ./utc
 data Catalog { generation: Size = 0, months: List<Entry> = [] }
 Catalog is Bytes { is_saved = true }
 
+pub spec fn are_in_order(entries: [Entry]) -> Bool {
+  every j in 0..entries.size {
+    every i in 0..j { entries[i].month < entries[j].month }
+  }
+}
+
+fn is_in_order(entries: [Entry]) -> Bool {
+  claim result == are_in_order(entries)
+
+  for at in 1..entries.size {
+    invariant are_in_order(entries[..min(at, entries.size)])
+
+    if entries[at - 1].month >= entries[at].month { return false }
+  }
+
+  true
+}
+
 pub table Problem | message: Str {
   not_a_store     | "there's no store here (`rollups init` makes one)"
   not_empty       | "a new store needs an empty folder"
@@ -33,12 +51,16 @@ fn save_catalog(folder: Path, catalog: Catalog) {
 }
 
 fn read_catalog(folder: Path) -> Catalog {
+  claim if succeeds { are_in_order(result.months) }
+
   saved = io.read("{folder}/{catalog_name}") catch io.Error { reason: :missing, .. } {
     fail Problem.not_a_store
   }
 
   checksum = saved.be32(0) else fail Problem.damaged_catalog
-  Chunk { bytes: saved[4..], checksum }.value<Catalog>() else fail Problem.damaged_catalog
+  catalog = Chunk { bytes: saved[4..], checksum }.value<Catalog>() else fail Problem.damaged_catalog
+  if not is_in_order(catalog.months) { fail Problem.damaged_catalog }
+  catalog
 }
 
 fn lock(folder: Path, shared: Bool) -> io.Lock {
@@ -64,6 +86,10 @@ pub fn create(folder: Path) {
 }
 
 pub type Store { folder: Path, catalog: Catalog }
+  // No month is listed twice, so none can be counted twice.
+  claim are_in_order(@catalog.months)
+
+pub spec fn Store.has(self, entry: Entry) -> Bool { @catalog.months.has(entry) }
 
 // Lets `look` read the store, which doesn't change meanwhile.
 pub fn read<R: Owned, E>(folder: Path, look: fn(Store) -> R fails E) -> R {
@@ -73,6 +99,20 @@ pub fn read<R: Owned, E>(folder: Path, look: fn(Store) -> R fails E) -> R {
 
 // The months that have readings and overlap a span, in order.
 pub fn Store.months_in(self, span: Span) -> List<Entry> {
+  claim are_in_order(result)
+  claim every entry: Entry {
+    month = utc.month_span(entry.month)
+    result.has(entry) == (@has(entry) and span.start < month.end and month.start < span.end)
+  }
+
+  prove every j in 0..@catalog.months.size {
+    every i in 0..j {
+      utc.month_span(@catalog.months[i].month).end <= utc.month_span(@catalog.months[j].month).start
+    }
+  } by {
+    utc.months_are_in_order(@catalog.months[i].month, @catalog.months[j].month)
+  }
+
   first = @catalog.months.partition_point(entry => utc.month_span(entry.month).end <= span.start)
   later = @catalog.months[first..]
   copy later[..later.partition_point(entry => utc.month_span(entry.month).start < span.end)]
@@ -90,10 +130,24 @@ pub fn Draft.load(self, name: YearMonth) -> Month {
 }
 
 pub fn Draft.drop(edit self, name: YearMonth) {
+  claim every entry: Entry {
+    @store.has(entry) == ((old @store).has(entry) and entry.month != name)
+  }
+
   @store.catalog.months.retain(entry => entry.month != name)
 }
 
 pub fn Draft.put(edit self, contents: Month) {
+  // No other month is touched, and this one is listed if it has any readings.
+  claim every entry: Entry {
+    entry.month == contents.name or @store.has(entry) == (old @store).has(entry)
+  }
+
+  claim if succeeds {
+    contents.blocks.is_empty()
+      != any entry in @store.catalog.months { entry.month == contents.name }
+  }
+
   @drop(contents.name)
   if contents.blocks.is_empty() { return }
 
