@@ -115,3 +115,16 @@ pub proof fn filter_twice(
   require every reading in held { both(reading) == (first(reading) and second(reading)) }
   claim held.filter(first).filter(second) == held.filter(both)
 }
+
+pub proof fn narrowing(readings: [Reading], outer: Span, inner: Span) {
+  require outer.contains(inner)
+  claim between(between(readings, outer.start, outer.end), inner.start, inner.end)
+    == between(readings, inner.start, inner.end)
+
+  filter_twice(
+    readings,
+    reading => outer.start <= reading.time < outer.end,
+    reading => inner.start <= reading.time < inner.end,
+    reading => inner.start <= reading.time < inner.end,
+  )
+}

@@ -4,9 +4,11 @@ import bytes { Bytes }
 import io
 import time { YearMonth }
 import ./chunk { Chunk }
+import ./history { between }
 import ./month { Block, Month }
-import ./spans { Span }
+import ./spans { Span, hour }
 import ./summary { Reading, Summary }
+import ./utc
 
 pub data Extent { offset: Size, size: Size, checksum: u32 }
 
@@ -76,6 +78,17 @@ pub type MonthFile {
   file: io.File,
 }
 
+pub spec fn MonthFile.has_hour(self, start: Int) -> Bool { @hours.has(start) }
+
+// Whether the index has the hour of each of these readings that's in the month, and the summaries
+// are right for them.
+pub spec fn MonthFile.agrees_with(self, held: [Reading]) -> Bool {
+  span = utc.month_span(@name)
+  own = between(held, span.start, span.end)
+  (every reading in own { @has_hour(reading.time - reading.time.floor_mod(hour)) })
+    and month.are_right(@summaries, span, own)
+}
+
 // If the file has been cut short, the chunk is empty, which makes it a damaged one.
 fn read_chunk(file: io.File, base: Size, extent: Extent) -> Chunk {
   Chunk {
@@ -85,6 +98,8 @@ fn read_chunk(file: io.File, base: Size, extent: Extent) -> Chunk {
 }
 
 pub fn open(folder: Path, entry: Entry) -> MonthFile {
+  claim if succeeds { result.name == entry.month }
+
   file = io.open("{folder}/{entry.file_name()}") catch io.Error { reason: :missing, .. } {
     fail DamagedMonth { month: entry.month }
   }
@@ -109,6 +124,8 @@ pub fn open(folder: Path, entry: Entry) -> MonthFile {
 pub fn MonthFile.hour_starts(self) -> List<Int> { @hours.keys().sorted() }
 
 pub fn MonthFile.hour_counts(self) -> Map<Int, Size> {
+  claim every start: Int { result.has(start) == @has_hour(start) }
+
   Map.of_pairs(@hours.map((start, entry) => (start, entry.count)))
 }
 

@@ -1,12 +1,14 @@
 // Answers a question from a store, a period at a time.
 import time { Date, DayNumber, YearMonth }
 import ./calendar { Calendar, Period }
+import ./history { History, between, have_distinct_times }
+import ./month { is_hour_of }
 import ./month_file { Entry, MonthFile }
 import ./offsets { Offsets }
 import ./planner { Goal, Piece, Stock }
-import ./spans { Span, SpanSet }
+import ./spans { Span, SpanSet, hour }
 import ./store { Store }
-import ./summary { Summary, summarize }
+import ./summary { Reading, Summary, is_summary_of, summarize }
 import ./tally { Share }
 import ./utc
 
@@ -82,8 +84,23 @@ pub proof fn periods_take_each_day_once(question: Question, day: Int) {
 }
 
 type OpenMonth { file: MonthFile, stock: Stock, awaiting_repair: List<Span> }
+  claim @stock.month == utc.month_span(@file.name)
+  claim every start: Int { @stock.counts.has(start) == @file.has_hour(start) }
+  claim every cell: Span { @stock.ready.has(cell) == @file.summaries.has(cell) }
+
+// Whether each month that was opened, and each hour that was read, agreed with these readings.
+spec fn files_agreed_with(held: [Reading]) -> Bool {
+  have_distinct_times(held)
+    and (every Store.open(_, _) returned file { file.agrees_with(held) })
+    and every MonthFile.readings_in(_, start) returned listed { is_hour_of(listed, held, start) }
+}
 
 fn OpenMonth.new(stored: Store, entry: Entry) -> OpenMonth {
+  claim if succeeds { result.file.name == entry.month }
+  claim every past: History {
+    if succeeds and files_agreed_with(past.readings) { result.file.agrees_with(past.readings) }
+  }
+
   file = stored.open(entry)
   stock = Stock {
     month: utc.month_span(entry.month),
@@ -95,36 +112,183 @@ fn OpenMonth.new(stored: Store, entry: Entry) -> OpenMonth {
 }
 
 fn OpenMonth.read(self, piece: Piece) -> Summary? {
+  proved require @stock.offers(piece), @stock.month.contains(piece.span)
+  claim every past: History {
+    if succeeds and @file.agrees_with(past.readings) and files_agreed_with(past.readings) {
+      is_summary_of(result, between(past.readings, piece.span.start, piece.span.end))
+    }
+  }
+
   match piece.source {
-    :summary => @file.summaries.get(piece.span) else panic("a plan uses only ready summaries")
+    :summary => {
+      prove every past: History {
+        between(
+          between(past.readings, @stock.month.start, @stock.month.end),
+          piece.span.start,
+          piece.span.end,
+        ) == between(past.readings, piece.span.start, piece.span.end)
+      } by {
+        history.narrowing(past.readings, @stock.month, piece.span)
+      }
+
+      @file.summaries.get(piece.span) else panic("a plan uses only ready summaries")
+    }
     :readings => {
       in_hour = @file.readings_in(utc.hour_at(piece.span.start).start)
-      summarize(in_hour.filter(reading => piece.span.has(reading.time)))
+      inside = in_hour.filter(reading => piece.span.has(reading.time))
+      prove every past: History {
+        if files_agreed_with(past.readings) {
+          own = between(past.readings, piece.span.start, piece.span.end)
+          inside.size == own.size
+            and every each: Summary { each.describes(inside) == each.describes(own) }
+        }
+      } by {
+        prove is_hour_of(in_hour, past.readings, utc.hour_at(piece.span.start).start)
+        prove inside == between(in_hour, piece.span.start, piece.span.end)
+        history.order_is_ignored(inside, between(past.readings, piece.span.start, piece.span.end))
+      }
+
+      summarize(inside)
     }
   }
 }
 
-fn OpenMonth.add_to(self, edit answer: Answer, goal: Goal) {
-  // A summary that awaits repair is listed as bypassed just if it shares a second with the period.
-  claim if succeeds {
-    every cell: Span {
-      answer.bypassed.has(cell)
-        == ((old answer).bypassed.has(cell)
-          or (@awaiting_repair.has(cell)
-            and any second: Int { cell.has(second) and answer.times.has(second) }))
+// Whether each share is right, and they count just the wanted readings that are in these months.
+spec fn cover(shares: [Share], times: SpanSet, months: [Entry], held: [Reading]) -> Bool {
+  (every share in shares { share.is_true_to(held) }) and every reading in held {
+    planner.times_counted(shares.map(share => share.piece), reading.time)
+      == Int(times.has(reading.time) and is_in_months(reading.time, months))
+  }
+}
+
+spec fn is_in_months(second: Int, months: [Entry]) -> Bool {
+  any entry in months { utc.month_span(entry.month).has(second) }
+}
+
+spec fn are_allowed(shares: [Share], goal: Goal) -> Bool {
+  goal is :totals or every share in shares { share.piece.is_added }
+}
+
+fn OpenMonth.shares(self, times: SpanSet, goal: Goal) -> List<Share> {
+  claim if succeeds { are_allowed(result, goal) }
+  claim every past: History {
+    if succeeds and @file.agrees_with(past.readings) and files_agreed_with(past.readings) {
+      (every share in result { share.is_true_to(past.readings) })
+        and every reading in past.readings {
+          planner.times_counted(result.map(share => share.piece), reading.time)
+            == Int(times.has(reading.time) and @stock.month.has(reading.time))
+        }
     }
   }
 
-  for piece in planner.plan(@stock, answer.times, goal) {
-    answer.shares.push(Share { piece, summary: @read(piece) })
+  pieces = planner.plan(@stock, times, goal)
+  var shares = List<Share>()
+  for at, piece in pieces {
+    invariant shares.map(share => share.piece) == pieces[..at]
+    invariant every past: History {
+      if @file.agrees_with(past.readings) and files_agreed_with(past.readings) {
+        every share in shares { share.is_true_to(past.readings) }
+      }
+    }
+
+    shares.push(Share { piece, summary: @read(piece) })
   }
 
-  answer.bypassed.extend(@awaiting_repair.filter(cell => answer.times.overlaps(cell)))
+  prove every second: Int {
+    @stock.month.has(second) or planner.times_counted(pieces, second) == 0
+  }
+
+  shares
+}
+
+fn OpenMonth.bypassed(self, times: SpanSet) -> List<Span> {
+  // A summary that awaits repair is listed just if it shares a second with the period.
+  claim every cell: Span {
+    result.has(cell)
+      == (@awaiting_repair.has(cell) and any second: Int { cell.has(second) and times.has(second) })
+  }
+
+  @awaiting_repair.filter(cell => times.overlaps(cell))
 }
 
 fn months_of(stored: Store, times: SpanSet) -> List<Entry> {
+  claim store.are_in_order(result)
+  claim every entry: Entry {
+    every second: Int {
+      if stored.has(entry) and utc.month_span(entry.month).has(second) and times.has(second) {
+        result.has(entry)
+      }
+    }
+  }
+
   (some(first), some(last)) = (times.spans.first(), times.spans.last()) else return []
   stored.months_in(Span { start: first.start, end: last.end })
+}
+
+// Whether the store lists the month of each of these readings.
+spec fn lists_months_of(stored: Store, held: [Reading]) -> Bool {
+  every reading in held {
+    any entry: Entry {
+      stored.has(entry) and utc.month_span(entry.month).has(reading.time)
+    }
+  }
+}
+
+spec fn agree_with(open: [OpenMonth], held: [Reading]) -> Bool {
+  every month in open { month.file.agrees_with(held) }
+}
+
+// Joins the pieces from each month that a period reaches into.
+fn answer_for(
+  stored: Store,
+  edit open: List<OpenMonth>,
+  period: Period,
+  take times: SpanSet,
+  goal: Goal,
+) -> Answer {
+  claim if succeeds {
+    result.period == period and result.times == old times and are_allowed(result.shares, goal)
+  }
+
+  claim every past: History {
+    if succeeds and agree_with(old open, past.readings) and files_agreed_with(past.readings) {
+      agree_with(open, past.readings)
+        and if lists_months_of(stored, past.readings) {
+          tally.count_each_once(result.times, result.shares, past.readings)
+        }
+    }
+  }
+
+  entries = months_of(stored, times)
+  if entries.first() is some(first) { open.retain(month => month.file.name >= first.month) }
+
+  var shares = List<Share>(), bypassed = List<Span>()
+  for at, entry in entries {
+    invariant are_allowed(shares, goal)
+    invariant every past: History {
+      if agree_with(old open, past.readings) and files_agreed_with(past.readings) {
+        agree_with(open, past.readings) and cover(shares, times, entries[..at], past.readings)
+      }
+    }
+
+    if not open.any(month => month.file.name == entry.month) { open.push(OpenMonth(stored, entry)) }
+
+    month = open.first_where(month => month.file.name == entry.month) else panic("it's open")
+    more = month.shares(times, goal)
+    prove every past: History {
+      if agree_with(old open, past.readings) and files_agreed_with(past.readings) {
+        cover(shares + more, times, entries[..at + 1], past.readings)
+      }
+    } by {
+      prove month.file.agrees_with(past.readings)
+      one_more_month(shares, more, times, entries, at, past.readings)
+    }
+
+    shares.extend(more)
+    bypassed.extend(month.bypassed(times))
+  }
+
+  Answer { period, times, shares, bypassed }
 }
 
 pub fn each_answer(stored: Store, offsets: Offsets, question: Question, handle: fn(Answer)) {
@@ -132,19 +296,6 @@ pub fn each_answer(stored: Store, offsets: Offsets, question: Question, handle: 
   var open = List<OpenMonth>()
   for period in question.periods() {
     times = question.calendar.spans(offsets, period) else fail NotCovered { period }
-    entries = months_of(stored, times)
-    if entries.first() is some(first) { open.retain(month => month.file.name >= first.month) }
-
-    var answer = Answer { period, times }
-    for entry in entries {
-      if not open.any(month => month.file.name == entry.month) {
-        open.push(OpenMonth(stored, entry))
-      }
-
-      month = open.first_where(month => month.file.name == entry.month) else panic("it's open")
-      month.add_to(edit answer, question.goal)
-    }
-
-    handle(answer)
+    handle(answer_for(stored, edit open, period, times, question.goal))
   }
 }

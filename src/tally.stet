@@ -114,3 +114,28 @@ pub proof fn extremes_match_the_readings(
 
   extremes_match(wanted, shares, readings, extremes_of(shares))
 }
+
+// Whether each share is right, and together they count each wanted reading once and no other.
+pub spec fn count_each_once(wanted: SpanSet, shares: [Share], readings: [Reading]) -> Bool {
+  (every share in shares { share.is_true_to(readings) }) and every reading in readings {
+    times_counted(shares.map(share => share.piece), reading.time) == Int(wanted.has(reading.time))
+  }
+}
+
+// The same as the two lemmas above, for shares from any number of months.
+pub proof fn shares_match_the_readings(wanted: SpanSet, shares: [Share], readings: [Reading]) {
+  require count_each_once(wanted, shares, readings)
+
+  spec chosen = readings.filter(reading => wanted.has(reading.time))
+  claim totals_of(shares).count == chosen.size
+  claim totals_of(shares).sum == chosen.sum(reading => reading.value.units)
+  claim if every share in shares { share.piece.is_added } {
+    if extremes_of(shares) is some(found) { found.describes(chosen) } else { chosen.size == 0 }
+  }
+
+  counts_match(wanted, shares, readings)
+  sums_match(wanted, shares, readings)
+  if every share in shares { share.piece.is_added } {
+    extremes_match(wanted, shares, readings, extremes_of(shares))
+  }
+}

@@ -59,3 +59,36 @@ proof fn each_day_once(periods: [Period], first: Int, last: Int, day: Int) {
     each_day_once(periods[..periods.size - 1], first, periods[periods.size - 2].last, day)
   }
 }
+
+proof fn one_more_month(
+  shares: [Share],
+  more: [Share],
+  times: SpanSet,
+  entries: [Entry],
+  at: Int,
+  held: [Reading],
+) {
+  require store.are_in_order(entries),
+    0 <= at < entries.size,
+    cover(shares, times, entries[..at], held)
+  require every share in more { share.is_true_to(held) }
+  require every reading in held {
+    planner.times_counted(more.map(share => share.piece), reading.time)
+      == Int(times.has(reading.time) and utc.month_span(entries[at].month).has(reading.time))
+  }
+
+  claim cover(shares + more, times, entries[..at + 1], held)
+
+  spec month = utc.month_span(entries[at].month)
+  prove every i in 0..at { utc.month_span(entries[i].month).end <= month.start } by {
+    utc.months_are_in_order(entries[i].month, entries[at].month)
+  }
+
+  prove every reading in held {
+    Int(is_in_months(reading.time, entries[..at + 1]))
+      == Int(is_in_months(reading.time, entries[..at])) + Int(month.has(reading.time))
+  }
+
+  prove (shares + more).map(share => share.piece)
+    == shares.map(share => share.piece) + more.map(share => share.piece)
+}

@@ -1,11 +1,5 @@
 part of tally
 
-spec fn count_each_once(wanted: SpanSet, shares: [Share], readings: [Reading]) -> Bool {
-  (every share in shares { share.is_true_to(readings) }) and every reading in readings {
-    times_counted(shares.map(share => share.piece), reading.time) == Int(wanted.has(reading.time))
-  }
-}
-
 // Adding up piece by piece is the same as adding up reading by reading.
 proof fn counts_match(wanted: SpanSet, shares: [Share], readings: [Reading]) {
   require count_each_once(wanted, shares, readings)
