@@ -291,11 +291,76 @@ fn answer_for(
   Answer { period, times, shares, bypassed }
 }
 
+// Whether the local clock, by the table, shows one of a period's chosen hours at this second.
+pub spec fn Question.takes(self, offsets: Offsets, period: Period, second: Int) -> Bool {
+  any era in offsets.eras {
+    era.span.has(second) and @calendar.selects(period, second + era.offset)
+  }
+}
+
+pub spec fn Answer.is_right(self, question: Question, offsets: Offsets, held: [Reading]) -> Bool {
+  (every second: Int {
+    @times.has(second) == question.takes(offsets, @period, second)
+  }) and tally.count_each_once(@times, @shares, held)
+}
+
+// A right answer has the count, the sum, the low and the high of its period's own readings.
+pub proof fn answers_match_the_readings(
+  answer: Answer,
+  question: Question,
+  offsets: Offsets,
+  held: [Reading],
+) {
+  require answer.is_right(question, offsets, held), are_allowed(answer.shares, question.goal)
+
+  spec own = held.filter(reading => question.takes(offsets, answer.period, reading.time))
+  claim tally.totals_of(answer.shares).count == own.size
+  claim tally.totals_of(answer.shares).sum == own.sum(reading => reading.value.units)
+  claim if question.goal is :extremes {
+    if tally.extremes_of(answer.shares) is some(found) {
+      found.describes(own)
+    } else {
+      own.size == 0
+    }
+  }
+
+  filter_same(
+    held,
+    reading => answer.times.has(reading.time),
+    reading => question.takes(offsets, answer.period, reading.time),
+  )
+  tally.shares_match_the_readings(answer.times, answer.shares, held)
+}
+
+// Every answer is handed over here, since a claim can't name the calls of `handle` itself.
+fn deliver(answer: Answer, handle: fn(Answer)) { handle(answer) }
+
 pub fn each_answer(stored: Store, offsets: Offsets, question: Question, handle: fn(Answer)) {
+  // Each period is answered once, in order.
+  claim before deliver(answer, _) { question.periods().get(deliver.calls.size) == answer.period }
+  claim if succeeds { deliver.calls.size == question.periods().size }
+
+  // Nothing is subtracted for a low or a high.
+  claim before deliver(answer, _) { are_allowed(answer.shares, question.goal) }
+
+  // The answer is right for any readings that the store's files agree with.
+  claim before deliver(answer, _) {
+    every past: History {
+      if lists_months_of(stored, past.readings) and files_agreed_with(past.readings) {
+        answer.is_right(question, offsets, past.readings)
+      }
+    }
+  }
+
   // Periods come in order, so a month is kept open only until a period doesn't need it.
   var open = List<OpenMonth>()
-  for period in question.periods() {
+  for at, period in question.periods() {
+    invariant deliver.calls.size == at
+    invariant every past: History {
+      if files_agreed_with(past.readings) { agree_with(open, past.readings) }
+    }
+
     times = question.calendar.spans(offsets, period) else fail NotCovered { period }
-    handle(answer_for(stored, edit open, period, times, question.goal))
+    deliver(answer_for(stored, edit open, period, times, question.goal), handle)
   }
 }
