@@ -15,6 +15,9 @@ import ./store
 import ./upkeep
 import ./utc
 
+// A file is only changed by making a store, writing a month's new file or committing a change.
+claim never uses files except [files.read, store.lock, store.create, month_file.write, store.commit]
+
 // Stores a series of readings, and rolls them up by local days, peak hours and trading months.
 type Command =
   | init(store: cli.File)  // make an empty store in a folder
@@ -42,6 +45,9 @@ fn load(folder: Path, file: cli.FileOrDash) {
 
 // Nothing is printed until every period has its answer.
 fn answer(folder: Path, asked: Query) {
+  claim never uses files except [files.read, store.lock]
+  claim before print(_) { query.each_answer returned _ }
+
   question = asked.question()
   input = io.read(asked.offsets.path())
   offset_table = offsets.parse(input.utf8_lossy()) catch bad {

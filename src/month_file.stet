@@ -47,6 +47,9 @@ pub fn write(folder: Path, contents: Month, generation: Size) -> Entry {
     result.month == contents.name and result.generation == generation
   }
 
+  claim if succeeds { io.save_with returned _ }
+  claim before io.save_with(_, durable, _) { durable }
+
   var body = List<u8>(), hours = Map<Int, HourEntry>()
   for start, block in contents.blocks {
     hours[start] = HourEntry { count: block.count, extent: append(edit body, block.chunk) }

@@ -45,6 +45,7 @@ const catalog_name = "catalog"
 
 fn save_catalog(folder: Path, catalog: Catalog) {
   claim if succeeds { io.save returned _ }
+  claim before io.save(_, _, durable) { durable }
 
   chunk = Chunk.of(catalog)
   io.save("{folder}/{catalog_name}", concat([chunk.checksum.be_bytes(), chunk.bytes]))
@@ -158,6 +159,10 @@ pub fn Draft.put(edit self, contents: Month) {
 
 // Saves all that `edit_draft` does, durably, or else none of it.
 pub fn change<R, E>(folder: Path, edit_draft: fn(edit Draft) -> R fails E) -> R {
+  claim before read_catalog(_) { lock(shared: false) returned _ }
+  claim if succeeds { commit returned _ }
+  claim commit.calls.size <= 1
+
   _lock = lock(folder, shared: false)
   var draft = Draft { store: Store { folder, catalog: read_catalog(folder) } }
   draft.store.catalog.generation += 1
@@ -171,6 +176,14 @@ pub fn change<R, E>(folder: Path, edit_draft: fn(edit Draft) -> R fails E) -> R 
 // files which the sweep has removed.
 fn commit(folder: Path, catalog: Catalog) {
   claim before io.remove(_, _) { save_catalog returned _ }
+  claim if succeeds { save_catalog returned _ }
+
+  // No file that the new catalog names is removed.
+  claim before discard(_, name) {
+    every entry in catalog.months { name != entry.file_name() }
+  }
+
+  claim never uses files except [files.read, save_catalog, discard]
 
   save_catalog(folder, catalog)
   sweep(folder, catalog) catch e { Log.line("the change is saved, but old files remain: {e}") }
@@ -181,6 +194,8 @@ fn sweep(folder: Path, catalog: Catalog) {
   in_use = Set.of(catalog.months.map(entry => entry.file_name()))
   for name in io.list_names(folder) {
     is_ours = month_file.is_file_name(name) or file_trees.is_unfinished(name)
-    if is_ours and not in_use.has(name) { io.remove("{folder}/{name}", durable: false) }
+    if is_ours and not in_use.has(name) { discard(folder, name) }
   }
 }
+
+fn discard(folder: Path, name: Str) { io.remove("{folder}/{name}", durable: false) }
