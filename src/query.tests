@@ -1,8 +1,11 @@
 // Compares answers with a model that has no spans, summaries or plans. It looks at the local clock
 // for each reading, and adds the reading to that period.
+import io
 import random { Rng }
 import system { FakeDisk }
 import ./calendar { Hours, Peak }
+import ./month { DamagedHour }
+import ./month_file { DamagedMonth }
 import ./report
 import ./summary { Extremes, Reading, Totals, Value }
 import ./upkeep
@@ -273,4 +276,69 @@ test "answers match the readings, through corrections, deletions and repairs" {
       }
     }
   }
+}
+
+// The first day of 1970, by a clock that's 90 minutes ahead. It needs readings and summaries from
+// both December and January.
+fn check_new_years_day(model: Model) {
+  date = Date.from_day_number(0)
+  question = Question { from: date, to: date, by: :day, calendar: Calendar {}, goal: :extremes }
+  all = in_order(model.values)
+  offset_table = offsets.parse(table_text([(earliest, 5400)]))
+  store.read("s", stored => each_answer(stored, offset_table, question, answer => {
+    check_row(report.row(answer, :extremes), :extremes, all[1..all.size - 1], all)
+  }))
+}
+
+fn store_around_new_year() -> Model {
+  var model = Model {}
+  for at, second in [-5401, -5400, -1, 0, 80_999, 81_000] { model.put(second, Value(at)) }
+  store.create("s")
+  _ = upkeep.put("s", in_order(model.values))
+  model
+}
+
+test "wherever a month's file is changed or cut, an answer is right or is refused" {
+  run_as_written()  // It does its own damage, at every byte.
+  model = store_around_new_year()
+  path: Path = "s/{each("1969-12", "1970-01")}.1.month"
+  var damaged = io.read(path)
+  at = each(0..damaged.size)
+  if each(true, false) { damaged[at] ^= 1 } else { damaged.truncate(at) }
+  io.save(path, damaged)
+
+  // Only damaged readings are a reason to refuse.
+  var has_lost_readings = false
+  upkeep.export("s", _ => {}) catch DamagedHour(_) | DamagedMonth(_) { has_lost_readings = true }
+  check_new_years_day(model) catch DamagedHour(_) | DamagedMonth(_) { expect has_lost_readings }
+
+  // Nor does a change copy the damage into a new file as if it were sound.
+  var changed = copy model
+  {
+    batch = [Reading { time: -4000, value: 9 }, Reading { time: 7200, value: -9 }]
+    _ = upkeep.put("s", batch)
+    for reading in batch { changed.put(reading.time, reading.value) }
+    _ = upkeep.repair("s")
+  } catch DamagedHour(_) | DamagedMonth(_) {
+    expect has_lost_readings
+  }
+
+  check_new_years_day(changed) catch DamagedHour(_) | DamagedMonth(_) { expect has_lost_readings }
+}
+
+test "a month's file that's missing, out of date or another month's is refused" {
+  var model = store_around_new_year()
+  earlier = io.read("s/1970-01.1.month")
+  model.put(0, 7)
+  _ = upkeep.put("s", in_order(model.values))
+  check_new_years_day(model)
+
+  path: Path = "s/1970-01.2.month"
+  match each(0..3) {
+    0 => io.remove(path)
+    1 => io.save(path, earlier)
+    else => io.save(path, io.read("s/1969-12.1.month"))
+  }
+
+  expect check_new_years_day(model) fails DamagedMonth { month: YearMonth { year: 1970, month: 1 } }
 }
