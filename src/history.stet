@@ -61,41 +61,18 @@ pub spec fn are_the_same(one: [Reading], other: [Reading]) -> Bool {
     and every reading: Reading { one.has(reading) == other.has(reading) }
 }
 
-proof fn occurs_once(readings: [Reading], reading: Reading) {
-  require have_distinct_times(readings)
-  claim readings.count_of(reading) == Int(readings.has(reading))
-}
-
 pub proof fn order_is_ignored(one: [Reading], other: [Reading]) {
   require are_the_same(one, other)
   claim one.size == other.size
   claim every summary: Summary { summary.describes(one) == summary.describes(other) }
 
-  prove every reading in one + other { one.count_of(reading) == other.count_of(reading) } by {
-    occurs_once(one, reading)
-    occurs_once(other, reading)
-  }
-
   prove is_permutation(one, other)
-
-  permutation_size(one, other)
-  permutation_sum(one, other, reading => reading.value.units)
-}
-
-pub proof fn neighbors_give_the_order(readings: [Reading]) {
-  require every i in 1..readings.size { readings[i - 1].time < readings[i].time }
-  claim are_in_order(readings)
 }
 
 pub proof fn loading_in_two_parts(readings: [Reading], first: [Reading], second: [Reading]) {
   require every reading in first { not has_time(second, reading.time) }
   claim after_loading(after_loading(readings, first), second)
     == after_loading(readings, first + second)
-
-  prove every reading in readings {
-    has_time(first + second, reading.time)
-      == (has_time(first, reading.time) or has_time(second, reading.time))
-  }
 
   filter_twice(
     readings,
@@ -120,11 +97,4 @@ pub proof fn narrowing(readings: [Reading], outer: Span, inner: Span) {
   require outer.contains(inner)
   claim between(between(readings, outer.start, outer.end), inner.start, inner.end)
     == between(readings, inner.start, inner.end)
-
-  filter_twice(
-    readings,
-    reading => outer.start <= reading.time < outer.end,
-    reading => inner.start <= reading.time < inner.end,
-    reading => inner.start <= reading.time < inner.end,
-  )
 }

@@ -120,12 +120,6 @@ fn cells_at(second: Int) -> [Span; 3] {
     if utc.month_span(name).has(second) { result[2] == utc.month_span(name) }
   }
 
-  prove every name: YearMonth {
-    if utc.month_span(name).has(second) { utc.month_at(second) == name }
-  } by {
-    utc.a_month_has_its_seconds(name, second)
-  }
-
   [utc.hour_at(second), utc.day_at(second), utc.month_span(utc.month_at(second))]
 }
 
@@ -268,10 +262,8 @@ pub fn Month.put(edit self, readings: [Reading]) -> Changes {
   var changes = Changes {}
   spec var done = 0
   runs = readings.chunks_by(reading => utc.hour_at(reading.time).start)
-  prove are_in_order(readings) by { history.neighbors_give_the_order(readings) }
+  prove are_in_order(readings)
   for at, run in runs {
-    invariant @name == old @name and 0 <= done <= readings.size
-    invariant runs[at..] == readings[done..].chunks_by(reading => utc.hour_at(reading.time).start)
     invariant every past: History {
       if (old self).holds(past.readings) { @holds(after_loading(past.readings, readings[..done])) }
     }
@@ -279,20 +271,14 @@ pub fn Month.put(edit self, readings: [Reading]) -> Changes {
     prove done + run.size <= readings.size and run == readings[done..done + run.size]
     prove runs[at + 1..]
       == readings[done + run.size..].chunks_by(reading => utc.hour_at(reading.time).start)
-    prove every reading in run {
-      utc.hour_at(reading.time).start == utc.hour_at(run[0].time).start
-    }
 
     proof utc.a_month_has_its_seconds(@name, run[0].time)
-    spec before = self
     changes = changes.plus(@put_in_hour(utc.hour_at(run[0].time).start, run))
     prove every past: History {
       if (old self).holds(past.readings) {
         @holds(after_loading(past.readings, readings[..done + run.size]))
       }
     } by {
-      spec so_far = History { readings: after_loading(past.readings, readings[..done]) }
-      prove before.holds(so_far.readings)
       history.loading_in_two_parts(past.readings, readings[..done], run)
       prove readings[..done] + run == readings[..done + run.size]
     }
@@ -301,14 +287,6 @@ pub fn Month.put(edit self, readings: [Reading]) -> Changes {
   }
 
   prove done == readings.size
-  prove every past: History {
-    if (old self).holds(past.readings) {
-      any now: History { @holds(now.readings) }
-    }
-  } by {
-    is_held(self, History { readings: after_loading(past.readings, readings) })
-  }
-
   changes
 }
 
@@ -336,39 +314,7 @@ fn Month.put_in_hour(edit self, start: Int, readings: [Reading]) -> Changes {
       are_right(@summaries, utc.month_span(@name), after_loading(past.readings, readings))
     }
   } by {
-    spec after = after_loading(past.readings, readings)
-    hour_is_loaded(past.readings, start, was, readings, stored + added)
-    if corrected > 0 {
-      discarding_is_enough(
-        old @summaries,
-        @summaries,
-        utc.month_span(@name),
-        start,
-        past.readings,
-        after,
-      )
-    } else {
-      prove are_the_same(after, past.readings + added) by {
-        nothing_is_replaced(past.readings, after, start, was, added)
-      }
-
-      if summarize(added) is some(summary) {
-        adding_is_right(
-          old @summaries,
-          @summaries,
-          @blocks,
-          utc.month_span(@name),
-          start,
-          summary,
-          past.readings,
-          added,
-        )
-      } else {
-        prove past.readings + added == past.readings
-      }
-
-      right_in_any_order(@summaries, utc.month_span(@name), past.readings + added, after)
-    }
+    summaries_follow(old self, @summaries, start, past.readings, readings, was, stored, added)
   }
 
   stored.extend(added)
@@ -385,7 +331,6 @@ fn Month.put_in_hour(edit self, start: Int, readings: [Reading]) -> Changes {
     hour_is_loaded(past.readings, start, was, readings, unsorted)
     prove have_distinct_times(listed)
     prove every reading: Reading { listed.has(reading) == unsorted.has(reading) }
-    prove are_in_order(listed)
     blocks_follow(old @blocks, @blocks, utc.month_span(@name), start, listed, past.readings, after)
   }
 
@@ -402,7 +347,6 @@ fn correct(edit stored: List<Reading>, readings: [Reading]) -> (List<Reading>, I
 
   var added = List<Reading>(), corrected = 0
   for done, reading in readings {
-    invariant corrected >= 0 and (corrected > 0 or stored == old stored)
     invariant stored.size == old stored.size
       and every i in 0..stored.size { stored[i].time == (old stored)[i].time }
     invariant if are_in_order(old stored) and are_in_order(readings) {
@@ -421,7 +365,6 @@ fn correct(edit stored: List<Reading>, readings: [Reading]) -> (List<Reading>, I
 
     at = stored.partition_point(other => other.time < reading.time)
     if at == stored.size or stored[at].time != reading.time {
-      prove if are_in_order(old stored) { not has_time(old stored, reading.time) }
       added.push(reading)
     } else if stored[at] != reading {
       stored[at] = reading
@@ -451,7 +394,6 @@ pub fn Month.delete(edit self, span: Span) -> Int {
   var deleted = 0
   starts = @blocks.keys()
   for at, start in starts {
-    invariant @name == old @name
     invariant every past: History {
       if (old self).holds(past.readings) {
         left = deleted_in_hours(past.readings, span, starts[..at])
@@ -459,18 +401,12 @@ pub fn Month.delete(edit self, span: Span) -> Int {
       }
     }
 
-    spec before = self
-    spec deleted_before = deleted
     deleted += @delete_in_hour(start, span)
     prove every past: History {
       if (old self).holds(past.readings) {
         left = deleted_in_hours(past.readings, span, starts[..at + 1])
         @holds(left) and deleted == past.readings.size - left.size
       }
-    } by {
-      spec so_far = History { readings: deleted_in_hours(past.readings, span, starts[..at]) }
-      prove before.holds(so_far.readings)
-      prove starts[..at + 1][..at] == starts[..at]
     }
   }
 
@@ -480,14 +416,6 @@ pub fn Month.delete(edit self, span: Span) -> Int {
     }
   } by {
     all_hours_are_deleted(past.readings, span, starts)
-  }
-
-  prove every past: History {
-    if (old self).holds(past.readings) {
-      any now: History { @holds(now.readings) }
-    }
-  } by {
-    is_held(self, History { readings: after_deleting(past.readings, span) })
   }
 
   deleted
@@ -503,13 +431,7 @@ fn Month.delete_in_hour(edit self, start: Int, span: Span) -> Int {
   }
 
   cell = utc.hour_at(start)
-  if cell.overlap(span).is_empty() {
-    prove every past: History {
-      if start % hour == 0 { deleted_in_hour(past.readings, span, start) == past.readings }
-    }
-
-    return 0
-  }
+  if cell.overlap(span).is_empty() { return 0 }
 
   var kept = List<Reading>()
   if not span.contains(cell) {
@@ -563,21 +485,12 @@ pub fn Month.repair(edit self) -> Int {
 
   cells = awaiting_repair(@blocks.keys(), @summaries)
   for at, cell in cells {
-    invariant @name == old @name and identical(@blocks, old @blocks)
     invariant every past: History {
       if (old self).holds(past.readings) {
         @holds(past.readings) and every other: Span {
           if @lacks_summary(other) { cells[at..].has(other) }
         }
       }
-    }
-
-    prove every past: History {
-      if (old self).holds(past.readings) {
-        is_cell(cell, utc.month_span(@name)) and @is_ready_below(cell)
-      }
-    } by {
-      prove cells.has(cell)
     }
 
     @summaries[cell] = @rebuild(cell) else panic("a cell that awaits repair has readings")
@@ -647,7 +560,6 @@ fn Month.rebuild(self, cell: Span) -> Summary? {
         is_summary_of(total, between(past.readings, cell.start, below.end))
       }
     } by {
-      prove not @lacks_summary(below) and is_cell(below, utc.month_span(@name))
       one_more_cell(self, past.readings, cell.start, below, so_far, total)
     }
 

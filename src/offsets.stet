@@ -34,10 +34,6 @@ pub proof fn each_second_has_one_era(offsets: Offsets, second: Int) {
       not (offsets.eras[i].span.has(second) and offsets.eras[j].span.has(second))
     }
   }
-
-  prove every i in 0..offsets.eras.size {
-    offsets.eras[i].span.end <= second or any era in offsets.eras { era.span.has(second) }
-  }
 }
 
 // The local times from the table's start to its end.
@@ -55,6 +51,7 @@ pub fn Offsets.universal_times(self, local: SpanSet) -> SpanSet {
 
   var times = SpanSet.new()
   for at, era in @eras {
+    // Eras are in order, so the times of each go after those that have been found.
     invariant every i in at..@eras.size { times.ends_by(@eras[i].span.start) }
 
     era.add_times(local, edit times)

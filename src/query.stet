@@ -21,12 +21,7 @@ pub data Question { from: Date, to: Date, by: Grouping, calendar: Calendar, goal
   where from <= to
 
 // `bypassed` has the summaries that overlap the period, but await repair.
-pub data Answer {
-  period: Period,
-  times: SpanSet,
-  shares: List<Share> = [],
-  bypassed: List<Span> = [],
-}
+pub data Answer { period: Period, times: SpanSet, shares: List<Share>, bypassed: List<Span> }
 
 pub data NotCovered { period: Period }
 
@@ -144,25 +139,12 @@ fn OpenMonth.read(self, piece: Piece) -> Summary? {
         }
       } by {
         prove is_hour_of(in_hour, past.readings, utc.hour_at(piece.span.start).start)
-        prove inside == between(in_hour, piece.span.start, piece.span.end)
         history.order_is_ignored(inside, between(past.readings, piece.span.start, piece.span.end))
       }
 
       summarize(inside)
     }
   }
-}
-
-// Whether each share is right, and they count just the wanted readings that are in these months.
-spec fn cover(shares: [Share], times: SpanSet, months: [Entry], held: [Reading]) -> Bool {
-  (every share in shares { share.is_true_to(held) }) and every reading in held {
-    planner.times_counted(shares.map(share => share.piece), reading.time)
-      == Int(times.has(reading.time) and is_in_months(reading.time, months))
-  }
-}
-
-spec fn is_in_months(second: Int, months: [Entry]) -> Bool {
-  any entry in months { utc.month_span(entry.month).has(second) }
 }
 
 spec fn are_allowed(shares: [Share], goal: Goal) -> Bool {
@@ -232,10 +214,6 @@ spec fn lists_months_of(stored: Store, held: [Reading]) -> Bool {
       stored.has(entry) and utc.month_span(entry.month).has(reading.time)
     }
   }
-}
-
-spec fn agree_with(open: [OpenMonth], held: [Reading]) -> Bool {
-  every month in open { month.file.agrees_with(held) }
 }
 
 // Joins the pieces from each month that a period reaches into.
@@ -324,11 +302,6 @@ pub proof fn answers_match_the_readings(
     }
   }
 
-  filter_same(
-    held,
-    reading => answer.times.has(reading.time),
-    reading => question.takes(offsets, answer.period, reading.time),
-  )
   tally.shares_match_the_readings(answer.times, answer.shares, held)
 }
 
@@ -354,8 +327,7 @@ pub fn each_answer(stored: Store, offsets: Offsets, question: Question, handle: 
 
   // Periods come in order, so a month is kept open only until a period doesn't need it.
   var open = List<OpenMonth>()
-  for at, period in question.periods() {
-    invariant deliver.calls.size == at
+  for period in question.periods() {
     invariant every past: History {
       if files_agreed_with(past.readings) { agree_with(open, past.readings) }
     }

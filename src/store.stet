@@ -27,8 +27,6 @@ fn is_in_order(entries: [Entry]) -> Bool {
   claim result == are_in_order(entries)
 
   for at in 1..entries.size {
-    invariant are_in_order(entries[..min(at, entries.size)])
-
     if entries[at - 1].month >= entries[at].month { return false }
   }
 
@@ -106,6 +104,7 @@ pub fn Store.months_in(self, span: Span) -> List<Entry> {
     result.has(entry) == (@has(entry) and span.start < month.end and month.start < span.end)
   }
 
+  // The searches work because months that are in order have spans that are in order.
   prove every j in 0..@catalog.months.size {
     every i in 0..j {
       utc.month_span(@catalog.months[i].month).end <= utc.month_span(@catalog.months[j].month).start

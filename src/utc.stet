@@ -74,21 +74,9 @@ pub proof fn months_are_in_order(one: YearMonth, other: YearMonth) {
   }
 
   time.epoch_day_is_monotonic(one.last_day(), other.first_day())
-  time.year_length(one.year)
-}
-
-pub proof fn a_month_has_its_dates(month: YearMonth, date: Date) {
-  claim (month.first_day().day_number() <= date.day_number() <= month.last_day().day_number())
-    == (date.year_month() == month)
-
-  time.epoch_day_is_monotonic(date, month.first_day())
-  time.epoch_day_is_monotonic(month.last_day(), date)
 }
 
 pub proof fn a_month_has_its_seconds(month: YearMonth, second: Int) {
   require all_time.has(second)
   claim month_span(month).has(second) == (month_at(second) == month)
-
-  time.date_round_trip_from_day(second.floor_div(day))
-  a_month_has_its_dates(month, Date.from_day_number(second.floor_div(day)))
 }

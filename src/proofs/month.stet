@@ -69,17 +69,8 @@ proof fn blocks_follow(
       other % hour == 0 and month.has(other) and block.holds(after, other)
     }
   } by {
-    prove identical(earlier.get(other), blocks.get(other))
     prove other % hour == 0 and block.holds(before, other)
     same_elsewhere(before, after, start, other, other + hour)
-  }
-
-  prove every reading in after { blocks.has(reading.time - reading.time.floor_mod(hour)) } by {
-    prove if start <= reading.time < start + hour {
-      listed.has(reading)
-    } else {
-      before.has(reading)
-    }
   }
 }
 
@@ -131,10 +122,6 @@ proof fn hours_are_deleted(held: [Reading], span: Span, starts: [Int]) {
   if starts.last() is some(last) {
     earlier = starts[..starts.size - 1]
     hours_are_deleted(held, span, earlier)
-    prove every reading in held {
-      is_in_hours(reading.time, starts)
-        == (is_in_hours(reading.time, earlier) or last <= reading.time < last + hour)
-    }
 
     history.filter_twice(
       held,
@@ -205,12 +192,6 @@ proof fn corrections_and_additions(was: [Reading], stored: [Reading], batch: [Re
 
   spec added = batch.filter(each => not has_time(was, each.time))
   claim are_the_same(stored + added, after_loading(was, batch))
-
-  prove have_distinct_times(added)
-  prove have_distinct_times(stored + added)
-  prove every reading in batch { stored.has(reading) or added.has(reading) }
-  prove every reading in was { has_time(batch, reading.time) or stored.has(reading) }
-  prove every reading in stored + added { after_loading(was, batch).has(reading) }
 }
 
 proof fn hour_is_loaded(
@@ -245,15 +226,6 @@ proof fn nothing_is_replaced(
   }
 
   claim are_the_same(after, before + added)
-
-  prove every reading in added { start <= reading.time < start + hour } by {
-    prove (was + added).has(reading)
-  }
-
-  prove every reading in added { not has_time(was, reading.time) }
-  prove every reading in added { not has_time(before, reading.time) }
-  prove have_distinct_times(added)
-  prove have_distinct_times(before + added)
 }
 
 proof fn adding_is_right(
@@ -279,20 +251,11 @@ proof fn adding_is_right(
     prove is_cell(cell, month)
     if cell.has(start) {
       filter_all(added, reading => cell.start <= reading.time < cell.end)
-      prove between(before + added, cell.start, cell.end) == had + added
-      if not earlier.has(cell) {
-        prove every reading in before { not cell.has(reading.time) } by {
-          prove not cell.has(reading.time - reading.time.floor_mod(hour))
-        }
-
-        prove had.size == 0
-        prove had + added == added
-      } else if earlier.get(cell) is some(was) {
+      if not earlier.has(cell) {} else if earlier.get(cell) is some(was) {
         own.joining_is_right(was, summary, had, added)
       }
     } else {
       filter_none(added, reading => cell.start <= reading.time < cell.end)
-      prove between(before + added, cell.start, cell.end) == had
     }
   }
 }
@@ -341,25 +304,56 @@ proof fn one_more_cell(
   claim is_summary_of(total, between(held, from, cell.end))
 
   (early, late) = (between(held, from, cell.start), between(held, cell.start, cell.end))
-  prove have_distinct_times(early + late)
   history.order_is_ignored(early + late, between(held, from, cell.end))
   if month.summaries.get(cell) is some(part) {
     if so_far is some(earlier) and total is some(both) {
       both.joining_is_right(earlier, part, early, late)
-    } else {
-      prove early + late == late
     }
-  } else {
-    prove every reading in held { not cell.has(reading.time) } by {
-      prove not cell.has(reading.time - reading.time.floor_mod(hour))
-    }
-
-    prove late.size == 0
-    prove early + late == early
   }
 }
 
-proof fn is_held(month: Month, held: History) {
-  require month.holds(held.readings)
-  claim any now: History { month.holds(now.readings) }
+// A batch is put in an hour whose readings `was` become `stored + added`. Either its summaries are
+// discarded, or no value has changed and they take in the new readings.
+proof fn summaries_follow(
+  month: Month,
+  summaries: Map<Span, Summary>,
+  start: Int,
+  held: [Reading],
+  batch: [Reading],
+  was: [Reading],
+  stored: [Reading],
+  added: [Reading],
+) {
+  spec span = utc.month_span(month.name)
+
+  require month.holds(held), start % hour == 0, is_hour_of(was, held, start), are_in_order(batch)
+  require every reading in batch { start <= reading.time < start + hour }
+  require are_the_same(stored + added, after_loading(was, batch))
+  require are_discarded(summaries, month.summaries, span, start)
+    or (stored == was and added.size == 0 and identical(summaries, month.summaries))
+    or (stored == was and any summary: Summary {
+      summary.describes(added)
+        and are_added_to(summaries, month.summaries, month.blocks, span, start, summary)
+    })
+
+  claim are_right(summaries, span, after_loading(held, batch))
+
+  after = after_loading(held, batch)
+  hour_is_loaded(held, start, was, batch, stored + added)
+  if are_discarded(summaries, month.summaries, span, start) {
+    discarding_is_enough(month.summaries, summaries, span, start, held, after)
+  } else {
+    nothing_is_replaced(held, after, start, was, added)
+    prove every reading in added { start <= reading.time < start + hour }
+    prove every summary: Summary {
+      if summary.describes(added)
+          and are_added_to(summaries, month.summaries, month.blocks, span, start, summary) {
+        are_right(summaries, span, held + added)
+      }
+    } by {
+      adding_is_right(month.summaries, summaries, month.blocks, span, start, summary, held, added)
+    }
+
+    right_in_any_order(summaries, span, held + added, after)
+  }
 }

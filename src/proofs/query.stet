@@ -1,28 +1,5 @@
 part of query
 
-proof fn month_is_cut(month: YearMonth, from: Date, to: Date) {
-  require from <= to
-  require utc.month_number(from.year_month())
-    <= utc.month_number(month)
-    <= utc.month_number(to.year_month())
-
-  spec period = month_between(month, from.day_number(), to.day_number())
-  claim period.first <= period.last
-  claim period.first
-    == if month == from.year_month() { from.day_number() } else { month.first_day().day_number() }
-  claim period.last
-    == if month == to.year_month() { to.day_number() } else { month.last_day().day_number() }
-  claim Date.from_day_number(period.first).year_month() == month
-
-  time.epoch_day_is_monotonic(to, from)
-  utc.a_month_has_its_dates(from.year_month(), from)
-  utc.a_month_has_its_dates(to.year_month(), to)
-  utc.months_are_in_order(from.year_month(), month)
-  utc.months_are_in_order(month, to.year_month())
-  time.epoch_day_round_trip(from)
-  time.epoch_day_round_trip(month.first_day())
-}
-
 proof fn months_run_between(months: [YearMonth], from: Date, to: Date) {
   require from <= to
   require months.size == utc.month_number(to.year_month()) - utc.month_number(from.year_month()) + 1
@@ -41,8 +18,6 @@ proof fn months_run_between(months: [YearMonth], from: Date, to: Date) {
       and periods[i].last
         == (if i == months.size - 1 { to.day_number() } else { month.last_day().day_number() })
       and Date.from_day_number(periods[i].first).year_month() == month
-  } by {
-    month_is_cut(month, from, to)
   }
 
   prove every i in 1..months.size { periods[i - 1].last + 1 == periods[i].first } by {
@@ -58,6 +33,22 @@ proof fn each_day_once(periods: [Period], first: Int, last: Int, day: Int) {
   if periods.size > 1 {
     each_day_once(periods[..periods.size - 1], first, periods[periods.size - 2].last, day)
   }
+}
+
+// Whether each share is right, and they count just the wanted readings that are in these months.
+spec fn cover(shares: [Share], times: SpanSet, months: [Entry], held: [Reading]) -> Bool {
+  (every share in shares { share.is_true_to(held) }) and every reading in held {
+    planner.times_counted(shares.map(share => share.piece), reading.time)
+      == Int(times.has(reading.time) and is_in_months(reading.time, months))
+  }
+}
+
+spec fn is_in_months(second: Int, months: [Entry]) -> Bool {
+  any entry in months { utc.month_span(entry.month).has(second) }
+}
+
+spec fn agree_with(open: [OpenMonth], held: [Reading]) -> Bool {
+  every month in open { month.file.agrees_with(held) }
 }
 
 proof fn one_more_month(
@@ -78,17 +69,4 @@ proof fn one_more_month(
   }
 
   claim cover(shares + more, times, entries[..at + 1], held)
-
-  spec month = utc.month_span(entries[at].month)
-  prove every i in 0..at { utc.month_span(entries[i].month).end <= month.start } by {
-    utc.months_are_in_order(entries[i].month, entries[at].month)
-  }
-
-  prove every reading in held {
-    Int(is_in_months(reading.time, entries[..at + 1]))
-      == Int(is_in_months(reading.time, entries[..at])) + Int(month.has(reading.time))
-  }
-
-  prove (shares + more).map(share => share.piece)
-    == shares.map(share => share.piece) + more.map(share => share.piece)
 }
