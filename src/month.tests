@@ -53,7 +53,11 @@ test "every summary that's kept agrees with the readings" (steps: List<Step>) {
     match step {
       :put(pairs) => {
         batch = Map.of(pairs, ((slot, level)) => (time_of(slot), Value(level)))
-        _ = month.put(batch.map((at, value) => Reading { time: at, value }).sorted_by(r => r.time))
+        added = batch.count((at, _) => not model.has(at))
+        unchanged = batch.count((at, value) => model.get(at) == value)
+        expect month.put(
+          batch.map((at, value) => Reading { time: at, value }).sorted_by(r => r.time)
+        ) == Changes { added, unchanged, corrected: batch.size - added - unchanged }
         for at, value in batch { model[at] = value }
       }
       :delete(from, until) => {

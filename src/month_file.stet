@@ -81,14 +81,14 @@ pub type MonthFile {
   file: io.File,
 }
 
-pub spec fn MonthFile.has_hour(self, start: Int) -> Bool { @hours.has(start) }
+pub spec fn MonthFile.count_in(self, start: Int) -> Size? { @hours.get(start)?.count }
 
 // Whether the index has the hour of each of these readings that's in the month, and the summaries
 // are right for them.
 pub spec fn MonthFile.agrees_with(self, held: [Reading]) -> Bool {
   span = utc.month_span(@name)
   own = between(held, span.start, span.end)
-  (every reading in own { @has_hour(reading.time - reading.time.floor_mod(hour)) })
+  (every reading in own { @hours.has(reading.time - reading.time.floor_mod(hour)) })
     and month.are_right(@summaries, span, own)
 }
 
@@ -127,7 +127,7 @@ pub fn open(folder: Path, entry: Entry) -> MonthFile {
 pub fn MonthFile.hour_starts(self) -> List<Int> { @hours.keys().sorted() }
 
 pub fn MonthFile.hour_counts(self) -> Map<Int, Size> {
-  claim every start: Int { result.has(start) == @has_hour(start) }
+  claim every start: Int { result.get(start) == @count_in(start) }
 
   Map.of_pairs(@hours.map((start, entry) => (start, entry.count)))
 }

@@ -80,7 +80,7 @@ pub proof fn periods_take_each_day_once(question: Question, day: Int) {
 
 type OpenMonth { file: MonthFile, stock: Stock, awaiting_repair: List<Span> }
   claim @stock.month == utc.month_span(@file.name)
-  claim every start: Int { @stock.counts.has(start) == @file.has_hour(start) }
+  claim every start: Int { @stock.counts.get(start) == @file.count_in(start) }
   claim every cell: Span { @stock.ready.has(cell) == @file.summaries.has(cell) }
 
 // Whether each month that was opened, and each hour that was read, agreed with these readings.

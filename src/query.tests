@@ -4,7 +4,7 @@ import io
 import random { Rng }
 import system { FakeDisk }
 import ./calendar { Hours, Peak }
-import ./month { DamagedHour }
+import ./month { Changes, DamagedHour }
 import ./month_file { DamagedMonth }
 import ./report
 import ./summary { Extremes, Reading, Totals, Value }
@@ -163,7 +163,13 @@ fn figures_of(readings: [Reading], goal: Goal) -> Text {
 }
 
 // Each piece that's explained has the figures of its own readings, and the last line has the row's.
-fn check_explanation(text: Str, goal: Goal, readings: [Reading], stored: [Reading]) {
+fn check_explanation(answer: Answer, goal: Goal, readings: [Reading], stored: [Reading]) {
+  text = report.explanation(answer, goal)
+  expect text.lines().filter(line => line.starts_with("  from ")).join("")
+    == answer.times.spans
+      .map(span => "  from {utc.text(span.start)} until {utc.text(span.end)}")
+      .join("")
+
   var count = 0
   for line in text.lines() {
     if not line.starts_with("  add ") and not line.starts_with("  subtract ") { continue }
@@ -214,6 +220,17 @@ fn check_bypassed(answer: Answer, spoiled: Set<Span>) {
   )
 }
 
+// The planner is told how many readings each hour really has.
+fn check_costs(answer: Answer, stored: [Reading]) {
+  for share in answer.shares {
+    if share.piece.source is :summary { continue }
+    cell = utc.hour_at(share.piece.span.start)
+    first = stored.partition_point(reading => reading.time < cell.start)
+    expect share.piece.cost
+      == 1 + stored[first..].partition_point(reading => reading.time < cell.end)
+  }
+}
+
 fn check_question(model: Model, changes: [(Int, Int)], question: Question) {
   var expected = Map<Date, List<Reading>>()
   for at, value in model.values {
@@ -234,8 +251,9 @@ fn check_question(model: Model, changes: [(Int, Int)], question: Question) {
     }
 
     check_bypassed(answer, model.spoiled)
+    check_costs(answer, all)
     check_row(report.row(answer, question.goal), question.goal, readings, all)
-    check_explanation(report.explanation(answer, question.goal), question.goal, readings, all)
+    check_explanation(answer, question.goal, readings, all)
   }))
 
   expect expected.is_empty()
@@ -247,8 +265,11 @@ fn put_some(edit rng: Rng, edit model: Model, count: Int) {
     batch[any_time(edit rng)] = Value.units(rng.below(200) - 100)
   }
 
+  added = batch.count((at, _) => not model.values.has(at))
+  unchanged = batch.count((at, value) => model.values.get(at) == value)
   for at, value in batch { model.put(at, value) }
-  _ = upkeep.put("s", in_order(batch))
+  expect upkeep.put("s", in_order(batch))
+    == Changes { added, unchanged, corrected: batch.size - added - unchanged }
 }
 
 test "answers match the readings, through corrections, deletions and repairs" {
@@ -267,7 +288,8 @@ test "answers match the readings, through corrections, deletions and repairs" {
       1 => {
         start = any_time(edit rng)
         end = start + 1 + rng.below([5000, 200_000, 4_000_000][rng.below(3)])
-        _ = upkeep.delete("s", Span { start, end })
+        expect upkeep.delete("s", Span { start, end })
+          == model.values.count((at, _) => start <= at < end)
         model.delete(start, end)
       }
       else => {
@@ -275,6 +297,11 @@ test "answers match the readings, through corrections, deletions and repairs" {
         model.spoiled = Set()
       }
     }
+
+    var exported = List<u8>()
+    upkeep.export("s", text => exported.extend(text))
+    expect exported
+      == "time,value\n{in_order(model.values).map(r => "{utc.text(r.time)},{shown(r.value)}\n").join("")}".bytes
   }
 }
 
