@@ -1,8 +1,10 @@
 // These tests run the real main on a simulated machine.
+import bytes
 import server/scenarios {
   CommandResult, check_all_or_nothing, check_concurrent, read_file_bytes, run_command,
   start_command, write_file,
 }
+import ./summary { Value }
 
 const first_readings = """
   time,value
@@ -182,6 +184,29 @@ test "a corrected high is right before its repair and after it" with scenarios {
   })
 }
 
+test "a damaged hour is named, and can be deleted and loaded again" with scenarios {
+  with_store(() => {
+    // This reading's value is stored first in its hour, and only then in its summaries.
+    reading = "time,value\n2026-06-01T12:40:00Z,1234.567891\n"
+    _ = output_of("load s -", reading)
+    var saved = read_file_bytes("s/2026-06.2.month") else panic("the load wrote this")
+    value = bytes.encode(Value(1234.567891))
+    at = saved.find_bytes(value[value.size - 4..]) else panic("the value is in the file")
+    saved[at] ^= 1
+    write_file("s/2026-06.2.month", saved)
+
+    from_half_past = "--from 2026-06-01 --to 2026-06-01 --day-start 14:30"
+    expect run_command("query s --offsets berlin.csv {from_half_past}") == refusal(
+      "the hour from 2026-06-01T12:00:00Z is damaged: delete all of it, and load it again"
+    )
+
+    expect output_of("delete s --from 2026-06-01T12:00:00Z --until 2026-06-01T13:00:00Z")
+      == "1 deleted\n"
+    _ = output_of("load s -", reading)
+    expect totals_of(from_half_past) == ["2026-06-01,24,1,1234.567891"]
+  })
+}
+
 test "a question that the offset table can't answer prints nothing" with scenarios {
   with_store(() => {
     expect run_command("query s --offsets berlin.csv --from 2027-03-01 --to 2027-04-01")
@@ -252,6 +277,9 @@ test "a month's peak and off-peak hours add up to all of it" with scenarios {
     expect totals_of("{october} --off-peak 08:00-20:00") == ["2026-10-01..2026-10-31,481,481,481"]
     expect totals_of("{october} --peak 02:00-03:00 --peak-days sun")
       == ["2026-10-01..2026-10-31,5,5,5"]
+    expect totals_of("{october} --off-peak 02:00-03:00 --peak-days sun")
+      == ["2026-10-01..2026-10-31,740,740,740"]
+    expect totals_of("{october} --peak 20:00-24:00") == ["2026-10-01..2026-10-31,88,88,88"]
   })
 }
 

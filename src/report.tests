@@ -6,6 +6,7 @@ test "numbers are exact, with no zeros to spare" {
   expect millionths(10_000_001) == "10.000001"
   expect millionths(i128(Int.min_value()) * 1000) == "-9223372036854775.808"
   expect hours(23 * hour + 1200) == "23.333333"
+  expect hours(23 * hour + 2400) == "23.666667"
 }
 
 fn hour_share(number: Int, is_added: Bool, source: Source = :summary) -> Share {
