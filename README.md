@@ -53,19 +53,42 @@ It exits with 1 if a command fails, and with 2 if the command line is wrong.
 Periods are local dates. Every other time that's printed is universal, and `a..b` includes both ends.
 
 ## What's proved
-These hold for every call that returns.
+These hold for every call that returns. Two proofs carry most of the weight: that changes keep a month's summaries right, and that right summaries give right answers. Between them, a month is written to its file and read back, which is only tested.
+
+**Periods**
+- An offset table's eras are its rows, each lasting until the next, with no gap or overlap. This starts from the rows once their text has been read. (src/offsets.stet)
+- A query's periods take each of its days once, and each is one day, or its days in one month. A query that succeeds answers each of them once, in order. (src/query.stet)
 - A period's spans are exactly the seconds at which the local clock, by the table, shows one of its chosen hours. Neighboring periods share no second and lose none, and the same goes for peak and off-peak. (src/calendar.stet)
-- A plan for a stored month counts each wanted second once and no other, in every hour that has readings. It subtracts nothing for a low or a high, and uses only summaries that it's told are ready. (src/planner.stet)
-- If each piece of that plan holds what its readings come to, then the count, sum, low and high are those of the wanted readings. (src/tally.stet)
-- A summary that's made from readings, or from two right summaries, is right. (src/summary.stet)
-- The function that decodes stored bytes refuses any that don't match their checksum. That every read goes through it is only tested. (src/chunk.stet)
+- A period that isn't near an end of the table has no time outside it, whatever the clocks do there. One that's near an end, and is answered, can only lack time if they go back. Printing the warning is only tested. (src/calendar.stet)
+
+**Summaries** (src/month.stet)
+- If a month's summaries are right for its readings, as a new month's are, then each is right or gone after a load, a correction, a deletion or a repair that succeeds. Any other change that's added to `Month` has to prove that too.
+- A load stores each of its readings in place of any other at that time, and keeps the rest. A deletion takes exactly its span. A repair changes no reading, and leaves no summary awaiting repair.
+- That a change doesn't discard more summaries than it has to is only tested, and so is refusing no change but one to a damaged hour.
+
+**Answers** (src/query.stet, src/planner.stet and src/tally.stet)
+- An answer's count, sum, low and high are those of the readings in its period, each counted once, however many months it reaches into. This supposes that the catalog lists each month with readings, and that the indexes, summaries and hours that were read agree with those readings.
+- Nothing is subtracted for a low or a high. A plan uses only summaries that its month's file has, and one that awaits repair isn't kept there.
+- Each piece is costed by the rule in NOTES.md, from the counts in the month's index.
+- Of the summaries that a month was found to lack, those that share a second with the period are picked as bypassed, and no others.
+- Joining pieces into ranges for a row, as in `add hour a..b`, counts each second just as the pieces did. (src/report.stet)
+
+**Files**
+- A change takes the lock before it reads the catalog, and commits once if it succeeds. Month files and the catalog are saved durably, and no file is swept away before the new catalog is saved, or if that names it. A query changes no file. (src/store.stet, src/month_file.stet and src/main.stet)
+- Each change keeps the catalog's months in order, with none listed twice. (src/store.stet)
+- The function that decodes stored bytes refuses any that don't match their checksum. (src/chunk.stet)
+
+## What's checked as it runs
+- Each part of a file is compared with its CRC-32C as it's decoded, so about one in four billion random changes would get through. A catalog whose months are out of order counts as damaged.
+- A batch for a month has to be in order and inside that month, and a sum has to fit in 128 bits. Otherwise the command panics, and saves nothing.
 
 ## What's only tested
-- That stored summaries stay right, or else await repair, through loads, corrections and deletions. So are listing a query's periods, reading the pieces, joining the months of a period, and the mean. Whole answers are compared with a model that looks at each reading, under random offset tables, and on a million readings through the built program.
-- That no plan is cheaper. This is compared with a wider search, for periods of whole hours.
+- That a month reads back as it was written, that a command saves each month that it changed, and that `load`, `delete` and `repair` go to the right months. Whole answers are compared with a model that looks at each reading, through random changes and under random offset tables, and on a million readings through the built program.
+- Printing, and the mean. In the model's test, each row and explanation is read back, and its figures and pieces have to match the readings. The bypassed summaries, each change's counts and the export are compared too.
+- That no plan is cheaper. This is compared with a wider search, for periods of half hours, and hours with up to 40 readings.
 - That a change is all or nothing through kills, power cuts and a failing disk, and that commands can run at once.
-- That a file which is changed or cut at any byte gives the right readings or a refusal.
-- Reading CSV and options, and printing.
+- That every read goes through the checksum. A month's file that's changed or cut at any byte gives the right answer or a refusal, and one that's missing or swapped for another is refused.
+- Reading CSV, times and options.
 
 ## Size
 Loading ten million readings took about 2 s and 900 MB, since a load holds its input in memory. Every gas day of a century of hourly readings took 0.7 s. A change rewrites the file of each month that it touches.
