@@ -63,7 +63,7 @@ These hold for every call that returns. Two proofs carry most of the weight: tha
 
 **Summaries** (src/month.stet)
 - If a month's summaries are right for its readings, as a new month's are, then each is right or gone after a load, a correction, a deletion or a repair that succeeds. Any other change that's added to `Month` has to prove that too.
-- A load stores each of its readings in place of any other at that time, and keeps the rest. A deletion takes exactly its span. A repair changes no reading, and leaves no summary awaiting repair.
+- In such a month, a load stores each of its readings in place of any other at that time, and keeps the rest. A deletion takes exactly its span. A repair changes no reading, and leaves no summary awaiting repair.
 - That a change doesn't discard more summaries than it has to is only tested, and so is refusing no change but one to a damaged hour.
 
 **Answers** (src/query.stet, src/planner.stet and src/tally.stet)

@@ -329,7 +329,6 @@ fn Month.put_in_hour(edit self, start: Int, readings: [Reading]) -> Changes {
   } by {
     spec after = after_loading(past.readings, readings)
     hour_is_loaded(past.readings, start, was, readings, unsorted)
-    prove have_distinct_times(listed)
     prove every reading: Reading { listed.has(reading) == unsorted.has(reading) }
     blocks_follow(old @blocks, @blocks, utc.month_span(@name), start, listed, past.readings, after)
   }

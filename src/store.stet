@@ -109,8 +109,6 @@ pub fn Store.months_in(self, span: Span) -> List<Entry> {
     every i in 0..j {
       utc.month_span(@catalog.months[i].month).end <= utc.month_span(@catalog.months[j].month).start
     }
-  } by {
-    utc.months_are_in_order(@catalog.months[i].month, @catalog.months[j].month)
   }
 
   first = @catalog.months.partition_point(entry => utc.month_span(entry.month).end <= span.start)

@@ -339,12 +339,10 @@ proof fn summaries_follow(
   claim are_right(summaries, span, after_loading(held, batch))
 
   after = after_loading(held, batch)
-  hour_is_loaded(held, start, was, batch, stored + added)
   if are_discarded(summaries, month.summaries, span, start) {
     discarding_is_enough(month.summaries, summaries, span, start, held, after)
   } else {
     nothing_is_replaced(held, after, start, was, added)
-    prove every reading in added { start <= reading.time < start + hour }
     prove every summary: Summary {
       if summary.describes(added)
           and are_added_to(summaries, month.summaries, month.blocks, span, start, summary) {
