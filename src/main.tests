@@ -1,9 +1,10 @@
 // These tests run the real main on a simulated machine.
 import bytes
 import server/scenarios {
-  CommandResult, check_all_or_nothing, check_concurrent, read_file_bytes, run_command,
+  CommandResult, check_all_or_nothing, check_concurrent, main_host, read_file_bytes, run_command,
   start_command, write_file,
 }
+import sim
 import ./summary { Value }
 
 const first_readings = """
@@ -347,6 +348,37 @@ test "two commands at once act as if one ran after the other" with scenarios {
   with_store(() => {
     correct_two_months()
     check_concurrent(first.arguments, second.arguments, reads: state)
+  })
+}
+
+const other_readings = "time,value\n2026-03-28T04:30:00Z,8\n2026-08-01T00:00:00Z,9\n"
+
+// Makes a second store, t.
+fn make_other_store() {
+  _ = output_of("init t")
+  _ = output_of("load t -", other_readings)
+}
+
+// Moves s to was_s, and t into its place, as one might with a backup.
+fn replace_store() {
+  main_host().run_function(() => {
+    io.rename("s", "was_s")
+    io.rename("t", "s")
+  })
+}
+
+test "a store that's moved into place during a load keeps its readings" with scenarios {
+  with_store(() => {
+    make_other_store()
+    (_, replaced) = sim.pause_at_file_operation(
+      40,
+      1m,
+      () => run_command("load s later.csv"),
+      _ => replace_store(),
+    )
+
+    expect replaced is not none
+    expect output_of("export s") == other_readings
   })
 }
 
