@@ -1,5 +1,6 @@
 // These tests run the real main on a simulated machine.
 import bytes
+import file_details
 import server/scenarios {
   CommandResult, check_all_or_nothing, check_concurrent, main_host, read_file_bytes, run_command,
   start_command, write_file,
@@ -353,32 +354,90 @@ test "two commands at once act as if one ran after the other" with scenarios {
 
 const other_readings = "time,value\n2026-03-28T04:30:00Z,8\n2026-08-01T00:00:00Z,9\n"
 
-// Makes a second store, t.
-fn make_other_store() {
+// How the name s comes to mean another store, such as a backup. The first store ends up as was_s.
+type Replacement = moved | relinked
+
+// Makes the other store, t, and gets s ready to be replaced.
+fn Replacement.prepare(self) {
   _ = output_of("init t")
   _ = output_of("load t -", other_readings)
-}
+  if self is :moved { return }
 
-// Moves s to was_s, and t into its place, as one might with a backup.
-fn replace_store() {
   main_host().run_function(() => {
     io.rename("s", "was_s")
-    io.rename("t", "s")
+    file_details.make_symlink("was_s", "s")
+  })
+}
+
+fn Replacement.make(self) {
+  main_host().run_function(() => match self {
+    :moved => {
+      io.rename("s", "was_s")
+      io.rename("t", "s")
+    }
+    :relinked => {
+      io.remove("s")
+      file_details.make_symlink("t", "s")
+    }
   })
 }
 
 test "a store that's moved into place during a load keeps its readings" with scenarios {
   with_store(() => {
-    make_other_store()
+    Replacement.moved.prepare()
     (_, replaced) = sim.pause_at_file_operation(
       40,
       1m,
       () => run_command("load s later.csv"),
-      _ => replace_store(),
+      _ => Replacement.moved.make(),
     )
 
     expect replaced is not none
     expect output_of("export s") == other_readings
+  })
+}
+
+// Starts with two new stores, and returns what `scene` gave and what each of them then holds.
+fn with_two_stores(replacement: Replacement, scene: fn() -> CommandResult) -> List<CommandResult> {
+  main_host().run_function(() => for name in ["s", "t", "was_s"] { io.remove_tree("./{name}") })
+  _ = output_of("init s")
+  _ = output_of("load s first.csv")
+  correct_two_months()
+  replacement.prepare()
+  outcome = scene()
+  reads = ["export s", "status s", "export was_s", "status was_s"]
+  [outcome] + reads.map(arguments => run_command(arguments))
+}
+
+test "whenever its store is replaced, a command acts wholly on one of the two" with scenarios {
+  set_time_limit(120s)
+  (arguments, replacement) = (each(Use.all).arguments, each(Replacement.all))
+  with_store(() => {
+    on_the_second = with_two_stores(replacement, () => {
+      replacement.make()
+      run_command(arguments)
+    })
+
+    // The replacement comes before each file operation in turn, and last of all after the command.
+    var outcomes = List<List<CommandResult>>(), has_ended = false
+    while not has_ended {
+      operation = outcomes.size + 1
+      outcomes.push(with_two_stores(replacement, () => {
+        (outcome, replaced) = sim.pause_at_file_operation(
+          operation,
+          1m,
+          () => run_command(arguments),
+          _ => replacement.make(),
+        )
+
+        has_ended = replaced is none
+        if has_ended { replacement.make() }
+        outcome
+      }))
+    }
+
+    on_the_first = outcomes.pop() else panic("there's at least one")
+    for outcome in outcomes { expect outcome == on_the_first or outcome == on_the_second }
   })
 }
 
