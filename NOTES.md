@@ -27,4 +27,5 @@
 - A query that fails prints no rows. An export that fails may have printed some.
 - Damaged readings stop any command that needs them, including a repair, until their whole hour or month is deleted. A damaged catalog stops every command, and has to come from a backup of the folder.
 - A change waits for other changes, and for commands that are reading, such as an export into a pager.
+- A command stays in the store that it opened, even if that's moved away, or a link to it is changed, while it runs. The store's folder may be a link, but the files in it may not.
 - `init` leaves an existing store as it is, and refuses any other folder that isn't empty.

@@ -86,7 +86,7 @@ These hold for every call that returns. Two proofs carry most of the weight: tha
 - That a month reads back as it was written, that a command saves each month that it changed, and that `load`, `delete` and `repair` go to the right months. Whole answers are compared with a model that looks at each reading, through random changes and under random offset tables, and on a million readings through the built program.
 - Printing, and the mean. In the model's test, each row and explanation is read back, and its figures and pieces have to match the readings. The bypassed summaries, each change's counts and the export are compared too.
 - That no plan is cheaper. This is compared with a wider search, for periods of half hours, and hours with up to 40 readings.
-- That a change is all or nothing through kills, power cuts and a failing disk, and that commands can run at once.
+- That a change is all or nothing through kills, power cuts and a failing disk, that commands can run at once, and that a command stays in one store if another is moved or linked into its place.
 - That every read goes through the checksum. A month's file that's changed or cut at any byte gives the right answer or a refusal, and one that's missing or swapped for another is refused.
 - Reading CSV, times and options.
 

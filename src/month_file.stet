@@ -1,7 +1,7 @@
 // The file that holds a month: an index, then each hour's readings, then the summaries. It's never
 // changed once it's written. The checksum of each chunk is kept by whatever points to it.
 import bytes { Bytes }
-import io
+import io { Folder }
 import time { YearMonth }
 import ./chunk { Chunk }
 import ./history { between }
@@ -42,13 +42,13 @@ fn append(edit body: List<u8>, chunk: Chunk) -> Extent {
 }
 
 // The file is durable when this returns.
-pub fn write(folder: Path, contents: Month, generation: Size) -> Entry {
+pub fn write(folder: Folder, contents: Month, generation: Size) -> Entry {
   claim if succeeds {
     result.month == contents.name and result.generation == generation
   }
 
-  claim if succeeds { io.save_with returned _ }
-  claim before io.save_with(_, durable, _) { durable }
+  claim if succeeds { Folder.save_with returned _ }
+  claim before Folder.save_with(_, _, _, durable, _) { durable }
 
   var body = List<u8>(), hours = Map<Int, HourEntry>()
   for start, block in contents.blocks {
@@ -64,7 +64,7 @@ pub fn write(folder: Path, contents: Month, generation: Size) -> Entry {
     index: Extent { offset: 0, size: index.bytes.size, checksum: index.checksum },
   }
 
-  io.save_with("{folder}/{entry.file_name()}", add => {
+  folder.save_with(entry.file_name(), add => {
     add(index.bytes)
     add(body)
   })
@@ -100,10 +100,10 @@ fn read_chunk(file: io.File, base: Size, extent: Extent) -> Chunk {
   }
 }
 
-pub fn open(folder: Path, entry: Entry) -> MonthFile {
+pub fn open(folder: Folder, entry: Entry) -> MonthFile {
   claim if succeeds { result.name == entry.month }
 
-  file = io.open("{folder}/{entry.file_name()}") catch io.Error { reason: :missing, .. } {
+  file = folder.open(entry.file_name()) catch io.Error { reason: :missing, .. } {
     fail DamagedMonth { month: entry.month }
   }
 

@@ -12,11 +12,11 @@ fn sample() -> Month {
 }
 
 test "a month reads back as it was written" {
-  io.make_folders("s")
-  entry = write("s", sample(), 7)
+  folder = Folder.open_or_create("s")
+  entry = write(folder, sample(), 7)
   expect io.list_names("s") == ["1970-01.7.month"]
-  expect open("s", entry).load() == sample()
-  expect open("s", entry).readings_in(3600) == [readings[1]]
+  expect open(folder, entry).load() == sample()
+  expect open(folder, entry).readings_in(3600) == [readings[1]]
 }
 
 test "only a month's file has such a name" {
@@ -26,8 +26,8 @@ test "only a month's file has such a name" {
 
 test "wherever a file is changed or cut, what's read is right or is refused" {
   run_as_written()  // It does its own damage, at every byte.
-  io.make_folders("s")
-  entry = write("s", sample(), 1)
+  folder = Folder.open_or_create("s")
+  entry = write(folder, sample(), 1)
   path: Path = "s/{entry.file_name()}"
   var damaged = io.read(path)
   at = each(0..damaged.size)
@@ -35,11 +35,11 @@ test "wherever a file is changed or cut, what's read is right or is refused" {
   io.save(path, damaged)
 
   if at < entry.index.size {
-    expect open("s", entry) fails DamagedMonth { .. }
+    expect open(folder, entry) fails DamagedMonth { .. }
     return
   }
 
-  file = open("s", entry)
+  file = open(folder, entry)
   var refused = 0
   for reading in readings {
     found = file.readings_in(reading.time / 3600 * 3600) catch DamagedHour(_) {

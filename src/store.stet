@@ -2,9 +2,12 @@
 //
 // A change writes new files for its months, and then replaces the catalog, which is the one step
 // that makes it happen. Changes take turns, and wait for readers.
+//
+// A command opens the folder once, and reaches every file through that. So it stays in the store
+// that it locked, even if another is moved or linked to the same path meanwhile.
 import bytes { Bytes }
 import file_trees
-import io
+import io { Folder }
 import time { YearMonth }
 import ./chunk { Chunk }
 import ./month { Month }
@@ -41,18 +44,18 @@ pub table Problem | message: Str {
 
 const catalog_name = "catalog"
 
-fn save_catalog(folder: Path, catalog: Catalog) {
-  claim if succeeds { io.save returned _ }
-  claim before io.save(_, _, durable) { durable }
+fn save_catalog(folder: Folder, catalog: Catalog) {
+  claim if succeeds { Folder.save returned _ }
+  claim before Folder.save(_, _, _, _, durable) { durable }
 
   chunk = Chunk.of(catalog)
-  io.save("{folder}/{catalog_name}", concat([chunk.checksum.be_bytes(), chunk.bytes]))
+  folder.save(catalog_name, concat([chunk.checksum.be_bytes(), chunk.bytes]))
 }
 
-fn read_catalog(folder: Path) -> Catalog {
+fn read_catalog(folder: Folder) -> Catalog {
   claim if succeeds { are_in_order(result.months) }
 
-  saved = io.read("{folder}/{catalog_name}") catch io.Error { reason: :missing, .. } {
+  saved = folder.read(catalog_name) catch io.Error { reason: :missing, .. } {
     fail Problem.not_a_store
   }
 
@@ -62,20 +65,26 @@ fn read_catalog(folder: Path) -> Catalog {
   catalog
 }
 
-fn lock(folder: Path, shared: Bool) -> io.Lock {
-  io.lock("{folder}/", shared: shared) catch io.Error { reason: :missing, .. } {
+// Opens a store's folder, and waits for its turn. Nothing can be changed under a shared lock.
+fn lock(path: Path, shared: Bool) -> (Folder, io.Lock) {
+  folder = {
+    if shared { Folder.open_to_read(path) } else { Folder.open_to_edit(path) }
+  } catch io.Error { reason: :missing, .. } {
     fail Problem.not_a_store
   }
+
+  turn = folder.lock(shared: shared)
+  (folder, turn)
 }
 
 // Makes an empty store, unless the folder already is a store.
-pub fn create(folder: Path) {
-  io.make_folders(folder)
-  _lock = lock(folder, shared: false)
-  names = io.list_names(folder)
+pub fn create(path: Path) {
+  io.make_folders(path)
+  (folder, _lock) = lock(path, shared: false)
+  names = folder.list_names()
   if names.has(catalog_name) {
     _ = read_catalog(folder)
-    io.sync(folder)  // Whoever made it may have been killed before it was durable.
+    folder.sync()  // Whoever made it may have been killed before it was durable.
     return
   }
 
@@ -84,16 +93,17 @@ pub fn create(folder: Path) {
   save_catalog(folder, Catalog {})
 }
 
-pub type Store { folder: Path, catalog: Catalog }
+pub type Store { folder: Folder, catalog: Catalog }
   // No month is listed twice, so none can be counted twice.
   claim are_in_order(@catalog.months)
 
 pub spec fn Store.has(self, entry: Entry) -> Bool { @catalog.months.has(entry) }
 
 // Lets `look` read the store, which doesn't change meanwhile.
-pub fn read<R: Owned, E>(folder: Path, look: fn(Store) -> R fails E) -> R {
-  _lock = lock(folder, shared: true)
-  look(Store { folder, catalog: read_catalog(folder) })
+pub fn read<R: Owned, E>(path: Path, look: fn(Store) -> R fails E) -> R {
+  (folder, _lock) = lock(path, shared: true)
+  stored = Store { catalog: read_catalog(folder), folder }
+  look(stored)
 }
 
 // The months that have readings and overlap a span, in order.
@@ -155,24 +165,24 @@ pub fn Draft.put(edit self, contents: Month) {
 }
 
 // Saves all that `edit_draft` does, durably, or else none of it.
-pub fn change<R, E>(folder: Path, edit_draft: fn(edit Draft) -> R fails E) -> R {
+pub fn change<R, E>(path: Path, edit_draft: fn(edit Draft) -> R fails E) -> R {
   claim before read_catalog(_) { lock(shared: false) returned _ }
   claim if succeeds { commit returned _ }
   claim commit.calls.size <= 1
 
-  _lock = lock(folder, shared: false)
-  var draft = Draft { store: Store { folder, catalog: read_catalog(folder) } }
+  (folder, _lock) = lock(path, shared: false)
+  var draft = Draft { store: Store { catalog: read_catalog(folder), folder } }
   draft.store.catalog.generation += 1
   outcome = edit_draft(edit draft)
-  commit(folder, draft.store.catalog)
+  commit(draft.store.folder, draft.store.catalog)
   outcome
 }
 
 // The catalog is saved even if no month has changed. The one that was read may be from a command
 // that was killed before it was durable, and a power cut would then bring back one that names
 // files which the sweep has removed.
-fn commit(folder: Path, catalog: Catalog) {
-  claim before io.remove(_, _) { save_catalog returned _ }
+fn commit(folder: Folder, catalog: Catalog) {
+  claim before Folder.remove(_, _, _) { save_catalog returned _ }
   claim if succeeds { save_catalog returned _ }
 
   // No file that the new catalog names is removed.
@@ -187,12 +197,12 @@ fn commit(folder: Path, catalog: Catalog) {
 }
 
 // Removes the files of replaced months, and those that an interrupted change left behind.
-fn sweep(folder: Path, catalog: Catalog) {
+fn sweep(folder: Folder, catalog: Catalog) {
   in_use = Set.of(catalog.months.map(entry => entry.file_name()))
-  for name in io.list_names(folder) {
+  for name in folder.list_names() {
     is_ours = month_file.is_file_name(name) or file_trees.is_unfinished(name)
     if is_ours and not in_use.has(name) { discard(folder, name) }
   }
 }
 
-fn discard(folder: Path, name: Str) { io.remove("{folder}/{name}", durable: false) }
+fn discard(folder: Folder, name: Str) { folder.remove(name, durable: false) }

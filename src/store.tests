@@ -64,8 +64,9 @@ test "a catalog that's changed or cut anywhere is refused" {
 test "a catalog that lists a month twice is refused" {
   create("s")
   change("s", (edit draft) => add_reading(edit draft, 0))
-  catalog = read_catalog("s")
-  save_catalog("s", Catalog { ..catalog, months: catalog.months + catalog.months })
+  folder = Folder.open_to_edit("s")
+  catalog = read_catalog(folder)
+  save_catalog(folder, Catalog { ..catalog, months: catalog.months + catalog.months })
 
   expect counts(utc.all_time) fails Problem.damaged_catalog
 }
