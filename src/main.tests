@@ -299,6 +299,24 @@ test "options that make no sense are refused" with scenarios {
   })
 }
 
+test "an option that's given twice is refused, and neither value is dropped" with scenarios {
+  with_store(() => {
+    query = "query s --offsets berlin.csv --from 2026-03-27 --to 2026-03-28"
+    outcome = run_command(
+      each(
+        "{query} --peak 06:00-09:00 --peak 17:00-20:00",
+        "{query} --off-peak 06:00-09:00 --off-peak 17:00-20:00",
+        "{query} --peak 06:00-09:00 --peak-days fri --peak-days sat",
+        "{query} --from 2026-03-01 --to 2026-03-02",
+        "delete s --from 2026-03-28T00:00:00Z --until 2026-03-29T00:00:00Z --until end",
+      )
+    )
+
+    expect (outcome.exit_code, outcome.stdout) == (2, "")
+    expect output_of("export s") == first_readings
+  })
+}
+
 test "an explanation shows the spans, what was bypassed, and each piece" with scenarios {
   with_store(() => {
     _ = output_of("load s later.csv")
