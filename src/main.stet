@@ -88,7 +88,7 @@ fn run(command: Command) {
 }
 
 fn main() -> u8 {
-  command = cli.read<Command>("rollups") catch e { return cli.report(e) }
+  command = cli.read<Command>("rollups", reject_repeats: true) catch e { return cli.report(e) }
   run(command) catch failure {
     message: Text = match failure {
       Mistake(mistake) => return cli.report(cli.invalid("rollups", mistake.message))
