@@ -16,6 +16,11 @@ test "a row that can't be stored exactly is refused" {
   expect parse("{header}1970-01-01T00:00:00Z,1\n{bad_row}") fails BadLine { line: 3, .. }
 }
 
+test "other columns may have the same name" {
+  names = each("flag,value,flag", "T,value,t")
+  expect parse("time,{names}\n1970-01-01T00:00:00Z,7,1.5,8") == [Reading { time: 0, value: 1.5 }]
+}
+
 type AnyTime = Int where -62_167_219_200 <= it < 253_402_300_800
 
 test "a reading that's written reads back" (time: AnyTime, value: Value) {
