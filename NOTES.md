@@ -23,7 +23,7 @@
 - A reading from before an offset table's start, or after its end, is in no period.
 - A period is warned of as near an end of the table if its local times, read as universal ones, come within 24 hours of the table's start or end. No offset can reach further.
 - A summary costs 1, and reading from an hour's own readings costs 1 plus their number. An hour with no readings needs no piece, so a piece may reach outside its period over such hours.
-- A load is refused whole if any line is bad, or if it gives two values for one time. A line that repeats another counts once. A blank value, a fraction of a second and a leap second are bad. Other columns are ignored.
+- A load is refused whole if any line is bad, or if it gives two values for one time. A line that repeats another counts once. A blank value, a fraction of a second and a leap second are bad. Other columns are ignored, whatever their names, but each row needs a cell for each.
 - An option that's given twice is refused. So a query has one window of peak hours, and several days are listed as `--peak-days fri,sat`.
 - A query that fails prints no rows. An export that fails may have printed some.
 - Damaged readings stop any command that needs them, including a repair, until their whole hour or month is deleted. A damaged catalog stops every command, and has to come from a backup of the folder.
