@@ -11,6 +11,10 @@ test "a time that names no one whole second is refused" {
   expect parse(refused) is none
 }
 
+test "a fraction of less than a nanosecond is refused too" {
+  expect parse("2026-01-01T00:00:00.0000000001Z") is none
+}
+
 test "times of day" {
   expect parse_signed_time("06:00") == 6 * hour
   expect parse_signed_time("+00:19:32") == 1172
