@@ -15,6 +15,21 @@ test "a fraction of less than a nanosecond is refused too" {
   expect parse("2026-01-01T00:00:00.0000000001Z") is none
 }
 
+type AnySecond = Int where -62_167_219_200 <= it < 253_402_300_800
+type Zeros = Int where 0 <= it <= 30
+
+test "a time is read only if it names its second exactly" (
+  second: AnySecond,
+  before: Zeros,
+  after: Zeros,
+) {
+  digit = each(0..10)
+  zone = each("Z", "z", "+00:00", "-0000", "+00")
+  fraction = "{"0".repeat(before)}{digit}{"0".repeat(after)}"
+  expected: Int? = if digit == 0 { second } else { none }
+  expect parse("{text(second)[..19]}.{fraction}{zone}") == expected
+}
+
 test "times of day" {
   expect parse_signed_time("06:00") == 6 * hour
   expect parse_signed_time("+00:19:32") == 1172
