@@ -11,9 +11,15 @@ pub fn parse(text: Str) -> Int? {
   claim if result is some(second) { all_time.has(second) }
 
   timestamp = Timestamp.parse(text) catch _ { return none }
-  (second, nanoseconds) = timestamp.to_parts()
-  if nanoseconds != 0 or text.slice(17, 19) == "60" { return none }
+  if has_fraction(text) or text.slice(17, 19) == "60" { return none }
+  (second, _) = timestamp.to_parts()
   second
+}
+
+// This goes by the text, since a Timestamp drops the digits after the ninth.
+fn has_fraction(text: Str) -> Bool {
+  (_, some(digits)) = text.cut('.') else return false
+  digits.get(digits.skip(0, "0")) is some(after_zeros) and after_zeros.is_digit()
 }
 
 pub fn text(second: Int) -> Text {
