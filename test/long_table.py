@@ -1,0 +1,34 @@
+#!/usr/bin/env python3
+"""Asks the built program, $PROGRAM, for a century of days by a table with a row for every hour.
+
+A calendar that's exported from a database often looks like that. The answers have to be those of a
+table with only the clock changes, and come in seconds.
+"""
+import os
+import subprocess
+from datetime import datetime, timedelta
+
+
+def rollups(arguments):
+    command = [os.environ["PROGRAM"], *arguments.split()]
+    return subprocess.run(command, stdout=subprocess.PIPE, check=True, timeout=30).stdout
+
+
+def write(name, header, rows):
+    with open(name, "w") as file:
+        file.write(f"{header}\n")
+        file.writelines(f"{at.isoformat()}Z,{cell}\n" for at, cell in rows)
+
+
+hours = [datetime(1949, 12, 1, 1) + timedelta(hours=at) for at in range(101 * 366 * 24)]
+hourly = [(at, "+02:00" if 4 <= (at - timedelta(hours=1)).month <= 10 else "+01:00") for at in hours]
+changes = hourly[:1] + [row for before, row in zip(hourly, hourly[1:]) if row[1] != before[1]]
+write("hourly.csv", "from,offset", hourly)
+write("changes.csv", "from,offset", changes)
+write("readings.csv", "time,value", [(at, at.day) for at in hours if at.year == 2026])
+
+rollups("init store")
+rollups("load store readings.csv")
+for options in "--day-start 06:00", "--by month --off-peak 08:00-20:00":
+    query = f"query store --from 1950-01-01 --to 2049-12-31 {options} --offsets"
+    assert rollups(f"{query} hourly.csv") == rollups(f"{query} changes.csv"), options
