@@ -3,7 +3,7 @@
 // What the local clock shows at a second decides which trading day it's in, and whether it's a peak
 // time. So a repeated hour is taken twice and a missing one never, with no special case for either.
 import time { DayNumber }
-import ./offsets { Offset, Offsets }
+import ./offsets { Era, Offset, Offsets }
 import ./spans { Span, SpanSet, day }
 
 // In seconds after midnight. It's negative if a day starts on the evening before its date.
@@ -132,6 +132,12 @@ pub fn Calendar.spans(self, offsets: Offsets, period: Period) -> SpanSet? {
         era.span.has(second) and @selects(period, second + era.offset)
       }
     }
+  }
+
+  // However long the table is, a period is worked out from the eras within a day of it.
+  claim before Era.add_times(era, _, _) {
+    era.span.start - day < @local_span(period).end
+      and @local_span(period).start < era.span.end + day
   }
 
   if not offsets.local_range().contains(@local_span(period)) { return none }
