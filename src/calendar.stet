@@ -141,7 +141,10 @@ pub fn Calendar.spans(self, offsets: Offsets, period: Period) -> SpanSet? {
   }
 
   if not offsets.local_range().contains(@local_span(period)) { return none }
-  offsets.universal_times(@local_times(period))
+
+  times = @local_times(period)
+  prove every span in times.spans { times.has(span.start) and times.has(span.end - 1) }
+  offsets.universal_times(times)
 }
 
 // A table can't tell what the clocks do outside it. If they go back just where it starts or ends, a

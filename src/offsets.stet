@@ -50,11 +50,16 @@ pub fn Offsets.universal_times(self, local: SpanSet) -> SpanSet {
   }
 
   var times = SpanSet.new()
-  for at, era in @eras {
+  (some(first), some(last)) = (local.spans.first(), local.spans.last()) else return times
+
+  // An offset is less than a day, so an era that's further away than that has none of the times.
+  from = @eras.partition_point(era => era.span.end + day <= first.start)
+  until = @eras.partition_point(era => era.span.start - day < last.end)
+  for at in from..until {
     // Eras are in order, so the times of each go after those that have been found.
     invariant every i in at..@eras.size { times.ends_by(@eras[i].span.start) }
 
-    era.add_times(local, edit times)
+    @eras[at].add_times(local, edit times)
   }
 
   times
