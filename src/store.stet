@@ -67,6 +67,8 @@ fn read_catalog(folder: Folder) -> Catalog {
 
 // Opens a store's folder, and waits for its turn. Nothing can be changed under a shared lock.
 fn lock(path: Path, shared: Bool) -> (Folder, io.Lock) {
+  claim if succeeds { Folder.lock(shared: shared) returned _ }
+
   folder = {
     if shared { Folder.open_to_read(path) } else { Folder.open_to_edit(path) }
   } catch io.Error { reason: :missing, .. } {
