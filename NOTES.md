@@ -2,6 +2,10 @@
 
 ## Open questions
 - **Should a period right at an end of the offset table be refused?** Rule 6 can't be kept there by the table alone. If the clocks go back just where it starts or ends, the period has time outside it, and its row is short of that. Refusing would be sure, but would turn down the first and last days of a table that covers exactly the dates that are asked for. So here the row is printed, with a warning, and the exit code is 0.
+- **Should an offset table have to have an `end` row, and a file of readings a last line break?** Without them, a file that's cut short can't be told from a whole one, so rule 6 isn't kept for it. A table that has lost its last rows carries its last offset on: Berlin's 2026-10-25 gets 24 hours in place of 25, with no warning. A last value that's cut from 3.3 to 3 is loaded as 3, even as a correction. Here both are accepted, since sound files often lack them.
+- **Should a waiting change go ahead of new queries?** Here it doesn't, so queries that keep overlapping hold up a load for as long as they go on. Three loops of quarter-second queries are enough. If it went first, one export into a pager and one waiting load would hold up every query. If it didn't wait at all, replaced files would pile up until no query was running.
+- **Should a store outlive its catalog?** Here it can't. A month's file can't be read without the catalog's entry for it, so damage to that one small file loses every change since the last backup. A second copy, or months' files that describe themselves, would change what's saved.
+- **Should `status` look for damaged readings, and `repair` go on past them?** Here `status` doesn't read them, and only `export` is sure to find them. If a repair needs one damaged hour, it repairs no month at all.
 - **Which day has a repeated hour, if the day starts inside it?** SPEC.md doesn't say. Here a reading belongs to the day that the local clock showed when it was taken. So if days start at 02:30 and the clocks go back from 03:00 to 02:00, both runs of 02:00 to 02:30 are in the old day, and both runs of 02:30 to 03:00 are in the new one. A contract might instead start the day once, at the first 02:30. Days that start at 00:00 or 06:00 in Europe are the same either way.
 - **What puts a summary in need of repair?** Here it's a corrected or deleted reading, since a high or a low can't be taken back, or damage on disk. New readings, however late, go straight into their summaries.
 - **Do peak hours leave out public holidays?** Here they don't. They go by the weekday alone.
@@ -24,9 +28,9 @@
 - A period is warned of as near an end of the table if its local times, read as universal ones, come within 24 hours of the table's start or end. No offset can reach further.
 - A summary costs 1, and reading from an hour's own readings costs 1 plus their number. An hour with no readings needs no piece, so a piece may reach outside its period over such hours.
 - A load is refused whole if any line is bad, or if it gives two values for one time. A line that repeats another counts once. A blank value, a fraction of a second and a leap second are bad. Other columns are ignored, whatever their names, but each row needs a cell for each.
-- An option that's given twice is refused. So a query has one window of peak hours, and several days are listed as `--peak-days fri,sat`.
+- An option that's given two values is refused. So a query has one window of peak hours, and several days are listed as `--peak-days fri,sat`.
 - A query that fails prints no rows. An export that fails may have printed some.
-- Damaged readings stop any command that needs them, including a repair, until their whole hour or month is deleted. A damaged catalog stops every command, and has to come from a backup of the folder.
+- Damaged readings stop any command that needs them, including a repair, until their whole hour or month is deleted. A damaged catalog stops every command. Then put back the whole folder from a backup, and make the later changes again. An older catalog that's put back alone isn't noticed: months that were added since count as empty, and the next change removes their files.
 - A change waits for other changes, and for commands that are reading, such as an export into a pager.
 - A command stays in the store that it opened, even if that's moved away, or a link to it is changed, while it runs. The store's folder may be a link, but the files in it may not.
 - `init` leaves an existing store as it is, and refuses any other folder that isn't empty.

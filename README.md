@@ -42,7 +42,7 @@ A month's peak hours, from Monday to Friday:
 | `status STORE` | Counts each universal month's readings, and its summaries that await repair. |
 | `export STORE` | Prints every reading. |
 
-It exits with 1 if a command fails, and with 2 if the command line is wrong.
+It exits with 1 if a command fails, and with 2 if the command line is wrong. A change that's saved but can't print its counts, as on a full disk, exits with 101.
 
 **Readings** have the columns `time` and `value`. A time is in RFC 3339, in whole seconds and with its offset. A value is exact, has up to six decimal places, and is within about 9.2 trillion of zero.
 
@@ -60,6 +60,7 @@ These hold for every call that returns. Two proofs carry most of the weight: tha
 - A query's periods take each of its days once, and each is one day, or its days in one month. A query that succeeds answers each of them once, in order. (src/query.stet)
 - A period's spans are exactly the seconds at which the local clock, by the table, shows one of its chosen hours. Neighboring periods share no second and lose none, and the same goes for peak and off-peak. (src/calendar.stet)
 - A period that isn't near an end of the table has no time outside it, whatever the clocks do there. One that's near an end, and is answered, can only lack time if they go back. Printing the warning is only tested. (src/calendar.stet)
+- However long the table is, a period's spans are worked out from just the eras within a day of it. That finding those is quick is only tested. (src/calendar.stet)
 
 **Summaries** (src/month.stet)
 - If a month's summaries are right for its readings, as a new month's are, then each is right or gone after a load, a correction, a deletion or a repair that succeeds. Any other change that's added to `Month` has to prove that too.
@@ -74,7 +75,7 @@ These hold for every call that returns. Two proofs carry most of the weight: tha
 - Joining pieces into ranges for a row, as in `add hour a..b`, counts each second just as the pieces did. (src/report.stet)
 
 **Files**
-- A change takes the lock before it reads the catalog, and commits once if it succeeds. Month files and the catalog are saved durably, and no file is swept away before the new catalog is saved, or if that names it. A query changes no file. (src/store.stet, src/month_file.stet and src/main.stet)
+- A change takes an exclusive lock before it reads the catalog, and commits once if it succeeds. Month files and the catalog are saved durably, and no file is swept away before the new catalog is saved, or if that names it. A query changes no file. (src/store.stet, src/month_file.stet and src/main.stet)
 - Each change keeps the catalog's months in order, with none listed twice. (src/store.stet)
 - The function that decodes stored bytes refuses any that don't match their checksum. (src/chunk.stet)
 
@@ -88,7 +89,7 @@ These hold for every call that returns. Two proofs carry most of the weight: tha
 - That no plan is cheaper. This is compared with a wider search, for periods of half hours, and hours with up to 40 readings.
 - That a change is all or nothing through kills, power cuts and a failing disk, that commands can run at once, and that a command stays in one store if another is moved or linked into its place.
 - That every read goes through the checksum. A month's file that's changed or cut at any byte gives the right answer or a refusal, and one that's missing or swapped for another is refused.
-- Reading CSV, times and options.
+- Reading CSV, times and options. Other columns and fractions of a second are drawn at random.
 
 ## Size
 Loading ten million readings took about 2 s and 900 MB, since a load holds its input in memory. Every gas day of a century of hourly readings took 0.7 s. A change rewrites the file of each month that it touches.
