@@ -73,6 +73,29 @@ test "a file with one bad line loads nothing" with scenarios {
   })
 }
 
+fn no_line_break(name: Str, line: Int) -> CommandResult {
+  refusal(
+    "{name}, line {line}: this line has no line break, so the file may be cut short: if it's "
+      + "whole, add one"
+  )
+}
+
+test "a feed that's cut short doesn't overwrite a good reading" with scenarios {
+  with_store(() => {
+    feed =
+      "time,value\n2026-10-25T10:00:00Z,3.3\n2026-10-25T11:00:00Z,-12.5\n2026-10-25T22:30:00Z,4\n"
+    write_file("feed.csv", feed.replace("\n", "\r\n"))
+    _ = output_of("init t")
+    expect output_of("load t feed.csv") == "3 added, 0 corrected, 0 unchanged\n"
+
+    cut = "time,value\n2026-10-25T09:00:00Z,7\n2026-10-25T10:00:00Z,3.3\n2026-10-25T11:00:00Z,-1"
+    expect run_command("load t -", input: cut) == no_line_break("-", 4)
+    write_file("flagged.csv", "time,value,flag\n2026-10-25T12:00:00Z,5,ok")
+    expect run_command("load t flagged.csv") == no_line_break("flagged.csv", 2)
+    expect output_of("export t") == feed
+  })
+}
+
 test "a mistyped name is refused" with scenarios {
   with_store(() => {
     expect run_command("load t first.csv")
