@@ -26,3 +26,46 @@ type AnyTime = Int where -62_167_219_200 <= it < 253_402_300_800
 test "a reading that's written reads back" (time: AnyTime, value: Value) {
   expect parse("{header}{row(Reading { time, value })}") == [Reading { time, value }]
 }
+
+// The ways to lay out a file. A note has a line break inside its quotes.
+table Layout | header: Str       | row: Str {
+  value_last | "time,value"      | "TIME,VALUE"
+  time_last  | "value,time"      | "VALUE,TIME"
+  quoted     | "time,value"      | `"TIME","VALUE"`
+  flagged    | "time,value,flag" | "TIME,VALUE,ok"
+  noted      | "time,value,note" | "TIME,VALUE,\"two\nlines\""
+}
+
+type FewValues = List<Value> where it.size <= 4
+
+test "wherever a file is cut, it gives the readings of its whole rows or is refused" (
+  values: FewValues,
+  layout: Layout,
+  is_crlf: Bool,
+) {
+  line_break = if is_crlf { "\r\n" } else { "\n" }
+  written = List.filled_by(values.size, at => Reading { time: at, value: values[at] })
+  var text = "{layout.header}{line_break}"
+  var row_ends: List<Int> = [text.size]
+  for reading in written {
+    cells = layout.row.replace("TIME", utc.text(reading.time)).replace("VALUE", "{reading.value}")
+    text.add("{cells}{line_break}")
+    row_ends.push(text.size)
+  }
+
+  for size in reverse 0..=text.size {
+    cut = text[..size]
+    if row_ends.find(size) is some(whole_rows) {
+      expect parse(cut) == written[..whole_rows]
+      continue
+    }
+
+    expect parse(cut) fails BadLine { .. }
+
+    // The cut is what's reported, whatever it has left of the line.
+    _ = parse(cut) catch bad {
+      expect cut.ends_with("\n")
+        or (bad.line == cut.split('\n').count() and bad.reason.contains("no line break"))
+    }
+  }
+}
