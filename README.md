@@ -44,7 +44,7 @@ A month's peak hours, from Monday to Friday:
 
 It exits with 1 if a command fails, and with 2 if the command line is wrong. A change that's saved but can't print its counts, as on a full disk, exits with 101.
 
-**Readings** have the columns `time` and `value`. A time is in RFC 3339, in whole seconds and with its offset. A value is exact, has up to six decimal places, and is within about 9.2 trillion of zero.
+**Readings** have the columns `time` and `value`. A time is in RFC 3339, in whole seconds and with its offset. A value is exact, has up to six decimal places, and is within about 9.2 trillion of zero. The last line has to end in a line break (LF or CRLF), or the load is refused whole, since the file may be cut short. A file that's cut exactly between lines can't be told from a whole one, so the lines that it still has are loaded.
 
 **An offset table** has the columns `from` and `offset`, as in [samples/berlin.csv](samples/berlin.csv). Each offset holds until the next row. A last row with the offset `end` says where the table stops, and without one the last offset goes on. A period that reaches outside the table is refused.
 
@@ -89,7 +89,7 @@ These hold for every call that returns. Two proofs carry most of the weight: tha
 - That no plan is cheaper. This is compared with a wider search, for periods of half hours, and hours with up to 40 readings.
 - That a change is all or nothing through kills, power cuts and a failing disk, that commands can run at once, and that a command stays in one store if another is moved or linked into its place.
 - That every read goes through the checksum. A month's file that's changed or cut at any byte gives the right answer or a refusal, and one that's missing or swapped for another is refused.
-- Reading CSV, times and options. Other columns and fractions of a second are drawn at random.
+- Reading CSV, times and options. Other columns and fractions of a second are drawn at random. A file of readings that's cut at any byte gives just its whole rows, or is refused.
 
 ## Size
 Loading ten million readings took about 2 s and 900 MB, since a load holds its input in memory. Every gas day of a century of hourly readings took 0.7 s. A change rewrites the file of each month that it touches.

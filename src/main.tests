@@ -67,7 +67,7 @@ test "what's loaded is exported, and loading it again changes nothing" with scen
 
 test "a file with one bad line loads nothing" with scenarios {
   with_store(() => {
-    expect run_command("load s -", input: "{later_readings}2026-05-01T00:00:00Z,1")
+    expect run_command("load s -", input: "{later_readings}2026-05-01T00:00:00Z,1\n")
       == refusal("-, line 6: an earlier line has another value for 2026-05-01T00:00:00Z")
     expect output_of("export s") == first_readings
   })
@@ -167,7 +167,7 @@ fn rows_of(options: Str) -> List<Text> {
 fn load_hourly(first: Str, days: Int) {
   start = utc.parse("{first}T00:00:00Z") else panic("not a date")
   rows = List.filled_by(days * 24, at => "{utc.text(start + at * 3600)},1")
-  _ = output_of("load s -", "time,value\n{rows.join("\n")}")
+  _ = output_of("load s -", "time,value\n{rows.join("\n")}\n")
 }
 
 test "each local day has a row, even if it has no readings" with scenarios {
@@ -381,7 +381,7 @@ const state: List<Text> = ["export s", "status s", Use.query.arguments]
 
 // Gives a repair something to do in two months.
 fn correct_two_months() {
-  _ = output_of("load s -", "time,value\n2026-03-28T05:00:00Z,-3\n2026-04-01T00:00:00Z,11")
+  _ = output_of("load s -", "time,value\n2026-03-28T05:00:00Z,-3\n2026-04-01T00:00:00Z,11\n")
 }
 
 test "two commands at once act as if one ran after the other" with scenarios {

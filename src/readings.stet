@@ -12,6 +12,14 @@ pub fn row(reading: Reading) -> Text {
 // Returns the readings in order, with one for each time. Rows that repeat a reading count once, and
 // rows that disagree are refused, since there's no telling which is right.
 pub fn parse(text: Str) -> List<Reading> {
+  // What's left of a line that was cut may still read as a reading, with another value.
+  if not text.ends_with("\n") {
+    fail BadLine {
+      line: text.count("\n") + 1,
+      reason: "this line has no line break, so the file may be cut short: if it's whole, add one",
+    }
+  }
+
   var found = List<(Int, Reading)>()
   rows.each_pair(text, "time", "value", (line, time_text, value_text) => {
     time = utc.parse(time_text) else fail BadLine {
