@@ -256,6 +256,33 @@ fn warning(date: Str) -> Text {
     + "the clocks go back there\n"
 }
 
+fn no_end_row(line: Int) -> CommandResult {
+  refusal(
+    "table.csv, line {line}: the table has no end row, so it may be cut short: if it's whole, add a "
+      + "last row that says where it stops, such as 2030-01-01T00:00:00Z,end"
+  )
+}
+
+test "a table that's cut short doesn't give a day the wrong hours" with scenarios {
+  with_store(() => {
+    feed =
+      "time,value\n2026-10-25T10:00:00Z,3.3\n2026-10-25T11:00:00Z,-12.5\n2026-10-25T22:30:00Z,4\n"
+    _ = output_of("load s -", feed)
+    cut = "2025-10-26T01:00:00Z,+01:00\n2026-03-29T01:00:00Z,+02:00\n"
+    for date in ["2026-10-25", "2026-01-15", "1999-01-01"] {
+      expect ask_by_table(cut, date) == no_end_row(3)
+    }
+
+    expect ask_by_table("2000-01-01T00:00:00Z,+09:00\n", "2026-10-25") == no_end_row(2)
+
+    // The whole table has no line break after its end row.
+    expect rows_of("--from 2026-10-25 --to 2026-10-25") == [
+      "2026-10-25,25,3,-5.2,-1.733333,-12.5,2026-10-25T11:00:00Z,4,2026-10-25T22:30:00Z,"
+        + "add day 2026-10-25",
+    ]
+  })
+}
+
 test "a table that ends just as the clocks go back gives a warning" with scenarios {
   with_store(() => {
     santiago = "2025-09-07T04:00:00Z,-03:00\n2026-04-05T03:00:00Z"
