@@ -127,6 +127,13 @@ fn offsets_of(found: [Row]) -> Offsets {
     == ((any row in found { row.offset is not none })
       and every i in 1..found.size { found[i - 1].offset is not none })
 
+  // No era depends on a row that may have been lost: each ends at a time that the table gives.
+  claim if succeeds {
+    every era in result.eras {
+      any row in found { row.from == era.span.end }
+    }
+  }
+
   // Each row with an offset is an era, which lasts until the next row.
   claim if succeeds {
     result.eras.size == found.size - Int(found[found.size - 1].offset is none)

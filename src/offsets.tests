@@ -47,3 +47,40 @@ test "a table may run from the first second that can be written to the last" {
   text = "from,offset\n0000-01-01T00:00:00Z,-23:59:59\n9999-12-31T23:59:59Z,{each("end", "+01:00")}"
   expect parse(text).range() == Span { start: utc.all_time.start, end: utc.all_time.end - 1 }
 }
+
+// The ways to lay out a table. A note has a line break inside its quotes.
+table Layout  | header: Str        | row: Str {
+  offset_last | "from,offset"      | "FROM,OFFSET"
+  from_last   | "offset,from"      | "OFFSET,FROM"
+  quoted      | "from,offset"      | `"FROM","OFFSET"`
+  noted       | "from,offset,note" | "FROM,OFFSET,\"two\nlines\""
+}
+
+type FewOffsets = List<Offset> where 1 <= it.size <= 4
+
+test "wherever a table is cut, it's refused or has every era that it had" (
+  written: FewOffsets,
+  layout: Layout,
+  is_crlf: Bool,
+) {
+  line_break = if is_crlf { "\r\n" } else { "\n" }
+  cells =
+    written.map(offset => "{if offset < 0 { "-" } else { "+" }}{utc.text(offset.abs())[11..19]}")
+  var text = "{layout.header}{line_break}"
+  for at, cell in cells + ["end"] {
+    // The front of this time's own offset would give another time.
+    from = "1970-01-0{at + 1}T05:30:00+05:30"
+    text.add("{layout.row.replace("FROM", from).replace("OFFSET", cell)}{line_break}")
+  }
+
+  eras = List.filled_by(written.size, at => Era {
+    span: Span { start: at * day, end: (at + 1) * day },
+    offset: written[at],
+  })
+
+  expect parse(text).eras == eras and parse(text.trim_end()).eras == eras
+  for size in 0..text.size {
+    found = parse(text[..size]) catch _ { continue }
+    expect found.eras == eras
+  }
+}
