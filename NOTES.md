@@ -2,7 +2,6 @@
 
 ## Open questions
 - **Should a period right at an end of the offset table be refused?** Rule 6 can't be kept there by the table alone. If the clocks go back just where it starts or ends, the period has time outside it, and its row is short of that. Refusing would be sure, but would turn down the first and last days of a table that covers exactly the dates that are asked for. So here the row is printed, with a warning, and the exit code is 0.
-- **Should an offset table have to have an `end` row?** Without one, a table that's cut short can't be told from a whole one, so rule 6 isn't kept for it. A table that has lost its last rows carries its last offset on: Berlin's 2026-10-25 gets 24 hours in place of 25, with no warning.
 - **Should a waiting change go ahead of new queries?** Here it doesn't, so queries that keep overlapping hold up a load for as long as they go on. Three loops of quarter-second queries are enough. If it went first, one export into a pager and one waiting load would hold up every query. If it didn't wait at all, replaced files would pile up until no query was running.
 - **Should a store outlive its catalog?** Here it can't. A month's file can't be read without the catalog's entry for it, so damage to that one small file loses every change since the last backup. A second copy, or months' files that describe themselves, would change what's saved.
 - **Should `status` look for damaged readings, and `repair` go on past them?** Here `status` doesn't read them, and only `export` is sure to find them. If a repair needs one damaged hour, it repairs no month at all.
@@ -17,7 +16,7 @@
 4. A summary that awaits repair is never used.
 5. A change is saved whole or not at all, and once it's acknowledged, no crash or other command loses it.
 6. A damaged file, or an offset table that doesn't reach my dates, never gives me a wrong number.
-7. Wherever a file of readings is cut, it never gives me a wrong value.
+7. Wherever a file of readings or an offset table is cut, it never gives me a wrong value or a wrong offset.
 
 ## Other rules
 - A trading day is named for the date on which it starts, or for the next if `--day-start` is negative. Its weekday is that date's, even for its hours after midnight. A trading month is the trading days with that month's dates.
@@ -30,6 +29,8 @@
 - A summary costs 1, and reading from an hour's own readings costs 1 plus their number. An hour with no readings needs no piece, so a piece may reach outside its period over such hours.
 - A load is refused whole if any line is bad, or if it gives two values for one time. A line that repeats another counts once. A blank value, a fraction of a second and a leap second are bad. Other columns are ignored, whatever their names, but each row needs a cell for each.
 - A last line with no line break is reported ahead of any other mistake in a file of readings. An empty file counts as one such line.
+- In an offset table, any other mistake is reported ahead of a missing end row. If it's on the last line, the message gives both.
+- One end row does need a line break after it: one whose time comes last, and has an offset with no minutes, as in `end,2030-01-01T00:00:00+05`. That may be the front of `+05:30`, so rule 7 refuses it.
 - An option that's given two values is refused. So a query has one window of peak hours, and several days are listed as `--peak-days fri,sat`.
 - A query that fails prints no rows. An export that fails may have printed some.
 - Damaged readings stop any command that needs them, including a repair, until their whole hour or month is deleted. A damaged catalog stops every command. Then put back the whole folder from a backup, and make the later changes again. An older catalog that's put back alone isn't noticed: months that were added since count as empty, and the next change removes their files.

@@ -46,7 +46,11 @@ It exits with 1 if a command fails, and with 2 if the command line is wrong. A c
 
 **Readings** have the columns `time` and `value`. A time is in RFC 3339, in whole seconds and with its offset. A value is exact, has up to six decimal places, and is within about 9.2 trillion of zero. The last line has to end in a line break (LF or CRLF), or the load is refused whole, since the file may be cut short. A file that's cut exactly between lines can't be told from a whole one, so the lines that it still has are loaded.
 
-**An offset table** has the columns `from` and `offset`, as in [samples/berlin.csv](samples/berlin.csv). Each offset holds until the next row. A last row with the offset `end` says where the table stops, and without one the last offset goes on. A period that reaches outside the table is refused.
+**An offset table** has the columns `from` and `offset`, as in [samples/berlin.csv](samples/berlin.csv). Each offset holds until the next row. The last row has to be an end row, whose offset is the word `end`. It says where the table stops, and needs no line break after it. A table without one is refused, since it may be cut short, and so is a period that reaches outside the table. For a zone whose clocks never change, such as Tokyo's, write:
+
+    from,offset
+    2000-01-01T00:00:00Z,+09:00
+    2100-01-01T00:00:00Z,end
 
 **Let the table run two days past your dates, at both ends.** It can't tell what the clocks do outside it, so if they go back just where it starts or ends, a period that it seems to cover is short of the repeated time. Santiago's 2026-04-04 has 25 hours, but 24 by a table that ends at `2026-04-05T03:00:00Z`. A query answers for a period that's so near an end, with a warning on standard error.
 
@@ -56,7 +60,7 @@ Periods are local dates. Every other time that's printed is universal, and `a..b
 These hold for every call that returns. Two proofs carry most of the weight: that changes keep a month's summaries right, and that right summaries give right answers. Between them, a month is written to its file and read back, which is only tested.
 
 **Periods**
-- An offset table's eras are its rows, each lasting until the next, with no gap or overlap. This starts from the rows once their text has been read. (src/offsets.stet)
+- An offset table's eras are its rows, each lasting until the next, with no gap or overlap. A table whose last row isn't an end row is refused, so no offset is carried on past the rows that are there. This starts from the rows once their text has been read. (src/offsets.stet)
 - A query's periods take each of its days once, and each is one day, or its days in one month. A query that succeeds answers each of them once, in order. (src/query.stet)
 - A period's spans are exactly the seconds at which the local clock, by the table, shows one of its chosen hours. Neighboring periods share no second and lose none, and the same goes for peak and off-peak. (src/calendar.stet)
 - A period that isn't near an end of the table has no time outside it, whatever the clocks do there. One that's near an end, and is answered, can only lack time if they go back. Printing the warning is only tested. (src/calendar.stet)
@@ -89,7 +93,7 @@ These hold for every call that returns. Two proofs carry most of the weight: tha
 - That no plan is cheaper. This is compared with a wider search, for periods of half hours, and hours with up to 40 readings.
 - That a change is all or nothing through kills, power cuts and a failing disk, that commands can run at once, and that a command stays in one store if another is moved or linked into its place.
 - That every read goes through the checksum. A month's file that's changed or cut at any byte gives the right answer or a refusal, and one that's missing or swapped for another is refused.
-- Reading CSV, times and options. Other columns and fractions of a second are drawn at random. A file of readings that's cut at any byte gives just its whole rows, or is refused.
+- Reading CSV, times and options. Other columns and fractions of a second are drawn at random. A file of readings that's cut at any byte gives just its whole rows, or is refused. An offset table that's cut at any byte is refused, or has every era that it had.
 
 ## Size
 Loading ten million readings took about 2 s and 900 MB, since a load holds its input in memory. Every gas day of a century of hourly readings took 0.7 s. A change rewrites the file of each month that it touches.

@@ -48,7 +48,7 @@ test "a day that starts in the repeated hour shares it with the day before" {
 }
 
 test "a date that a country skipped has no time in it" {
-  samoa = "from,offset\n2011-09-24T14:00:00Z,-10:00\n2011-12-30T10:00:00Z,+14:00"
+  samoa = "from,offset\n2011-09-24T14:00:00Z,-10:00\n2011-12-30T10:00:00Z,+14:00\n2012-03-31T14:00:00Z,end"
   expect shown(Calendar {}, "2011-12-30", samoa) == ""
   expect shown(Calendar {}, "2011-12-31", samoa) == "12-30T10:00 12-31T10:00"
 }

@@ -286,7 +286,7 @@ test "a table that's cut short doesn't give a day the wrong hours" with scenario
 test "a table that ends just as the clocks go back gives a warning" with scenarios {
   with_store(() => {
     santiago = "2025-09-07T04:00:00Z,-03:00\n2026-04-05T03:00:00Z"
-    expect ask_by_table("{santiago},-04:00", "2026-04-04")
+    expect ask_by_table("{santiago},-04:00\n2026-09-06T04:00:00Z,end", "2026-04-04")
       == CommandResult { stdout: "{totals_header}2026-04-04,25,0,0,,\n" }
     expect ask_by_table("{santiago},end", "2026-04-04") == CommandResult {
       stdout: "{totals_header}2026-04-04,24,0,0,,\n",
@@ -297,7 +297,7 @@ test "a table that ends just as the clocks go back gives a warning" with scenari
 
 test "a table that starts just as the clocks go back gives a warning" with scenarios {
   with_store(() => {
-    havana = "2026-11-01T05:00:00Z,-05:00"
+    havana = "2026-11-01T05:00:00Z,-05:00\n2027-03-14T05:00:00Z,end"
     expect ask_by_table("2026-03-08T05:00:00Z,-04:00\n{havana}", "2026-11-01")
       == CommandResult { stdout: "{totals_header}2026-11-01,25,0,0,,\n" }
     expect ask_by_table(havana, "2026-11-01") == CommandResult {

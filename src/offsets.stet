@@ -106,6 +106,11 @@ fn read_rows(text: Str) -> List<Row> {
       fail BadLine { line, reason: "expected an offset such as +01:00, or the word end" }
     }
 
+    // A time may end in +05, but at the very end of the text that may be the front of +05:30.
+    if text.ends_with(from_text) and from_text.get(from_text.size - 3) is some('+' | '-') {
+      fail BadLine { line, reason: "expected the minutes of this time's offset, or a line break" }
+    }
+
     if found.last() is some(before) and from <= before.from {
       fail BadLine { line, reason: "this time isn't after the one before it" }
     }
@@ -116,16 +121,28 @@ fn read_rows(text: Str) -> List<Row> {
   found
 }
 
+const sample_end_row = "2030-01-01T00:00:00Z,end"
+
 // Reads CSV with the columns `from` and `offset`.
-pub fn parse(text: Str) -> Offsets { offsets_of(read_rows(text)) }
+pub fn parse(text: Str) -> Offsets {
+  found = read_rows(text) catch bad {
+    // A mistake on the last line may be what a cut has left of a row.
+    if bad.line < text.trim_end().lines().size { fail bad }
+    fail BadLine {
+      line: bad.line,
+      reason: "{bad.reason} (if the table is cut short here, it has no end row, such as {sample_end_row})",
+    }
+  }
+
+  offsets_of(found)
+}
 
 fn offsets_of(found: [Row]) -> Offsets {
   proved require is_in_order(found)
 
-  // Rows are refused only if they give no offset, or go on after their end.
+  // Rows are accepted just if they're one or more offsets, and then an end.
   claim succeeds
-    == ((any row in found { row.offset is not none })
-      and every i in 1..found.size { found[i - 1].offset is not none })
+    == (found.size >= 2 and every i, row in found { (row.offset is none) == (i == found.size - 1) })
 
   // No era depends on a row that may have been lost: each ends at a time that the table gives.
   claim if succeeds {
@@ -136,25 +153,27 @@ fn offsets_of(found: [Row]) -> Offsets {
 
   // Each row with an offset is an era, which lasts until the next row.
   claim if succeeds {
-    result.eras.size == found.size - Int(found[found.size - 1].offset is none)
-      and every i, era in result.eras {
-        era.span.start == found[i].from
-          and found[i].offset == era.offset
-          and era.span.end
-            == if i + 1 < found.size { found[i + 1].from } else { utc.all_time.end - 1 }
-      }
+    result.eras.size == found.size - 1 and every i, era in result.eras {
+      era.span.start == found[i].from
+        and found[i].offset == era.offset
+        and era.span.end == found[i + 1].from
+    }
   }
 
   var eras = List<Era>()
-  for at, row in found {
-    next = found.get(at + 1)
-    offset = row.offset else {
-      if next is none { break }
-      fail BadLine { line: row.line, reason: "only the last row can end the table" }
-    }
+  for at in 1..found.size {
+    row = found[at - 1]
+    offset = row.offset
+      else fail BadLine { line: row.line, reason: "only the last row can end the table" }
+    eras.push(Era { span: Span { start: row.from, end: found[at].from }, offset })
+  }
 
-    end = next?.from else utc.all_time.end - 1
-    eras.push(Era { span: Span { start: row.from, end }, offset })
+  if found.last() is not some(Row { offset: none, .. }) {
+    fail BadLine {
+      line: found.last()?.line else 1,
+      reason: "the table has no end row, so it may be cut short: if it's whole, add a last row that "
+        + "says where it stops, such as {sample_end_row}",
+    }
   }
 
   if eras.is_empty() { fail BadLine { line: 1, reason: "the table has no offsets" } }

@@ -15,9 +15,21 @@ test "each offset holds until the next row" {
   expect offsets.local_range() == Span { start: hour, end: 2 * day + 2 * hour }
 }
 
-test "the last offset lasts if the table has no end" {
-  offsets = parse("from,offset\n1970-01-01T00:00:00Z,-03:30\n")
-  expect offsets.local_range().end > utc.all_time.end - day
+test "a table that has lost its end row says so, even if it's cut inside a row" {
+  text = "from,offset\r\n1970-01-01T00:00:00Z,-03:30\r\n1971-01-01T00:00:00Z,-02:30\r\n1972-01-01T00:00:00Z,end"
+  _ = parse(text[..each(0..text.size)]) catch e {
+    expect e.reason.contains("has no end row") and e.reason.contains("T00:00:00Z,end")
+    return
+  }
+
+  expect false
+}
+
+test "an end row that stops at the hours of its time's offset needs a line break" {
+  (zone, end) = each(("+05", day - 5 * hour), ("-03", day + 3 * hour))
+  text = "offset,from\n+01:00,1970-01-01T00:00:00{zone}\nend,1970-01-02T00:00:00{zone}"
+  expect parse(text) fails BadLine { line: 3, .. }
+  expect parse("{text}{each("\n", ":00", "00")}").range().end == end
 }
 
 test "a mistake is refused with its line" {
@@ -44,7 +56,7 @@ test "a table needs a header and an offset" {
 }
 
 test "a table may run from the first second that can be written to the last" {
-  text = "from,offset\n0000-01-01T00:00:00Z,-23:59:59\n9999-12-31T23:59:59Z,{each("end", "+01:00")}"
+  text = "from,offset\n0000-01-01T00:00:00Z,-23:59:59\n9999-12-31T23:59:59Z,end"
   expect parse(text).range() == Span { start: utc.all_time.start, end: utc.all_time.end - 1 }
 }
 

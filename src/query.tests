@@ -76,7 +76,7 @@ fn table_text(changes: [(Int, Int)]) -> Text {
     text.add("{utc.text(from)},{sign}{utc.text(offset.abs())[11..19]}\n")
   }
 
-  text
+  "{text}{utc.text(latest * 2)},end\n"
 }
 
 // The first day of the period that a reading counts in, if any.

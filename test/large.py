@@ -72,6 +72,7 @@ def off_peak_month(clock):
 with open("offsets.csv", "w") as table:
     table.write("from,offset\n")
     table.writelines(f"{start.isoformat()},+{hours:02}:30\n" for start, hours in CHANGES)
+    table.write("2026-04-04T16:30:00Z,end\n")
 
 rng = random.Random(1)
 minutes = [utc(2023, 12, 30) + timedelta(minutes=at) for at in range(735 * 24 * 60)]

@@ -23,8 +23,9 @@ def write(name, header, rows):
 hours = [datetime(1949, 12, 1, 1) + timedelta(hours=at) for at in range(101 * 366 * 24)]
 hourly = [(at, "+02:00" if 4 <= (at - timedelta(hours=1)).month <= 10 else "+01:00") for at in hours]
 changes = hourly[:1] + [row for before, row in zip(hourly, hourly[1:]) if row[1] != before[1]]
-write("hourly.csv", "from,offset", hourly)
-write("changes.csv", "from,offset", changes)
+end = [(hours[-1] + timedelta(hours=1), "end")]
+write("hourly.csv", "from,offset", hourly + end)
+write("changes.csv", "from,offset", changes + end)
 write("readings.csv", "time,value", [(at, at.day) for at in hours if at.year == 2026])
 
 rollups("init store")
