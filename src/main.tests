@@ -420,6 +420,56 @@ test "two commands at once act as if one ran after the other" with scenarios {
   })
 }
 
+// Puts s back to the first readings, with two months to repair.
+fn reset_store() {
+  main_host().run_function(() => io.remove_tree("s"))
+  _ = output_of("init s")
+  _ = output_of("load s first.csv")
+  correct_two_months()
+}
+
+fn month_files() -> List<Text> {
+  main_host().run_function(() => io.list_names("s").filter(name => name.ends_with(".month")))
+}
+
+test "wherever a reader stalls, changes go ahead, and it reads one whole state" with scenarios {
+  set_time_limit(120s)
+  reader = each(state)
+  changes = each([Use.load, Use.repair], [Use.delete, Use.load], [Use.repair, Use.init])
+  with_store(() => {
+    reset_store()
+    var answers: List<Text> = [output_of(reader)]
+    for change in changes {
+      _ = output_of(change.arguments)
+      answers.push(output_of(reader))
+    }
+
+    swept = month_files()
+    var operation = 0
+    loop {
+      operation += 1
+      reset_store()
+      (answer, exit_codes) = sim.pause_at_file_operation(
+        operation,
+        1h,
+        () => output_of(reader),
+        _ => changes.map(change => start_command(change.arguments).wait_for_exit(5s)),
+      )
+
+      if exit_codes is none { break }
+      expect exit_codes == [0, 0]
+      expect answer == answers[0] or answer == answers[2]
+      expect output_of(reader) == answers[2]
+
+      // With nothing reading, even a change that has nothing to do removes the replaced files.
+      expect output_of("delete s --from 2030-01-01T00:00:00Z --until end") == "0 deleted\n"
+      expect month_files() == swept
+    }
+
+    expect operation > 5
+  })
+}
+
 const other_readings = "time,value\n2026-03-28T04:30:00Z,8\n2026-08-01T00:00:00Z,9\n"
 
 // How the name s comes to mean another store, such as a backup. The first store ends up as was_s.
