@@ -2,7 +2,6 @@
 
 ## Open questions
 - **Should a period right at an end of the offset table be refused?** Rule 6 can't be kept there by the table alone. If the clocks go back just where it starts or ends, the period has time outside it, and its row is short of that. Refusing would be sure, but would turn down the first and last days of a table that covers exactly the dates that are asked for. So here the row is printed, with a warning, and the exit code is 0.
-- **Should a waiting change go ahead of new queries?** Here it doesn't, so queries that keep overlapping hold up a load for as long as they go on. Three loops of quarter-second queries are enough. If it went first, one export into a pager and one waiting load would hold up every query. If it didn't wait at all, replaced files would pile up until no query was running.
 - **Should a store outlive its catalog?** Here it can't. A month's file can't be read without the catalog's entry for it, so damage to that one small file loses every change since the last backup. A second copy, or months' files that describe themselves, would change what's saved.
 - **Should `status` look for damaged readings, and `repair` go on past them?** Here `status` doesn't read them, and only `export` is sure to find them. If a repair needs one damaged hour, it repairs no month at all.
 - **Which day has a repeated hour, if the day starts inside it?** SPEC.md doesn't say. Here a reading belongs to the day that the local clock showed when it was taken. So if days start at 02:30 and the clocks go back from 03:00 to 02:00, both runs of 02:00 to 02:30 are in the old day, and both runs of 02:30 to 03:00 are in the new one. A contract might instead start the day once, at the first 02:30. Days that start at 00:00 or 06:00 in Europe are the same either way.
@@ -17,6 +16,7 @@
 5. A change is saved whole or not at all, and once it's acknowledged, no crash or other command loses it.
 6. A damaged file, or an offset table that doesn't reach my dates, never gives me a wrong number.
 7. Wherever a file of readings or an offset table is cut, it never gives me a wrong value or a wrong offset.
+8. No reader delays a change, and every answer comes from one whole state of the store.
 
 ## Other rules
 - A trading day is named for the date on which it starts, or for the next if `--day-start` is negative. Its weekday is that date's, even for its hours after midnight. A trading month is the trading days with that month's dates.
@@ -34,6 +34,7 @@
 - An option that's given two values is refused. So a query has one window of peak hours, and several days are listed as `--peak-days fri,sat`.
 - A query that fails prints no rows. An export that fails may have printed some.
 - Damaged readings stop any command that needs them, including a repair, until their whole hour or month is deleted. A damaged catalog stops every command. Then put back the whole folder from a backup, and make the later changes again. An older catalog that's put back alone isn't noticed: months that were added since count as empty, and the next change removes their files.
-- A change waits for other changes, and for commands that are reading, such as an export into a pager.
+- A reader waits only while a store is being made, or a change is removing replaced files. `init` on an existing store counts as a reader.
+- A store's first change makes `changes.lock`, with the catalog's permissions. Changes also take turns with those of earlier releases, which don't know that file.
 - A command stays in the store that it opened, even if that's moved away, or a link to it is changed, while it runs. The store's folder may be a link, but the files in it may not.
 - `init` leaves an existing store as it is, and refuses any other folder that isn't empty.

@@ -44,6 +44,8 @@ A month's peak hours, from Monday to Friday:
 
 It exits with 1 if a command fails, and with 2 if the command line is wrong. A change that's saved but can't print its counts, as on a full disk, exits with 101.
 
+**Commands can run at once.** `load`, `delete` and `repair` wait only for each other. `query`, `status` and `export` each read the store as it stood at one moment, with every change that was acknowledged before they began, and need no permission to write. Replaced files stay while anything is reading, so the folder grows if queries never pause. The next change that's made with nothing reading removes them, even a `repair` with nothing to do. Changes take turns by the empty file `changes.lock`, so don't remove it while one is running. A crash leaves nothing locked.
+
 **Readings** have the columns `time` and `value`. A time is in RFC 3339, in whole seconds and with its offset. A value is exact, has up to six decimal places, and is within about 9.2 trillion of zero. The last line has to end in a line break (LF or CRLF), or the load is refused whole, since the file may be cut short. A file that's cut exactly between lines can't be told from a whole one, so the lines that it still has are loaded.
 
 **An offset table** has the columns `from` and `offset`, as in [samples/berlin.csv](samples/berlin.csv). Each offset holds until the next row. The last row has to be an end row, whose offset is the word `end`. It says where the table stops, and needs no line break after it. A table without one is refused, since it may be cut short, and so is a period that reaches outside the table. For a zone whose clocks never change, such as Tokyo's, write:
@@ -80,6 +82,7 @@ These hold for every call that returns. Two proofs carry most of the weight: tha
 
 **Files**
 - A change takes an exclusive lock before it reads the catalog, and commits once if it succeeds. Month files and the catalog are saved durably, and no file is swept away before the new catalog is saved, or if that names it. A query changes no file. (src/store.stet, src/month_file.stet and src/main.stet)
+- A reader takes a shared lock on the folder before it reads the catalog, takes no other kind, and writes nothing. A change never waits for the folder's exclusive lock, and sweeps no file away unless it got that lock after saving its catalog. That each lock is held for long enough is only tested. (src/store.stet)
 - Each change keeps the catalog's months in order, with none listed twice. (src/store.stet)
 - The function that decodes stored bytes refuses any that don't match their checksum. (src/chunk.stet)
 
@@ -92,8 +95,9 @@ These hold for every call that returns. Two proofs carry most of the weight: tha
 - Printing, and the mean. In the model's test, each row and explanation is read back, and its figures and pieces have to match the readings. The bypassed summaries, each change's counts and the export are compared too.
 - That no plan is cheaper. This is compared with a wider search, for periods of half hours, and hours with up to 40 readings.
 - That a change is all or nothing through kills, power cuts and a failing disk, that commands can run at once, and that a command stays in one store if another is moved or linked into its place.
+- That changes finish wherever a reader stalls, that the reader still gives one whole state, and that the replaced files are removed afterward.
 - That every read goes through the checksum. A month's file that's changed or cut at any byte gives the right answer or a refusal, and one that's missing or swapped for another is refused.
 - Reading CSV, times and options. Other columns and fractions of a second are drawn at random. A file of readings that's cut at any byte gives just its whole rows, or is refused. An offset table that's cut at any byte is refused, or has every era that it had.
 
 ## Size
-Loading ten million readings took about 2 s and 900 MB, since a load holds its input in memory. Every gas day of a century of hourly readings took 0.7 s. A change rewrites the file of each month that it touches.
+Loading ten million readings took about 2 s and 900 MB, since a load holds its input in memory. Every gas day of a century of hourly readings took 0.7 s. With five loops reading 30 years of hourly readings, the slowest of 1,500 small loads took 0.1 s. A change rewrites the file of each month that it touches.

@@ -15,8 +15,17 @@ import ./store
 import ./upkeep
 import ./utc
 
-// A file is only changed by making a store, writing a month's new file or committing a change.
-claim never uses files except [files.read, store.lock, store.create, month_file.write, store.commit]
+// A file is only changed by making a store, taking a turn, writing a month's new file or
+// committing.
+claim never uses files except [
+  files.read,
+  io.Folder.open_to_edit,
+  io.Folder.lock,
+  store.create,
+  store.take_turn,
+  month_file.write,
+  store.commit,
+]
 
 // Stores a series of readings, and rolls them up by local days, peak hours and trading months.
 type Command =
@@ -45,7 +54,7 @@ fn load(folder: Path, file: cli.FileOrDash) {
 
 // Nothing is printed until every period has its answer.
 fn answer(folder: Path, asked: Query) {
-  claim never uses files except [files.read, store.lock]
+  claim never uses files except [files.read, io.Folder.lock]
   claim before print(_) { query.each_answer returned _ }
 
   question = asked.question()

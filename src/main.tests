@@ -6,6 +6,7 @@ import server/scenarios {
   start_command, write_file,
 }
 import sim
+import tasks
 import ./summary { Value }
 
 const first_readings = """
@@ -467,6 +468,46 @@ test "wherever a reader stalls, changes go ahead, and it reads one whole state" 
     }
 
     expect operation > 5
+  })
+}
+
+// Two readings of one value, in two months.
+fn pair(minute: Int) -> List<Text> {
+  ["2026-03-30T00:0{minute}:00Z,{minute}\n", "2026-04-02T00:0{minute}:00Z,{minute}\n"]
+}
+
+// Which of the pairs an export has. It has to have all of each or none, and the first readings.
+fn pairs_in(exported: Str) -> List<Int> {
+  minutes = [1, 2, 3].filter(minute => exported.contains(pair(minute)[0]))
+  rows = first_readings.lines()[1..].map(line => "{line}\n") + minutes.flat_map(at => pair(at))
+  expect exported == "time,value\n{rows.sorted().join("")}"
+  minutes
+}
+
+// Loads a pair between two exports, and returns whether all three succeeded and whether the load
+// did.
+fn load_between_exports(minute: Int) -> (Bool, Bool) {
+  before = run_command("export s")
+  if before.exit_code == 0 { expect not pairs_in(before.stdout).has(minute) }
+  is_loaded = run_command("load s -", input: "time,value\n{pair(minute).join("")}").exit_code == 0
+  after = run_command("export s")
+  if after.exit_code == 0 { expect pairs_in(after.stdout).has(minute) or not is_loaded }
+  (before.exit_code == 0 and is_loaded and after.exit_code == 0, is_loaded)
+}
+
+test "among loads and exports at once, none is lost and none sees part of a change" with scenarios {
+  set_time_limit(120s)
+  is_only_slow = each(true, false)
+  with_store(() => {
+    sim.set_max_delay(4s)
+    faults: List<sim.FaultKind> = if is_only_slow { [:slow] } else { sim.FaultKind.all }
+    outcomes = simulate(only: faults, () => tasks.map([1, 2, 3], at => load_between_exports(at)))
+
+    kept = pairs_in(output_of("export s"))
+    for at, (all_succeeded, is_loaded) in outcomes {
+      if is_only_slow { expect all_succeeded }
+      if is_loaded { expect kept.has(at + 1) }
+    }
   })
 }
 

@@ -1,7 +1,12 @@
 // A folder that holds one series of readings: a file for each month, and a catalog that names them.
 //
 // A change writes new files for its months, and then replaces the catalog, which is the one step
-// that makes it happen. Changes take turns, and wait for readers.
+// that makes it happen. So a reader has one whole state, for as long as its catalog's files stay.
+//
+// There are two locks:
+// - Changes take turns by a lock on a file, which readers never touch.
+// - A command has a shared lock on the folder while it uses the store. Old files are only removed
+//   under the exclusive one, which a change tries for once, and never waits for.
 //
 // A command opens the folder once, and reaches every file through that. So it stays in the store
 // that it locked, even if another is moved or linked to the same path meanwhile.
@@ -43,6 +48,7 @@ pub table Problem | message: Str {
 }
 
 const catalog_name = "catalog"
+const turn_name = "changes.lock"
 
 fn save_catalog(folder: Folder, catalog: Catalog) {
   claim if succeeds { Folder.save returned _ }
@@ -65,24 +71,31 @@ fn read_catalog(folder: Folder) -> Catalog {
   catalog
 }
 
-// Opens a store's folder, and waits for its turn. Nothing can be changed under a shared lock.
-fn lock(path: Path, shared: Bool) -> (Folder, io.Lock) {
-  claim if succeeds { Folder.lock(shared: shared) returned _ }
+// Waits for other changes to end. The turn lasts until the file is closed.
+fn take_turn(folder: Folder) -> io.File {
+  claim if succeeds { io.File.lock(shared: false) returned _ }
 
-  folder = {
-    if shared { Folder.open_to_read(path) } else { Folder.open_to_edit(path) }
-  } catch io.Error { reason: :missing, .. } {
+  // The first change makes the file. It mustn't shut out anyone who may write the catalog, so only
+  // they can make it, and it gets the catalog's permissions.
+  _ = folder.open_to_write(catalog_name, create: false) catch io.Error { reason: :missing, .. } {
     fail Problem.not_a_store
   }
 
-  turn = folder.lock(shared: shared)
-  (folder, turn)
+  file = folder.create_new(turn_name, catalog_name) catch io.Error { reason: :exists, .. } {
+    folder.open_to_write(turn_name, create: false)
+  }
+
+  file.lock()
+  file
 }
 
 // Makes an empty store, unless the folder already is a store.
 pub fn create(path: Path) {
   io.make_folders(path)
-  (folder, _lock) = lock(path, shared: false)
+  folder = Folder.open_to_edit(path)
+
+  // A store that's there is only read, so there's no need to wait for its readers.
+  _lock = folder.lock(shared: folder.exists(catalog_name))
   names = folder.list_names()
   if names.has(catalog_name) {
     _ = read_catalog(folder)
@@ -101,9 +114,19 @@ pub type Store { folder: Folder, catalog: Catalog }
 
 pub spec fn Store.has(self, entry: Entry) -> Bool { @catalog.months.has(entry) }
 
-// Lets `look` read the store, which doesn't change meanwhile.
+// Lets `look` read the store as it stands now, whatever changes are made meanwhile.
 pub fn read<R: Owned, E>(path: Path, look: fn(Store) -> R fails E) -> R {
-  (folder, _lock) = lock(path, shared: true)
+  claim before read_catalog(_) { Folder.lock(shared: true) returned _ }
+
+  // It takes no lock that a change waits for, and needs no permission to write.
+  claim before Folder.lock(_, _, shared) { shared }
+  claim never uses files except [files.read, Folder.lock]
+
+  folder = Folder.open_to_read(path) catch io.Error { reason: :missing, .. } {
+    fail Problem.not_a_store
+  }
+
+  _using = folder.lock(shared: true)
   stored = Store { catalog: read_catalog(folder), folder }
   look(stored)
 }
@@ -168,40 +191,63 @@ pub fn Draft.put(edit self, contents: Month) {
 
 // Saves all that `edit_draft` does, durably, or else none of it.
 pub fn change<R, E>(path: Path, edit_draft: fn(edit Draft) -> R fails E) -> R {
-  claim before read_catalog(_) { lock(shared: false) returned _ }
+  claim before read_catalog(_) { take_turn returned _ }
   claim if succeeds { commit returned _ }
   claim commit.calls.size <= 1
 
-  (folder, _lock) = lock(path, shared: false)
+  // It never waits for a lock that a reader can keep from it.
+  claim before Folder.lock(_, wait, shared) { shared or wait == 0s }
+
+  folder = Folder.open_to_edit(path) catch io.Error { reason: :missing, .. } {
+    fail Problem.not_a_store
+  }
+
+  _turn = take_turn(folder)
+
+  // This keeps out a change by an earlier release, whose turn was an exclusive lock on the folder.
+  using = folder.lock(shared: true)
   var draft = Draft { store: Store { catalog: read_catalog(folder), folder } }
   draft.store.catalog.generation += 1
   outcome = edit_draft(edit draft)
-  commit(draft.store.folder, draft.store.catalog)
+  commit(draft.store.folder, draft.store.catalog, using)
   outcome
 }
 
 // The catalog is saved even if no month has changed. The one that was read may be from a command
 // that was killed before it was durable, and a power cut would then bring back one that names
 // files which the sweep has removed.
-fn commit(folder: Folder, catalog: Catalog) {
+fn commit(folder: Folder, catalog: Catalog, take using: io.Lock) {
   claim before Folder.remove(_, _, _) { save_catalog returned _ }
   claim if succeeds { save_catalog returned _ }
+
+  // A file is only removed once nothing has been found to be reading, after the catalog was saved.
+  // Any reader that comes later gets the new catalog.
+  claim before Folder.lock(_, _, _) { save_catalog returned _ }
+  claim before Folder.remove(_, _, _) { Folder.lock(shared: false) returned _ }
 
   // No file that the new catalog names is removed.
   claim before discard(_, name) {
     every entry in catalog.months { name != entry.file_name() }
   }
 
-  claim never uses files except [files.read, save_catalog, discard]
+  claim never uses files except [files.read, Folder.lock, save_catalog, discard]
 
   save_catalog(folder, catalog)
-  sweep(folder, catalog) catch e { Log.line("the change is saved, but old files remain: {e}") }
+  sweep(folder, catalog, using) catch e {
+    Log.line("the change is saved, but old files remain: {e}")
+  }
 }
 
-// Removes the files of replaced months, and those that an interrupted change left behind.
-fn sweep(folder: Folder, catalog: Catalog) {
+// Removes the files of replaced months, and those that an interrupted change left behind. If
+// anything is reading, it may still need them, so they're left for a later change.
+fn sweep(folder: Folder, catalog: Catalog, take using: io.Lock) {
+  // These are listed first, since an earlier release could add files once the folder is unlocked.
+  names = folder.list_names()
+  _ = take using
+  _alone = folder.lock(wait: 0s) catch io.Error { reason: :busy, .. } { return }
+
   in_use = Set.of(catalog.months.map(entry => entry.file_name()))
-  for name in folder.list_names() {
+  for name in names {
     is_ours = month_file.is_file_name(name) or file_trees.is_unfinished(name)
     if is_ours and not in_use.has(name) { discard(folder, name) }
   }

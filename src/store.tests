@@ -1,3 +1,4 @@
+import file_details
 import system { FakeDisk }
 import ./spans { day }
 import ./summary { Reading }
@@ -20,7 +21,8 @@ test "a change replaces its months' files, and leaves others' alone" {
   change("s", (edit draft) => for at in [40 * day, 0] { add_reading(edit draft, at) })
   change("s", (edit draft) => add_reading(edit draft, 1))
 
-  expect io.list_names("s") == ["1970-01.2.month", "1970-02.1.month", "catalog", "notes.txt"]
+  expect io.list_names("s")
+    == ["1970-01.2.month", "1970-02.1.month", "catalog", "changes.lock", "notes.txt"]
   expect counts(utc.all_time) == ["1970-01: 2", "1970-02: 1"]
   expect counts(Span { start: 0, end: 31 * day }) == ["1970-01: 2"]
   expect counts(Span { start: 31 * day, end: 32 * day }) == ["1970-02: 1"]
@@ -36,7 +38,56 @@ test "a change that fails leaves no trace once the next is made" {
   expect counts(utc.all_time) == []
 
   change("s", (edit draft) => add_reading(edit draft, 40 * day))
-  expect io.list_names("s") == ["1970-02.1.month", "catalog"]
+  expect io.list_names("s") == ["1970-02.1.month", "catalog", "changes.lock"]
+}
+
+test "replaced files stay until the last reader has gone" {
+  create("s")
+  change("s", (edit draft) => add_reading(edit draft, 0))
+  read("s", first => {
+    change("s", (edit draft) => add_reading(edit draft, 1))
+    read("s", second => {
+      change("s", (edit draft) => draft.drop(utc.month_at(0)))
+      expect second.open(second.catalog.months[0]).readings_in(0).size == 2
+    })
+
+    change("s", (edit draft) => add_reading(edit draft, 2))
+    expect first.open(first.catalog.months[0]).readings_in(0).size == 1
+  })
+
+  change("s", (edit _) => {})
+  expect io.list_names("s") == ["1970-01.4.month", "catalog", "changes.lock"]
+}
+
+test "a store with no lock file can be read without permission to write, and then changed" {
+  create("s")
+  change("s", (edit draft) => add_reading(edit draft, 0))
+  io.remove("s/changes.lock")
+  file_details.chmod("s/catalog", 0o444)
+  file_details.chmod("s", each(0o555, 0o755))
+  expect counts(utc.all_time) == ["1970-01: 1"]
+
+  expect change("s", (edit _) => {}) fails io.Error { reason: :denied, .. }
+  expect io.list_names("s") == ["1970-01.1.month", "catalog"]
+
+  file_details.chmod("s", 0o770)
+  file_details.chmod("s/catalog", 0o660)
+  change("s", (edit draft) => add_reading(edit draft, 1))
+  expect counts(utc.all_time) == ["1970-01: 2"]
+  expect file_details.metadata("s/changes.lock", follow: false)?.mode == 0o660
+}
+
+test "a change leaves nothing in a folder that isn't a store" {
+  io.make_folders("s")
+  expect change("s", (edit _) => {}) fails Problem.not_a_store
+  expect io.list_names("s") == []
+}
+
+test "a change keeps out an earlier release's, which locks the folder" {
+  create("s")
+  change("s", (edit _) => {
+    expect io.lock("s/", wait: 0s) fails io.Error { reason: :busy, .. }
+  })
 }
 
 test "creating a store never empties one" {
