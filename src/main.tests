@@ -159,6 +159,18 @@ test "a damaged month can be deleted and loaded again" with scenarios {
   })
 }
 
+test "a damaged catalog stops every command, and asks for the whole folder" with scenarios {
+  with_store(() => {
+    write_file("s/catalog", "damaged")
+    for arguments in Use.all.map(command => Text(command.arguments)) + ["status s", "export s"] {
+      expect run_command(arguments) == refusal(
+        "the store's catalog is damaged: put back the whole folder from a backup, and never the "
+          + "catalog alone"
+      )
+    }
+  })
+}
+
 // The rows of a query's answer, without the header.
 fn rows_of(options: Str) -> List<Text> {
   output_of("query s --offsets berlin.csv {options}").lines()[1..].map(line => Text(line))

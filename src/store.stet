@@ -44,7 +44,7 @@ fn is_in_order(entries: [Entry]) -> Bool {
 pub table Problem | message: Str {
   not_a_store     | "there's no store here (`rollups init` makes one)"
   not_empty       | "a new store needs an empty folder"
-  damaged_catalog | "the store's catalog is damaged"
+  damaged_catalog | "the store's catalog is damaged: put back the whole folder from a backup, and never the catalog alone"
 }
 
 const catalog_name = "catalog"
