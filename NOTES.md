@@ -1,12 +1,7 @@
 # Notes
 
 ## Open questions
-- **Should a period right at an end of the offset table be refused?** Rule 6 can't be kept there by the table alone. If the clocks go back just where it starts or ends, the period has time outside it, and its row is short of that. Refusing would be sure, but would turn down the first and last days of a table that covers exactly the dates that are asked for. So here the row is printed, with a warning, and the exit code is 0.
-- **Should a store outlive its catalog?** Here it can't. A month's file can't be read without the catalog's entry for it, so damage to that one small file loses every change since the last backup. A second copy, or months' files that describe themselves, would change what's saved.
-- **Should `status` look for damaged readings, and `repair` go on past them?** Here `status` doesn't read them, and only `export` is sure to find them. If a repair needs one damaged hour, it repairs no month at all.
-- **Which day has a repeated hour, if the day starts inside it?** SPEC.md doesn't say. Here a reading belongs to the day that the local clock showed when it was taken. So if days start at 02:30 and the clocks go back from 03:00 to 02:00, both runs of 02:00 to 02:30 are in the old day, and both runs of 02:30 to 03:00 are in the new one. A contract might instead start the day once, at the first 02:30. Days that start at 00:00 or 06:00 in Europe are the same either way.
-- **What puts a summary in need of repair?** Here it's a corrected or deleted reading, since a high or a low can't be taken back, or damage on disk. New readings, however late, go straight into their summaries.
-- **Do peak hours leave out public holidays?** Here they don't. They go by the weekday alone.
+None.
 
 ## Rules that must always hold
 1. Every reading counts exactly once in its period, and in no other, even on a day with a repeated or missing hour.
@@ -14,12 +9,19 @@
 3. A high or a low never comes from a subtraction.
 4. A summary that awaits repair is never used.
 5. A change is saved whole or not at all, and once it's acknowledged, no crash or other command loses it.
-6. A damaged file, or an offset table that doesn't reach my dates, never gives me a wrong number.
+6. A damaged file, or an offset table that doesn't reach my dates, never gives me a wrong number without a warning. These limits remain:
+   - A period near an end of the table is answered, with a warning. It's short of some hours if the clocks go back just there.
+   - A file of readings that's cut exactly between lines can't be told from a whole one. Its values are right, but periods lack the readings that it lost.
+   - Readings and offset tables have no checksum, so a changed digit, or a row that's lost from the middle, isn't noticed.
+   - An older catalog that's put back alone isn't noticed. Months that were added since count as empty, and the next change removes their files.
+   - About one in four billion random changes to a stored file gets past its checksum.
 7. Wherever a file of readings or an offset table is cut, it never gives me a wrong value or a wrong offset.
 8. No reader delays a change, and every answer comes from one whole state of the store.
 
 ## Other rules
 - A trading day is named for the date on which it starts, or for the next if `--day-start` is negative. Its weekday is that date's, even for its hours after midnight. A trading month is the trading days with that month's dates.
+- A reading belongs to the day that the local clock showed when it was taken, even if the day starts in a repeated hour. So if days start at 02:30 and the clocks go back from 03:00 to 02:00, both runs of 02:00 to 02:30 are in the old day, and both runs of 02:30 to 03:00 are in the new one.
+- Peak hours go by the weekday alone, and don't leave out public holidays.
 - With `--by month`, a month is cut short where `--from` or `--to` falls inside it, and its row names the days that it covers.
 - A period with no readings has a count and a sum of 0, and no mean, low or high. A date that a country skipped has 0 hours.
 - A mean is of the readings, not weighted by time. It and `hours` are rounded to six places, with halves to even.
@@ -33,7 +35,9 @@
 - One end row does need a line break after it: one whose time comes last, and has an offset with no minutes, as in `end,2030-01-01T00:00:00+05`. That may be the front of `+05:30`, so rule 7 refuses it.
 - An option that's given two values is refused. So a query has one window of peak hours, and several days are listed as `--peak-days fri,sat`.
 - A query that fails prints no rows. An export that fails may have printed some.
-- Damaged readings stop any command that needs them, including a repair, until their whole hour or month is deleted. A damaged catalog stops every command. Then put back the whole folder from a backup, and make the later changes again. An older catalog that's put back alone isn't noticed: months that were added since count as empty, and the next change removes their files.
+- A summary needs repair after a corrected or deleted reading, or damage on disk. New readings, however late, go straight into their summaries.
+- Damaged readings stop any command that needs them, until their whole hour or month is deleted. If a repair needs one damaged hour, it repairs no month at all. `status` doesn't read the readings, so it doesn't see their damage.
+- A damaged catalog stops every command, and the store can't be rebuilt without a backup. Put back the whole folder, never the catalog alone, and make the later changes again.
 - A reader waits only while a store is being made, or a change is removing replaced files. `init` on an existing store counts as a reader.
 - A store's first change makes `changes.lock`, with the catalog's permissions. Changes also take turns with those of earlier releases, which don't know that file.
 - A command stays in the store that it opened, even if that's moved away, or a link to it is changed, while it runs. The store's folder may be a link, but the files in it may not.

@@ -46,6 +46,8 @@ It exits with 1 if a command fails, and with 2 if the command line is wrong. A c
 
 **Commands can run at once.** `load`, `delete` and `repair` wait only for each other. `query`, `status` and `export` each read the store as it stood at one moment, with every change that was acknowledged before they began, and need no permission to write. Replaced files stay while anything is reading, so the folder grows if queries never pause. The next change that's made with nothing reading removes them, even a `repair` with nothing to do. Changes take turns by the empty file `changes.lock`, so don't remove it while one is running. A crash leaves nothing locked.
 
+**Before you make a backup, check every reading with `export`,** as in `rollups export STORE > /dev/null`. It exits with 1 if any is damaged, which `status` and `repair` may not notice. Back up the whole folder while no change is running, and put back the whole folder, never the catalog alone.
+
 **Readings** have the columns `time` and `value`. A time is in RFC 3339, in whole seconds and with its offset. A value is exact, has up to six decimal places, and is within about 9.2 trillion of zero. The last line has to end in a line break (LF or CRLF), or the load is refused whole, since the file may be cut short. A file that's cut exactly between lines can't be told from a whole one, so the lines that it still has are loaded.
 
 **An offset table** has the columns `from` and `offset`, as in [samples/berlin.csv](samples/berlin.csv). Each offset holds until the next row. The last row has to be an end row, whose offset is the word `end`. It says where the table stops, and needs no line break after it. A table without one is refused, since it may be cut short, and so is a period that reaches outside the table. For a zone whose clocks never change, such as Tokyo's, write:

@@ -234,9 +234,14 @@ test "a damaged hour is named, and can be deleted and loaded again" with scenari
     write_file("s/2026-06.2.month", saved)
 
     from_half_past = "--from 2026-06-01 --to 2026-06-01 --day-start 14:30"
-    expect run_command("query s --offsets berlin.csv {from_half_past}") == refusal(
-      "the hour from 2026-06-01T12:00:00Z is damaged: delete all of it, and load it again"
-    )
+    damaged =
+      refusal("the hour from 2026-06-01T12:00:00Z is damaged: delete all of it, and load it again")
+
+    expect run_command("query s --offsets berlin.csv {from_half_past}") == damaged
+
+    // An export finds it, though the status doesn't.
+    expect run_command("export s") == CommandResult { ..damaged, stdout: first_readings }
+    expect output_of("status s").ends_with("2026-06,1,0\n")
 
     expect output_of("delete s --from 2026-06-01T12:00:00Z --until 2026-06-01T13:00:00Z")
       == "1 deleted\n"
