@@ -1,7 +1,7 @@
 # Notes
 
 ## Open questions
-None.
+- Is a skipped date still no day if `--day-start` isn't midnight? Samoa skipped 2011-12-30, but with days from 06:00 that trading day keeps the first six hours of the 31st, as `query` shows. For now it's a day, since those readings would otherwise count nowhere (rule 1). It adds a whole day's degrees.
 
 ## Rules that must always hold
 1. Every reading counts exactly once in its period, and in no other, even on a day with a repeated or missing hour.
@@ -16,13 +16,16 @@ None.
    - An older catalog that's put back alone isn't noticed. Months that were added since count as empty, and the next change removes their files.
    - About one in four billion random changes to a stored file gets past its checksum.
 7. Wherever a file of readings or an offset table is cut, it never gives me a wrong value or a wrong offset.
-8. No reader delays a change, and every answer comes from one whole state of the store.
+8. No reader delays a change, and every answer comes from one whole state of each store that it reads.
+9. A period's degree days are exactly the sum of its days' own, however I group or split the dates.
+10. No degree-day figure rests on a day that isn't complete, or on two stations' readings mixed within a day.
+11. A day that's complete in my own store is never filled or called missing.
 
 ## Other rules
 - A trading day is named for the date on which it starts, or for the next if `--day-start` is negative. Its weekday is that date's, even for its hours after midnight. A trading month is the trading days with that month's dates.
 - A reading belongs to the day that the local clock showed when it was taken, even if the day starts in a repeated hour. So if days start at 02:30 and the clocks go back from 03:00 to 02:00, both runs of 02:00 to 02:30 are in the old day, and both runs of 02:30 to 03:00 are in the new one.
 - Peak hours go by the weekday alone, and don't leave out public holidays.
-- With `--by month`, a month is cut short where `--from` or `--to` falls inside it, and its row names the days that it covers.
+- With `--by month`, a month is cut short where `--from` or `--to` falls inside it, and its row names the days that it covers. `--by total` is named in the same way, so a total of one day is named by its date.
 - A period with no readings has a count and a sum of 0, and no mean, low or high. A date that a country skipped has 0 hours.
 - A mean is of the readings, not weighted by time. It and `hours` are rounded to six places, with halves to even.
 - If several readings tie for the low or the high, the earliest is given.
@@ -42,3 +45,8 @@ None.
 - A store's first change makes `changes.lock`, with the catalog's permissions. Changes also take turns with those of earlier releases, which don't know that file.
 - A command stays in the store that it opened, even if that's moved away, or a link to it is changed, while it runs. The store's folder may be a link, but the files in it may not.
 - `init` leaves an existing store as it is, and refuses any other folder that isn't empty.
+- In `degree-days`, a trading day with no time in it is a skipped date. By itself it has a row of zeros. It breaks a run of dates, so the days on either side of it are listed apart, as in `2011-12-29; 2011-12-31`.
+- A day that's shorter than `--max-gap` is complete with one reading.
+- `degree-days` needs every reading of each day in my own store, even after it has found a gap. In the fallback it needs just those of the days that aren't complete in mine. Damage to other readings doesn't stop it.
+- A period with missing days still lists its filled ones.
+- A store that's given as its own fallback fills nothing.
