@@ -31,6 +31,8 @@ A month's peak hours, from Monday to Friday:
 
     tmp/rollups query tmp/berlin --offsets samples/berlin.csv --from 2026-10-01 --to 2026-10-31 --by month --peak 08:00-20:00
 
+`--by total` gives one row for all the dates.
+
 ## Commands
 | Command | What it does |
 |-|-|

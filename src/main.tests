@@ -339,6 +339,14 @@ test "gas days meet at six on the local clock, across a missing hour" with scena
   })
 }
 
+test "a total is one period of all the dates" with scenarios {
+  with_store(() => {
+    expect totals_of("--from 2026-03-28 --to 2026-04-01 --by total")
+      == ["2026-03-28..2026-04-01,119,5,20.5"]
+    expect totals_of("--from 2026-03-29 --to 2026-03-29 --by total") == ["2026-03-29,23,2,11"]
+  })
+}
+
 test "a month's peak and off-peak hours add up to all of it" with scenarios {
   with_store(() => {
     load_hourly("2026-09-29", 35)

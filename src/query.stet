@@ -14,7 +14,7 @@ import ./utc
 
 part proofs/query
 
-pub type Grouping = day | month
+pub type Grouping = day | month | total
 
 // `from` and `to` are the first and last trading days.
 pub data Question { from: Date, to: Date, by: Grouping, calendar: Calendar, goal: Goal }
@@ -38,10 +38,14 @@ spec fn run_between(periods: [Period], first: Int, last: Int) -> Bool {
 fn Question.periods(self) -> List<Period> {
   claim run_between(result, @from.day_number(), @to.day_number())
 
-  // Each is one day, or goes on until its month or the question ends.
+  // Each is one day, or goes on until its month or the question ends, or is all of the question.
   claim every period in result {
     month_end = Date.from_day_number(period.first).year_month().last_day().day_number()
-    period.last == if @by is :day { period.first } else { min(@to.day_number(), month_end) }
+    period.last == match @by {
+      :day => period.first
+      :month => min(@to.day_number(), month_end)
+      :total => @to.day_number()
+    }
   }
 
   proof time.epoch_day_is_monotonic(@to, @from)
@@ -60,6 +64,7 @@ fn Question.periods(self) -> List<Period> {
       proof months_run_between(months, @from, @to)
       months.map(month => month_between(month, first, last))
     }
+    :total => [Period { first, last }]
   }
 }
 

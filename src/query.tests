@@ -22,6 +22,7 @@ test "periods go through a new year and a leap day, and reach the first and last
   expect periods_of("2027-12-31", "2028-03-02", :month)
     == ["2027-12-31", "2028-01-01..2028-01-31", "2028-02-01..2028-02-29", "2028-03-01..2028-03-02"]
   expect periods_of("2028-02-28", "2028-03-01", :day) == ["2028-02-28", "2028-02-29", "2028-03-01"]
+  expect periods_of("0000-01-01", "9999-12-31", :total) == ["0000-01-01..9999-12-31"]
   expect periods_of("0000-01-01", "0000-01-01", each(Grouping.all)) == ["0000-01-01"]
   expect periods_of("9999-11-30", "9999-12-31", :month) == ["9999-11-30", "9999-12-01..9999-12-31"]
 }
@@ -56,7 +57,7 @@ fn any_question(edit rng: Rng) -> Question {
   Question {
     from: Date.from_day_number(-rng.below(40)),
     to: Date.from_day_number(rng.below(40)),
-    by: Grouping.all[rng.below(2)],
+    by: Grouping.all[rng.below(3)],
     calendar: Calendar { day_start: any_signed_time(edit rng), hours: hours[rng.below(4)] },
     goal: Goal.all[rng.below(2)],
   }
@@ -92,6 +93,7 @@ fn period_of(second: Int, changes: [(Int, Int)], question: Question) -> Date? {
 
   if not is_chosen or date < question.from or date > question.to { return none }
   if question.by is :day { return date }
+  if question.by is :total { return question.from }
   if date.with_day(1) < question.from { question.from } else { date.with_day(1) }
 }
 
