@@ -76,11 +76,13 @@ fn Era.add_times(self, local: SpanSet, edit times: SpanSet) {
       == ((old times).has(second) or (@span.has(second) and local.has(second + @offset)))
   }
 
-  for at, span in local.spans {
+  (from, until) = local.places_near(Span { start: @span.start + @offset, end: @span.end + @offset })
+  for at in from..until {
     invariant every i in at..local.spans.size {
       times.ends_by(max(@span.start, local.spans[i].start - @offset))
     }
 
+    span = local.spans[at]
     times.append(@span.overlap(Span { start: span.start - @offset, end: span.end - @offset }))
   }
 }

@@ -221,6 +221,24 @@ spec fn lists_months_of(stored: Store, held: [Reading]) -> Bool {
   }
 }
 
+// Opens a month unless it's open already, and returns its place in the list. A period may have more
+// months than there can be open files, so those that ended before the previous month are closed.
+fn keep_open(stored: Store, edit open: List<OpenMonth>, entry: Entry) -> Size {
+  claim if succeeds { result < open.size and open[result].file.name == entry.month }
+  claim every past: History {
+    if succeeds and agree_with(old open, past.readings) and files_agreed_with(past.readings) {
+      agree_with(open, past.readings)
+    }
+  }
+
+  if open.find_where(month => month.file.name == entry.month) is some(at) { return at }
+
+  start = utc.month_span(entry.month).start
+  open.retain(month => month.stock.month.end >= start)
+  open.push(OpenMonth(stored, entry))
+  open.size - 1
+}
+
 // Joins the pieces from each month that a period reaches into.
 fn answer_for(
   stored: Store,
@@ -243,8 +261,6 @@ fn answer_for(
   }
 
   entries = months_of(stored, times)
-  if entries.first() is some(first) { open.retain(month => month.file.name >= first.month) }
-
   var shares = List<Share>(), bypassed = List<Span>()
   for at, entry in entries {
     invariant are_allowed(shares, goal)
@@ -254,10 +270,12 @@ fn answer_for(
       }
     }
 
-    if not open.any(month => month.file.name == entry.month) { open.push(OpenMonth(stored, entry)) }
+    place = keep_open(stored, edit open, entry)
+    month = open[place]
 
-    month = open.first_where(month => month.file.name == entry.month) else panic("it's open")
-    more = month.shares(times, goal)
+    // Planning looks at each span for each hour, so it's given just this month's.
+    nearby = times.near(month.stock.month)
+    more = month.shares(nearby, goal)
     prove every past: History {
       if agree_with(old open, past.readings) and files_agreed_with(past.readings) {
         cover(shares + more, times, entries[..at + 1], past.readings)
@@ -268,7 +286,7 @@ fn answer_for(
     }
 
     shares.extend(more)
-    bypassed.extend(month.bypassed(times))
+    bypassed.extend(month.bypassed(nearby))
   }
 
   Answer { period, times, shares, bypassed }
@@ -330,7 +348,7 @@ pub fn each_answer(stored: Store, offsets: Offsets, question: Question, handle: 
     }
   }
 
-  // Periods come in order, so a month is kept open only until a period doesn't need it.
+  // Periods come in order, so the next one often needs a month that's still open.
   var open = List<OpenMonth>()
   for period in question.periods() {
     invariant every past: History {

@@ -79,3 +79,23 @@ pub fn SpanSet.overlaps(self, span: Span) -> Bool {
 
   @spans.any(own => not own.overlap(span).is_empty())
 }
+
+// Where the spans that share a second with `span` start and end in the list.
+pub fn SpanSet.places_near(self, span: Span) -> (Size, Size) {
+  claim result.0 <= result.1 <= @spans.size
+  claim every i in 0..result.0 { @spans[i].end <= span.start }
+  claim every i in result.1..@spans.size { span.end <= @spans[i].start }
+
+  from = @spans.partition_point(own => own.end <= span.start)
+  (from, from + @spans[from..].partition_point(own => own.start < span.end))
+}
+
+// The set without the spans that are wholly outside `span`.
+pub fn SpanSet.near(self, span: Span) -> SpanSet {
+  claim every second: Int {
+    if span.has(second) { result.has(second) == @has(second) }
+  }
+
+  (from, until) = @places_near(span)
+  SpanSet { spans: copy @spans[from..until] }
+}

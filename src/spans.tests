@@ -10,3 +10,12 @@ test "spans that touch are joined, and empty ones are left out" {
   expect set.contains(Span { start: 3, end: 7 }) and not set.contains(Span { start: 6, end: 9 })
   expect set.overlaps(Span { start: 6, end: 8 }) and not set.overlaps(Span { start: 7, end: 8 })
 }
+
+test "the spans near another are those that share a second with it" {
+  var set = SpanSet.new()
+  for start in [0, 4, 8] { set.append(Span { start, end: start + 2 }) }
+
+  expect set.near(Span { start: 2, end: 8 }).spans == [Span { start: 4, end: 6 }]
+  expect set.near(Span { start: 1, end: 9 }).spans == set.spans
+  expect set.near(Span { start: 2, end: 4 }).spans == []
+}

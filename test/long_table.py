@@ -30,6 +30,7 @@ write("readings.csv", "time,value", [(at, at.day) for at in hours if at.year == 
 
 rollups("init store")
 rollups("load store readings.csv")
-for options in "--day-start 06:00", "--by month --off-peak 08:00-20:00":
+off_peak = "--off-peak 08:00-20:00"
+for options in "--day-start 06:00", f"--by month {off_peak}", f"--by total {off_peak}":
     query = f"query store --from 1950-01-01 --to 2049-12-31 {options} --offsets"
     assert rollups(f"{query} hourly.csv") == rollups(f"{query} changes.csv"), options
