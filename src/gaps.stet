@@ -100,3 +100,12 @@ pub proof fn places_count_the_seconds(times: SpanSet, second: Int) {
   claim if times.ends_by(second) { place_of(times, second) == length_of(times) }
   claim place_of(times, second + 1) == place_of(times, second) + Int(times.has(second))
 }
+
+// Whether a day is complete depends on its own readings alone.
+pub proof fn other_days_dont_help(times: SpanSet, own: [Reading], held: [Reading], max_gap: Int) {
+  require every reading: Reading {
+    own.has(reading) == (held.has(reading) and times.has(reading.time))
+  }
+
+  claim is_complete(times, own, max_gap) == is_complete(times, held, max_gap)
+}

@@ -105,9 +105,8 @@ fn main() -> u8 {
       store.Problem(problem) => problem.message
       BadFile(file) => "{file.name}, line {file.bad.line}: {file.bad.reason}"
       NotCovered(gap) => "the offset table doesn't cover all of {report.period_text(gap.period)}"
-      DamagedHour(hour) =>
-        "the hour from {utc.text(hour.start)} is damaged: delete all of it, and load it again"
-      DamagedMonth(damaged) => "the file for {damaged.month} is damaged or missing: delete all of that month, and load it again"
+      DamagedHour(hour) => hour.message()
+      DamagedMonth(damaged) => damaged.message()
     }
 
     return io.report(1, "rollups: {system.unquoted_line(message)}")

@@ -24,6 +24,10 @@ BlockContents is Bytes { is_saved = true }
 
 pub data DamagedHour { start: Int }
 
+pub fn DamagedHour.message(self) -> Text {
+  "the hour from {utc.text(@start)} is damaged: delete all of it, and load it again"
+}
+
 pub fn unpack(chunk: Chunk, start: Int) -> List<Reading> {
   contents = chunk.value<BlockContents>() else fail DamagedHour { start }
   take contents.readings

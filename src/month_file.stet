@@ -25,6 +25,10 @@ Summaries is Bytes { is_saved = true }
 
 pub data DamagedMonth { month: YearMonth }
 
+pub fn DamagedMonth.message(self) -> Text {
+  "the file for {@month} is damaged or missing: delete all of that month, and load it again"
+}
+
 const suffix = ".month"
 
 pub fn Entry.file_name(self) -> Text { "{@month}.{@generation}{suffix}" }

@@ -1,7 +1,7 @@
 // Answers a question from a store, a period at a time.
 import time { Date, DayNumber, YearMonth }
 import ./calendar { Calendar, Period }
-import ./history { History, between, have_distinct_times }
+import ./history { History, are_in_order, between, have_distinct_times }
 import ./month { is_hour_of }
 import ./month_file { Entry, MonthFile }
 import ./offsets { Offsets }
@@ -83,13 +83,13 @@ pub proof fn periods_take_each_day_once(question: Question, day: Int) {
   each_day_once(question.periods(), question.from.day_number(), question.to.day_number(), day)
 }
 
-type OpenMonth { file: MonthFile, stock: Stock, awaiting_repair: List<Span> }
+pub type OpenMonth { file: MonthFile, stock: Stock, awaiting_repair: List<Span> }
   claim @stock.month == utc.month_span(@file.name)
   claim every start: Int { @stock.counts.get(start) == @file.count_in(start) }
   claim every cell: Span { @stock.ready.has(cell) == @file.summaries.has(cell) }
 
 // Whether each month that was opened, and each hour that was read, agreed with these readings.
-spec fn files_agreed_with(held: [Reading]) -> Bool {
+pub spec fn files_agreed_with(held: [Reading]) -> Bool {
   have_distinct_times(held)
     and (every Store.open(_, _) returned file { file.agrees_with(held) })
     and every MonthFile.readings_in(_, start) returned listed { is_hour_of(listed, held, start) }
@@ -213,7 +213,7 @@ fn months_of(stored: Store, times: SpanSet) -> List<Entry> {
 }
 
 // Whether the store lists the month of each of these readings.
-spec fn lists_months_of(stored: Store, held: [Reading]) -> Bool {
+pub spec fn lists_months_of(stored: Store, held: [Reading]) -> Bool {
   every reading in held {
     any entry: Entry {
       stored.has(entry) and utc.month_span(entry.month).has(reading.time)
@@ -240,7 +240,7 @@ fn keep_open(stored: Store, edit open: List<OpenMonth>, entry: Entry) -> Size {
 }
 
 // Joins the pieces from each month that a period reaches into.
-fn answer_for(
+pub fn answer_for(
   stored: Store,
   edit open: List<OpenMonth>,
   period: Period,
@@ -290,6 +290,107 @@ fn answer_for(
   }
 
   Answer { period, times, shares, bypassed }
+}
+
+// Whether `found` has the readings in a span, in order, and no others.
+spec fn are_readings_in(found: [Reading], span: Span, held: [Reading]) -> Bool {
+  are_in_order(found) and every reading: Reading {
+    found.has(reading) == (held.has(reading) and span.has(reading.time))
+  }
+}
+
+fn OpenMonth.readings_in(self, span: Span) -> List<Reading> {
+  proved require @stock.month.contains(span)
+  claim every past: History {
+    if succeeds and files_agreed_with(past.readings) {
+      are_readings_in(result, span, past.readings)
+    }
+  }
+
+  var found = List<Reading>(), start = utc.hour_at(span.start).start
+  while start < span.end {
+    invariant every past: History {
+      if files_agreed_with(past.readings) {
+        are_readings_in(found, Span { start: span.start, end: min(start, span.end) }, past.readings)
+      }
+    }
+
+    found.extend(@file.readings_in(start).filter(reading => span.has(reading.time)))
+    start += hour
+  }
+
+  found
+}
+
+fn readings_between(stored: Store, edit open: List<OpenMonth>, span: Span) -> List<Reading> {
+  claim every past: History {
+    if succeeds and agree_with(old open, past.readings) and files_agreed_with(past.readings) {
+      agree_with(open, past.readings)
+        and if lists_months_of(stored, past.readings) {
+          are_readings_in(result, span, past.readings)
+        }
+    }
+  }
+
+  entries = stored.months_in(span)
+  var found = List<Reading>()
+  for at, entry in entries {
+    invariant every past: History {
+      if agree_with(old open, past.readings) and files_agreed_with(past.readings) {
+        agree_with(open, past.readings)
+          and are_from_months(found, span, entries[..at], past.readings)
+      }
+    }
+
+    place = keep_open(stored, edit open, entry)
+    more = open[place].readings_in(span.overlap(utc.month_span(entry.month)))
+    prove every past: History {
+      if agree_with(old open, past.readings) and files_agreed_with(past.readings) {
+        are_from_months(found + more, span, entries[..at + 1], past.readings)
+      }
+    } by {
+      one_more_month_of_readings(found, more, span, entries, at, past.readings)
+    }
+
+    found.extend(more)
+  }
+
+  found
+}
+
+// Whether `found` has the readings at these times, in order, and no others.
+pub spec fn are_readings_at(found: [Reading], times: [Span], held: [Reading]) -> Bool {
+  are_in_order(found) and every reading: Reading {
+    found.has(reading) == (held.has(reading) and any span in times { span.has(reading.time) })
+  }
+}
+
+// The readings themselves, for what a summary can't tell.
+pub fn readings_for(stored: Store, edit open: List<OpenMonth>, times: SpanSet) -> List<Reading> {
+  claim every past: History {
+    if succeeds and agree_with(old open, past.readings) and files_agreed_with(past.readings) {
+      agree_with(open, past.readings)
+        and if lists_months_of(stored, past.readings) {
+          are_readings_at(result, times.spans, past.readings)
+        }
+    }
+  }
+
+  var found = List<Reading>()
+  for at, span in times.spans {
+    invariant every past: History {
+      if agree_with(old open, past.readings) and files_agreed_with(past.readings) {
+        agree_with(open, past.readings)
+          and if lists_months_of(stored, past.readings) {
+            are_readings_at(found, times.spans[..at], past.readings)
+          }
+      }
+    }
+
+    found.extend(readings_between(stored, edit open, span))
+  }
+
+  found
 }
 
 // Whether the local clock, by the table, shows one of a period's chosen hours at this second.
