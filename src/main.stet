@@ -3,14 +3,16 @@ import cli
 import io
 import system
 import ./calendar { Period }
+import ./degree_days
 import ./month { DamagedHour }
 import ./month_file { DamagedMonth }
-import ./offsets
-import ./options { Deletion, Mistake, Query }
+import ./offsets { Offsets }
+import ./options { DegreeDays, Deletion, Mistake, Query }
 import ./query { NotCovered }
 import ./readings
 import ./report
 import ./rows { BadLine }
+import ./station { StationFailure }
 import ./store
 import ./upkeep
 import ./utc
@@ -32,6 +34,7 @@ type Command =
   | init(store: cli.File)  // make an empty store in a folder
   | load(store: cli.File, file: cli.FileOrDash)  // add or correct readings, from CSV
   | query(store: cli.File, Query)  // print totals and extremes for local periods, as CSV
+  | degree_days(store: cli.File, DegreeDays)  // print heating and cooling degree days, as CSV
   | delete(store: cli.File, Deletion)  // delete the readings in a span of time
   | repair(store: cli.File)  // rebuild the summaries that await repair
   | status(store: cli.File)  // count each month's readings, and its summaries that await repair
@@ -52,17 +55,25 @@ fn load(folder: Path, file: cli.FileOrDash) {
   )
 }
 
+fn read_offsets(file: cli.File) -> Offsets {
+  input = io.read(file.path())
+  offsets.parse(input.utf8_lossy()) catch bad { fail BadFile { name: file.text(), bad } }
+}
+
+fn warn_near_an_end(period: Period) {
+  io.print_error(
+    "rollups: warning: {report.period_text(period)} is near an end of the offset table, and may "
+      + "be short of some hours if the clocks go back there"
+  )
+}
+
 // Nothing is printed until every period has its answer.
 fn answer(folder: Path, asked: Query) {
   claim never uses files except [files.read, io.Folder.lock]
   claim before print(_) { query.each_answer returned _ }
 
   question = asked.question()
-  input = io.read(asked.offsets.path())
-  offset_table = offsets.parse(input.utf8_lossy()) catch bad {
-    fail BadFile { name: asked.offsets.text(), bad }
-  }
-
+  offset_table = read_offsets(asked.offsets)
   goal = question.goal
   var output: Text = if asked.explain { "" } else { report.header(goal) }
   var doubtful = List<Period>()
@@ -73,10 +84,37 @@ fn answer(folder: Path, asked: Query) {
     )
   }))
 
-  for period in doubtful {
+  for period in doubtful { warn_near_an_end(period) }
+
+  print(output)
+}
+
+// Nothing is printed until every period has its sums.
+fn settle(folder: cli.File, asked: DegreeDays) {
+  claim never uses files except [files.read, io.Folder.lock]
+  claim before print(_) { station.read returned _ }
+
+  (question, terms) = (asked.question(), asked.terms())
+  offset_table = read_offsets(asked.offsets)
+  periods = question.periods()
+  var output: Text = report.degree_days_header, missing = 0
+  station.read(folder.path(), folder.text(), (take opened) => {
+    var own = opened
+    for period in periods {
+      sums = degree_days.sum_up(edit own, offset_table, question.calendar, terms, period)
+      missing += sums.missing.size
+      output.add(report.degree_days_row(period, sums))
+    }
+  })
+
+  for period in periods {
+    if question.calendar.is_near_an_end(offset_table, period) { warn_near_an_end(period) }
+  }
+
+  if missing > 0 {
     io.print_error(
-      "rollups: warning: {report.period_text(period)} is near an end of the offset table, and may "
-        + "be short of some hours if the clocks go back there"
+      "rollups: warning: {missing.with_noun("day is", "days are")} missing, and a period with a "
+        + "missing day has no sums"
     )
   }
 
@@ -88,6 +126,7 @@ fn run(command: Command) {
     :init(folder) => store.create(folder.path())
     :load(folder, file) => load(folder.path(), file)
     :query(folder, asked) => answer(folder.path(), asked)
+    :degree_days(folder, asked) => settle(folder, asked)
     :delete(folder, deletion) =>
       Console.print("{upkeep.delete(folder.path(), deletion.span())} deleted")
     :repair(folder) => Console.print("{upkeep.repair(folder.path())} repaired")
@@ -107,6 +146,7 @@ fn main() -> u8 {
       NotCovered(gap) => "the offset table doesn't cover all of {report.period_text(gap.period)}"
       DamagedHour(hour) => hour.message()
       DamagedMonth(damaged) => damaged.message()
+      StationFailure(failed) => "{failed.name}: {failed.message}"
     }
 
     return io.report(1, "rollups: {system.unquoted_line(message)}")

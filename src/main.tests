@@ -645,3 +645,128 @@ test "a reader that goes away ends the tool quietly" with scenarios {
     expect process.wait_for_exit(1m) == 141
   })
 }
+
+const new_york = """
+  from,offset
+  2026-03-08T07:00:00Z,-04:00
+  2026-11-01T06:00:00Z,-05:00
+  2027-03-14T07:00:00Z,end
+  """
+
+// Makes a store from runs of hourly readings, each with its first time, its length and its value.
+fn make_station(name: Str, runs: [(Str, Int, Str)]) {
+  var feed: Text = "time,value\n"
+  for (first, length, value) in runs {
+    start = utc.parse("{first}:00Z") else panic("not a time")
+    for at in 0..length { feed.add("{utc.text(start + at * 3600)},{value}\n") }
+  }
+
+  _ = output_of("init {name}")
+  _ = output_of("load {name} -", feed)
+}
+
+// The park lacks one hour of November 1, all but one of the 3rd, and the first of the 4th.
+fn with_stations(scene: fn()) {
+  scenarios.run(main, autostart: false, files: [("new-york.csv", new_york.bytes)], () => {
+    make_station("park", [
+      ("2026-10-30T04:00", 8, "64"),
+      ("2026-10-30T12:00", 16, "70"),
+      ("2026-10-31T04:00", 12, "57"),
+      ("2026-10-31T16:00", 12, "63"),
+      ("2026-11-01T04:00", 2, "50"),
+      ("2026-11-01T07:00", 10, "50"),
+      ("2026-11-01T17:00", 12, "55"),
+      ("2026-11-02T05:00", 23, "40"),
+      ("2026-11-03T04:00", 1, "41"),
+      ("2026-11-04T06:00", 23, "45"),
+    ])
+    scene()
+  })
+}
+
+fn degree_days_in_park(from: Str, to: Str, options: Str = "") -> CommandResult {
+  run_command(
+    "degree-days park --offsets new-york.csv --from 2026-{from} --to 2026-{to} --base 65 {options}"
+  )
+}
+
+// What's printed for these rows, if this many days are missing.
+fn settled(rows: [Str], missing: Int = 0) -> CommandResult {
+  warned =
+    "rollups: warning: {missing} {if missing == 1 { "day is" } else { "days are" }} missing, "
+      + "and a period with a missing day has no sums\n"
+  CommandResult {
+    stdout: "period,days,hdd,cdd,cat,filled,missing\n{rows.join("\n")}\n",
+    stderr: if missing > 0 { warned } else { "" },
+  }
+}
+
+test "a complete day has degrees, and any other is missing" with scenarios {
+  with_stations(() => {
+    expect degree_days_in_park("10-30", "11-04") == settled(
+      [
+        "2026-10-30,1,0,3,68,,",
+        "2026-10-31,1,5,0,60,,",
+        "2026-11-01,1,,,,,2026-11-01",
+        "2026-11-02,1,24.958333,0,40.041667,,",
+        "2026-11-03,1,,,,,2026-11-03",
+        "2026-11-04,1,,,,,2026-11-04",
+      ],
+      missing: 3,
+    )
+    expect degree_days_in_park("10-30", "11-02", "--by month --method midrange --max-gap 02:00")
+      == settled(["2026-10-30..2026-10-31,2,5,2,127,,", "2026-11-01..2026-11-02,2,37,0,93,,"])
+  })
+}
+
+test "a date that a country skipped adds nothing, and isn't missing" with scenarios {
+  with_stations(() => {
+    write_file(
+      "samoa.csv",
+      "from,offset\n2011-09-24T14:00:00Z,-10:00\n2011-12-30T10:00:00Z,+14:00\n2012-03-31T14:00:00Z,end",
+    )
+    make_station("apia", [("2011-12-29T10:00", 48, "27")])
+    dates = "--offsets samoa.csv --from 2011-12-29 --to 2011-12-31 --base -0.5"
+    expect run_command("degree-days apia {dates}")
+      == settled(["2011-12-29,1,0,27.5,27,,", "2011-12-30,0,0,0,0,,", "2011-12-31,1,0,27.5,27,,"])
+    expect run_command("degree-days park {dates} --by total")
+      == settled(["2011-12-29..2011-12-31,2,,,,,2011-12-29; 2011-12-31"], missing: 2)
+  })
+}
+
+test "degree days have the refusals and warnings of a query" with scenarios {
+  with_stations(() => {
+    by = each("day", "month", "total")
+    (dates, exit_code) = each(
+      ("new-york.csv --from 2027-02-27 --to 2027-03-13", 0),
+      ("new-york.csv --from 2027-02-27 --to 2027-03-14", 1),
+      ("park/catalog --from 2026-10-30 --to 2026-10-30", 1),
+      ("new-york.csv --from 2026-10-31 --to 2026-10-30", 2),
+      ("new-york.csv --from 2026-10-30 --to 2026-10-30 --day-start 6", 2),
+    )
+    make_station("full", [("2027-02-27T00:00", 400, "1")])
+    queried = run_command("query full --by {by} --offsets {dates}")
+    outcome = run_command("degree-days full --base 65 --by {by} --offsets {dates}")
+    expect queried.exit_code == exit_code and not queried.stderr.is_empty()
+    expect (outcome.exit_code, outcome.stderr) == (exit_code, queried.stderr)
+    expect outcome.stdout.is_empty() == (exit_code != 0)
+  })
+}
+
+test "degree days' options that make no sense are refused" with scenarios {
+  with_stations(() => {
+    wrong = each(
+      "",
+      "--base warm",
+      "--base 65.0000001",
+      "--base 65 --base 18",
+      "--base 65 --method median",
+      "--base 65 --max-gap 00:00",
+      "--base 65 --peak 08:00-20:00",
+    )
+    outcome = run_command(
+      "degree-days park --offsets new-york.csv --from 2026-10-30 --to 2026-10-30 {wrong}"
+    )
+    expect (outcome.exit_code, outcome.stdout) == (2, "")
+  })
+}

@@ -2,8 +2,12 @@
 import cli
 import time { Date }
 import ./calendar { Calendar, DayStart, Hours, Peak }
+import ./degree_days { Terms }
+import ./degrees { Method }
+import ./gaps { MaxGap }
 import ./query { Grouping, Question }
-import ./spans { Span }
+import ./spans { Span, day }
+import ./summary { Value }
 import ./utc
 
 pub data Deletion {
@@ -48,6 +52,27 @@ pub Query is cli.Cli {
   peak_days as "--peak-days DAYS"
 }
 
+pub data DegreeDays {
+  base: Text,                 // the temperature that degrees are counted from
+  offsets: cli.File,          // the offset table, as CSV with the columns from and offset
+  from: Date,                 // the first trading day
+  to: Date,                   // the last trading day
+  by: Grouping = :day,        // what each row is for
+  day_start: Text = "00:00",  // when a trading day starts; -01:00 is 23:00 the evening before
+  method: Method = :mean,     // how a day's temperature is worked out
+  max_gap: Text = "01:00",    // a day is complete if every stretch that's this long has a reading
+}
+
+pub DegreeDays is cli.Cli {
+  base as "--base VALUE"
+  from as "--from DATE"
+  to as "--to DATE"
+  by as "--by"
+  day_start as "--day-start HH:MM"
+  method as "--method"
+  max_gap as "--max-gap HH:MM"
+}
+
 pub table Mistake    | message: LogLine {
   backwards          | "--from is after --to"
   bad_day_start      | "--day-start needs a time such as 06:00 or -01:00"
@@ -55,11 +80,17 @@ pub table Mistake    | message: LogLine {
   bad_days           | "--peak-days needs days such as mon-fri or sat,sun"
   peak_and_off_peak  | "give --peak or --off-peak, but not both"
   days_without_hours | "--peak-days needs --peak or --off-peak"
+  bad_base           | "--base needs a number with at most six decimal places, within 9.2 trillion of zero"
+  bad_max_gap        | "--max-gap needs HH:MM, from 00:01 to 24:00"
+}
+
+fn parse_day_start(text: Str) -> DayStart {
+  utc.parse_signed_time(text) else fail Mistake.bad_day_start
 }
 
 pub fn Query.question(self) -> Question {
   if @from > @to { fail Mistake.backwards }
-  day_start = utc.parse_signed_time(@day_start) else fail Mistake.bad_day_start
+  day_start = parse_day_start(@day_start)
   hours: Hours = match (@peak, @off_peak) {
     (some(_), some(_)) => fail Mistake.peak_and_off_peak
     (some(window), none) => :peak(parse_peak(window, @peak_days))
@@ -75,6 +106,26 @@ pub fn Query.question(self) -> Question {
     // Pieces that give extremes give totals too, so one plan serves for both.
     goal: if @totals_only { :totals } else { :extremes },
   }
+}
+
+pub fn DegreeDays.question(self) -> Question {
+  if @from > @to { fail Mistake.backwards }
+  calendar = Calendar { day_start: parse_day_start(@day_start) }
+  Question { from: @from, to: @to, by: @by, calendar, goal: :extremes }
+}
+
+pub fn DegreeDays.terms(self) -> Terms {
+  Terms {
+    base: Value.read(@base) else fail Mistake.bad_base,
+    method: @method,
+    max_gap: parse_max_gap(@max_gap) else fail Mistake.bad_max_gap,
+  }
+}
+
+fn parse_max_gap(text: Str) -> MaxGap? {
+  if text == "24:00" { return day }
+  if text.count(":") != 1 { return none }
+  MaxGap.of(try utc.parse_time_of_day(text))
 }
 
 // The whole day is written 00:00-24:00, since 08:00-08:00 could as well mean no time at all.

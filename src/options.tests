@@ -14,3 +14,9 @@ test "peak hours may end at midnight or after it, and are for working days unles
   expect parse_peak("08:00-24:00", none) == Peak { from: 8 * hour, until: 0, weekdays }
   expect parse_peak(each("08:00", "8-20", "08:00-08:00", "24:00-01:00"), none) fails :bad_window
 }
+
+test "the longest gap is in hours and minutes, from a minute to a day" {
+  expect ["00:01", "01:30", "24:00"].map(text => parse_max_gap(text)) == [60, 5400, 24 * hour]
+  expect parse_max_gap(each("00:00", "24:01", "1:00", "01:60", "01:00:30", "+01:00", "60", ""))
+    is none
+}

@@ -35,7 +35,7 @@ spec fn run_between(periods: [Period], first: Int, last: Int) -> Bool {
 }
 
 // A month is cut short where the question starts or ends inside it.
-fn Question.periods(self) -> List<Period> {
+pub fn Question.periods(self) -> List<Period> {
   claim run_between(result, @from.day_number(), @to.day_number())
 
   // Each is one day, or goes on until its month or the question ends, or is all of the question.

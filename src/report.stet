@@ -1,6 +1,7 @@
 // Answers as text.
-import time { Date }
+import time { Date, DayNumber }
 import ./calendar { Period }
+import ./degrees { Sums }
 import ./planner { Goal, Piece }
 import ./query { Answer }
 import ./spans { Span, day, hour }
@@ -149,4 +150,43 @@ pub fn explanation(answer: Answer, goal: Goal) -> Text {
   extremes = if has_extremes { tally.extremes_of(answer.shares) } else { none }
   text.add("  in all: {figures(tally.totals_of(answer.shares), extremes)}\n")
   text
+}
+
+// Joins consecutive dates.
+fn ranges_of(dates: [DayNumber]) -> List<Period> {
+  // The ranges have each date as often as the list does, and no other date.
+  claim every date: Int {
+    result.count(range => range.first <= date <= range.last) == dates.count(each => each == date)
+  }
+
+  var ranges = List<Period>()
+  for at, date in dates {
+    invariant every range in ranges { range.first <= range.last }
+    invariant every other: Int {
+      ranges.count(range => range.first <= other <= range.last)
+        == dates[..at].count(each => each == other)
+    }
+
+    if edit ranges.last() is some(range) and range.last + 1 == date {
+      range.last = date
+    } else {
+      ranges.push(Period { first: date, last: date })
+    }
+  }
+
+  ranges
+}
+
+fn dates_text(dates: [DayNumber]) -> Text {
+  ranges_of(dates).map(range => period_text(range)).join("; ")
+}
+
+pub const degree_days_header = "period,days,hdd,cdd,cat,filled,missing\n"
+
+pub fn degree_days_row(period: Period, sums: Sums) -> Text {
+  degrees = sums.degrees.map(
+    total => "{millionths(total.heating)},{millionths(total.cooling)},{millionths(total.temperature)}"
+  ) else ",,"
+
+  "{period_text(period)},{sums.days},{degrees},{dates_text(sums.filled)},{dates_text(sums.missing)}\n"
 }

@@ -24,3 +24,9 @@ test "pieces are printed as one only if they touch, and have the same sign and u
   expect listed([hour_share(0, true), hour_share(1, true, :readings)])
     == ["add hour 1970-01-01T00", "add readings 1970-01-01T01:00:00..1970-01-01T01:59:59"]
 }
+
+test "consecutive dates are joined" {
+  expect dates_text([]) == ""
+  expect dates_text([-1, 0, 1, 3, 5, 6])
+    == "1969-12-31..1970-01-02; 1970-01-04; 1970-01-06..1970-01-07"
+}
