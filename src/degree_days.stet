@@ -9,16 +9,29 @@ import ./station { Station }
 import ./summary { Summary, Value }
 import ./tally
 
-pub data Terms { base: Value, method: Method, max_gap: MaxGap }
+pub data Terms { base: Value, method: Method, max_gap: MaxGap, fallback_shift: Value }
 
-pub type Source = skipped | own(Answer) | missing(Gap)
+pub data Stations { own: Station, fallback: Station? }
 
-fn find_source(edit own: Station, day: Period, times: SpanSet, max_gap: MaxGap) -> Source {
+// Each gap is the first that its store has in the day.
+pub type Source =
+  | skipped
+  | own(answer: Answer)
+  | fallback(own_gap: Gap, answer: Answer)
+  | missing(own_gap: Gap, fallback_gap: Gap?)
+
+fn Stations.find_source(edit self, day: Period, times: SpanSet, max_gap: MaxGap) -> Source {
   if times.spans.is_empty() { return :skipped }
 
-  match own.examine(day, times, max_gap) {
-    :complete(answer) => :own(answer)
-    :incomplete(gap) => :missing(gap)
+  own_gap = match @own.examine(day, times, max_gap) {
+    :complete(answer) => return :own(answer)
+    :incomplete(gap) => gap
+  }
+
+  edit fallback = @fallback else return :missing(own_gap, none)
+  match fallback.examine(day, times, max_gap) {
+    :complete(answer) => :fallback(own_gap, answer)
+    :incomplete(gap) => :missing(own_gap, gap)
   }
 }
 
@@ -33,12 +46,14 @@ fn Source.outcome(self, terms: Terms) -> Outcome {
   match self {
     :skipped => :skipped
     :own(answer) => :measured(terms.method.temperature(summary_of(answer)))
-    :missing(_) => :missing
+    :fallback(_, answer) =>
+      :filled(terms.method.temperature(summary_of(answer)) + terms.fallback_shift.units)
+    :missing(_, _) => :missing
   }
 }
 
-pub fn sum_up(
-  edit own: Station,
+pub fn Stations.sum_up(
+  edit self,
   offsets: Offsets,
   calendar: Calendar,
   terms: Terms,
@@ -48,7 +63,7 @@ pub fn sum_up(
   for date in period.first..period.last + 1 {
     day = Period { first: date, last: date }
     times = calendar.spans(offsets, day) else fail NotCovered { period }
-    source = find_source(edit own, day, times, terms.max_gap)
+    source = @find_source(day, times, terms.max_gap)
     days.push(Day { date, outcome: source.outcome(terms) })
   }
 

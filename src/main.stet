@@ -3,16 +3,16 @@ import cli
 import io
 import system
 import ./calendar { Period }
-import ./degree_days
+import ./degree_days { Stations, Terms }
 import ./month { DamagedHour }
 import ./month_file { DamagedMonth }
 import ./offsets { Offsets }
 import ./options { DegreeDays, Deletion, Mistake, Query }
-import ./query { NotCovered }
+import ./query { NotCovered, Question }
 import ./readings
 import ./report
 import ./rows { BadLine }
-import ./station { StationFailure }
+import ./station { Station, StationFailure }
 import ./store
 import ./upkeep
 import ./utc
@@ -89,25 +89,46 @@ fn answer(folder: Path, asked: Query) {
   print(output)
 }
 
+// The fallback is opened even if no day needs it, so that a mistyped name is noticed.
+fn open_stations(own: cli.File, fallback: cli.File?) -> Stations {
+  var stations = Stations { own: Station(own.path(), own.text()), fallback: none }
+
+  // If a store were opened twice, one answer could come from two of its states.
+  if fallback is some(other) and not io.is_same_file(own.path(), other.path()) {
+    stations.fallback = Station(other.path(), other.text())
+  }
+
+  stations
+}
+
+// Returns what to print, and how many days are missing.
+fn sum_up_periods(
+  folder: cli.File,
+  asked: DegreeDays,
+  question: Question,
+  terms: Terms,
+  offset_table: Offsets,
+) -> (Text, Int) {
+  var stations = open_stations(folder, asked.fallback)
+  var output: Text = report.degree_days_header, missing = 0
+  for period in question.periods() {
+    sums = stations.sum_up(offset_table, question.calendar, terms, period)
+    missing += sums.missing.size
+    output.add(report.degree_days_row(period, sums))
+  }
+
+  (output, missing)
+}
+
 // Nothing is printed until every period has its sums.
 fn settle(folder: cli.File, asked: DegreeDays) {
   claim never uses files except [files.read, io.Folder.lock]
-  claim before print(_) { station.read returned _ }
+  claim before print(_) { sum_up_periods returned _ }
 
   (question, terms) = (asked.question(), asked.terms())
   offset_table = read_offsets(asked.offsets)
-  periods = question.periods()
-  var output: Text = report.degree_days_header, missing = 0
-  station.read(folder.path(), folder.text(), (take opened) => {
-    var own = opened
-    for period in periods {
-      sums = degree_days.sum_up(edit own, offset_table, question.calendar, terms, period)
-      missing += sums.missing.size
-      output.add(report.degree_days_row(period, sums))
-    }
-  })
-
-  for period in periods {
+  (output, missing) = sum_up_periods(folder, asked, question, terms, offset_table)
+  for period in question.periods() {
     if question.calendar.is_near_an_end(offset_table, period) { warn_near_an_end(period) }
   }
 

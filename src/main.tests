@@ -665,7 +665,8 @@ fn make_station(name: Str, runs: [(Str, Int, Str)]) {
   _ = output_of("load {name} -", feed)
 }
 
-// The park lacks one hour of November 1, all but one of the 3rd, and the first of the 4th.
+// The park lacks one hour of November 1, all but one of the 3rd, and the first of the 4th. The
+// airport has October 31, November 1 and 3, and just that first hour of the 4th.
 fn with_stations(scene: fn()) {
   scenarios.run(main, autostart: false, files: [("new-york.csv", new_york.bytes)], () => {
     make_station("park", [
@@ -679,6 +680,14 @@ fn with_stations(scene: fn()) {
       ("2026-11-02T05:00", 23, "40"),
       ("2026-11-03T04:00", 1, "41"),
       ("2026-11-04T06:00", 23, "45"),
+    ])
+    make_station("airport", [
+      ("2026-10-31T04:00", 24, "80"),
+      ("2026-11-01T04:00", 24, "52"),
+      ("2026-11-02T04:00", 1, "57"),
+      ("2026-11-03T05:51", 12, "66"),
+      ("2026-11-03T17:51", 12, "69"),
+      ("2026-11-04T05:00", 1, "46"),
     ])
     scene()
   })
@@ -763,10 +772,117 @@ test "degree days' options that make no sense are refused" with scenarios {
       "--base 65 --method median",
       "--base 65 --max-gap 00:00",
       "--base 65 --peak 08:00-20:00",
+      "--base 65 --fallback-shift 0",
+      "--base 65 --fallback airport --fallback-shift 1,5",
     )
     outcome = run_command(
       "degree-days park --offsets new-york.csv --from 2026-10-30 --to 2026-10-30 {wrong}"
     )
     expect (outcome.exit_code, outcome.stdout) == (2, "")
+  })
+}
+
+test "a day that isn't complete is filled if the fallback has all of it" with scenarios {
+  with_stations(() => {
+    expect degree_days_in_park("10-30", "11-05", "--by month --fallback airport") == settled(
+      [
+        "2026-10-30..2026-10-31,2,5,3,128,,",
+        "2026-11-01..2026-11-05,5,,,,2026-11-01; 2026-11-03,2026-11-04..2026-11-05",
+      ],
+      missing: 2,
+    )
+    expect degree_days_in_park(
+      "10-30",
+      "11-03",
+      "--by total --fallback airport --fallback-shift -1.5",
+    ) == settled(["2026-10-30..2026-11-03,5,44.258333,4,284.741667,2026-11-01; 2026-11-03,"])
+  })
+}
+
+test "the shift is added after rounding" with scenarios {
+  with_stations(() => {
+    make_station("pier", [("2026-11-03T05:00", 12, "0"), ("2026-11-03T17:00", 12, "0.000001")])
+    options = "--fallback pier --fallback-shift 0.000001 --method {each("mean", "midrange")}"
+    expect degree_days_in_park("11-03", "11-03", options)
+      == settled(["2026-11-03,1,64.999999,0,0.000001,2026-11-03,"])
+  })
+}
+
+test "a fallback has to be a store, even if no day needs it" with scenarios {
+  with_stations(() => {
+    expect degree_days_in_park("10-30", "10-30", "--fallback pier")
+      == refusal("pier: there's no store here (`rollups init` makes one)")
+    expect degree_days_in_park("10-30", "10-30", "--fallback new-york.csv")
+      == refusal("new-york.csv: it isn't a folder")
+    write_file("airport/catalog", "damaged")
+    expect degree_days_in_park("10-30", "10-30", "--fallback airport")
+      == refusal("airport: {store.Problem.damaged_catalog.message}")
+  })
+}
+
+// Adds a reading to a store's November, and then damages the hour that it's in.
+fn damage_hour(name: Str, time: Str) {
+  _ = output_of("load {name} -", "time,value\n{time}:40:00Z,1234.567891\n")
+  var saved = read_file_bytes("{name}/2026-11.2.month") else panic("the load wrote this")
+  value = bytes.encode(Value(1234.567891))
+  at = saved.find_bytes(value[value.size - 4..]) else panic("the value is in the file")
+  saved[at] ^= 1
+  write_file("{name}/2026-11.2.month", saved)
+}
+
+test "damaged readings that are needed name their store, and aren't a gap" with scenarios {
+  with_stations(() => {
+    (name, time, is_needed) = each(
+      ("park", "2026-11-02T05", true),
+      ("park", "2026-11-01T12", true),
+      ("park", "2026-11-04T05", false),
+      ("airport", "2026-11-01T12", true),
+      ("airport", "2026-11-02T05", false),
+    )
+    sound = degree_days_in_park("10-30", "11-03", "--fallback airport")
+    damage_hour(name, time)
+    expect degree_days_in_park("10-30", "11-03", "--fallback airport")
+      == if is_needed {
+        refusal(
+          "{name}: the hour from {time}:00:00Z is damaged: delete all of it, and load it again"
+        )
+      } else {
+        sound
+      }
+  })
+}
+
+test "wherever degree days stall, changes go ahead, and each store is read in one state"
+    with scenarios {
+  set_time_limit(120s)
+  options = "--fallback {each("airport", "./park")}"
+  with_stations(() => {
+    before = degree_days_in_park("10-31", "11-01", options)
+    var operation = 0
+    loop {
+      operation += 1
+      _ = output_of("delete park --from 2026-11-01T06:00:00Z --until 2026-11-01T07:00:00Z")
+      (outcome, exit_codes) = sim.pause_at_file_operation(
+        operation,
+        1h,
+        () => degree_days_in_park("10-31", "11-01", options),
+        _ => {
+          // This makes the park's day complete, and replaces both stores' files for November.
+          write_file(
+            "late.csv",
+            "time,value\n2026-11-01T06:00:00Z,52\n2026-11-20T00:00:00Z,{operation}\n",
+          )
+          ["load park late.csv", "load airport late.csv"].map(
+            change => start_command(change).wait_for_exit(5s)
+          )
+        },
+      )
+
+      if exit_codes is none { break }
+      expect exit_codes == [0, 0]
+      expect outcome == before or outcome == degree_days_in_park("10-31", "11-01", options)
+    }
+
+    expect operation > 10
   })
 }

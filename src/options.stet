@@ -61,6 +61,8 @@ pub data DegreeDays {
   day_start: Text = "00:00",  // when a trading day starts; -01:00 is 23:00 the evening before
   method: Method = :mean,     // how a day's temperature is worked out
   max_gap: Text = "01:00",    // a day is complete if every stretch that's this long has a reading
+  fallback: cli.File?,        // a second station's store, to fill the days that aren't complete
+  fallback_shift: Text?,      // what to add to a filled day's temperature (default: 0)
 }
 
 pub DegreeDays is cli.Cli {
@@ -71,6 +73,8 @@ pub DegreeDays is cli.Cli {
   day_start as "--day-start HH:MM"
   method as "--method"
   max_gap as "--max-gap HH:MM"
+  fallback as "--fallback STORE"
+  fallback_shift as "--fallback-shift VALUE"
 }
 
 pub table Mistake    | message: LogLine {
@@ -82,6 +86,8 @@ pub table Mistake    | message: LogLine {
   days_without_hours | "--peak-days needs --peak or --off-peak"
   bad_base           | "--base needs a number with at most six decimal places, within 9.2 trillion of zero"
   bad_max_gap        | "--max-gap needs HH:MM, from 00:01 to 24:00"
+  bad_shift          | "--fallback-shift needs a number with at most six decimal places, within 9.2 trillion of zero"
+  shift_alone        | "--fallback-shift needs --fallback"
 }
 
 fn parse_day_start(text: Str) -> DayStart {
@@ -115,10 +121,12 @@ pub fn DegreeDays.question(self) -> Question {
 }
 
 pub fn DegreeDays.terms(self) -> Terms {
+  if @fallback is none and @fallback_shift is not none { fail Mistake.shift_alone }
   Terms {
     base: Value.read(@base) else fail Mistake.bad_base,
     method: @method,
     max_gap: parse_max_gap(@max_gap) else fail Mistake.bad_max_gap,
+    fallback_shift: Value.read(@fallback_shift else "0") else fail Mistake.bad_shift,
   }
 }
 

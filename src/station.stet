@@ -6,31 +6,28 @@ import ./month { DamagedHour }
 import ./month_file { DamagedMonth }
 import ./query { Answer, OpenMonth }
 import ./spans { SpanSet }
-import ./store { Store }
+import ./store { Snapshot }
 import ./summary { Reading }
 import ./tally
 
-pub type Station { pub readonly name: Text, stored: read Store, open: List<OpenMonth> }
+pub type Station { pub readonly name: Text, snapshot: Snapshot, open: List<OpenMonth> }
 
 // There may be two stores, so a failure says which it's about.
 pub data StationFailure { name: Text, message: Text }
 
-// Lets `look` read the station's store as it stands now.
-pub fn read<E>(path: Path, name: Str, look: fn(take Station) fails E) {
-  store.read(path, stored => look(Station {
-    name,
-    stored,
-    open: [],
-  })) catch store.Problem(problem) {
+pub fn Station.new(path: Path, name: Str) -> Station {
+  snapshot = Snapshot(path) catch store.Problem(problem) {
     fail StationFailure { name, message: problem.message }
   }
+
+  Station { name, snapshot, open: [] }
 }
 
 pub type Finding = complete(Answer) | incomplete(Gap)
 
 // Whether the catalog, and the months that are still open, agree with these readings.
 spec fn Station.holds(self, held: [Reading]) -> Bool {
-  query.lists_months_of(@stored, held) and query.agree_with(@open, held)
+  query.lists_months_of(@snapshot.store, held) and query.agree_with(@open, held)
 }
 
 pub fn Station.examine(edit self, day: Period, times: SpanSet, max_gap: MaxGap) -> Finding {
@@ -52,7 +49,7 @@ pub fn Station.examine(edit self, day: Period, times: SpanSet, max_gap: MaxGap) 
   }
 
   {
-    readings = query.readings_for(@stored, edit @open, times)
+    readings = query.readings_for(@snapshot.store, edit @open, times)
     prove every past: History {
       if query.are_readings_at(readings, times.spans, past.readings) {
         gaps.is_complete(times, readings, max_gap)
@@ -65,7 +62,7 @@ pub fn Station.examine(edit self, day: Period, times: SpanSet, max_gap: MaxGap) 
     if gaps.first_gap(times, readings, max_gap) is some(gap) { return :incomplete(gap) }
 
     // This goal subtracts nothing, so damage in a neighboring day can't get in the way.
-    :complete(query.answer_for(@stored, edit @open, day, times, :extremes))
+    :complete(query.answer_for(@snapshot.store, edit @open, day, times, :extremes))
   } catch failure {
     match failure {
       DamagedHour(hour) => fail StationFailure { name: @name, message: hour.message() }

@@ -17,13 +17,8 @@ fn store_at_hours(hours: [Int]) {
 fn around_new_year() -> Finding {
   var times = SpanSet.new()
   times.append(Span { start: -2 * hour, end: 2 * hour })
-  var found: Finding? = none
-  read("s", "park", (take opened) => {
-    var station = opened
-    found = station.examine(Period { first: 0, last: 0 }, times, hour)
-  })
-
-  found else panic("it was examined")
+  var station = Station("s", "park")
+  station.examine(Period { first: 0, last: 0 }, times, hour)
 }
 
 test "a complete day has the figures of its own readings, from both of its months" {

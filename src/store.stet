@@ -114,8 +114,10 @@ pub type Store { folder: Folder, catalog: Catalog }
 
 pub spec fn Store.has(self, entry: Entry) -> Bool { @catalog.months.has(entry) }
 
-// Lets `look` read the store as it stands now, whatever changes are made meanwhile.
-pub fn read<R: Owned, E>(path: Path, look: fn(Store) -> R fails E) -> R {
+// A store as it stood when it was opened, whatever changes are made while this is kept.
+pub type Snapshot { pub readonly store: Store, _using: io.Lock }
+
+pub fn Snapshot.new(path: Path) -> Snapshot {
   claim before read_catalog(_) { Folder.lock(shared: true) returned _ }
 
   // It takes no lock that a change waits for, and needs no permission to write.
@@ -126,9 +128,19 @@ pub fn read<R: Owned, E>(path: Path, look: fn(Store) -> R fails E) -> R {
     fail Problem.not_a_store
   }
 
-  _using = folder.lock(shared: true)
-  stored = Store { catalog: read_catalog(folder), folder }
-  look(stored)
+  using = folder.lock(shared: true)
+  Snapshot { store: Store { catalog: read_catalog(folder), folder }, _using: using }
+}
+
+// Lets `look` read the store as it stands now, whatever changes are made meanwhile.
+pub fn read<R: Owned, E>(path: Path, look: fn(Store) -> R fails E) -> R {
+  // What's claimed of a snapshot goes for `look` too.
+  claim before read_catalog(_) { Folder.lock(shared: true) returned _ }
+  claim before Folder.lock(_, _, shared) { shared }
+  claim never uses files except [files.read, Folder.lock]
+
+  snapshot = Snapshot(path)
+  look(snapshot.store)
 }
 
 // The months that have readings and overlap a span, in order.
