@@ -52,19 +52,25 @@ fn Source.outcome(self, terms: Terms) -> Outcome {
   }
 }
 
+// All that went into a day.
+pub data Working { day: Day, times: SpanSet, source: Source }
+
 pub fn Stations.sum_up(
   edit self,
   offsets: Offsets,
   calendar: Calendar,
   terms: Terms,
   period: Period,
+  show: fn(Working),
 ) -> Sums {
   var days = List<Day>()
   for date in period.first..period.last + 1 {
-    day = Period { first: date, last: date }
-    times = calendar.spans(offsets, day) else fail NotCovered { period }
-    source = @find_source(day, times, terms.max_gap)
-    days.push(Day { date, outcome: source.outcome(terms) })
+    one_day = Period { first: date, last: date }
+    times = calendar.spans(offsets, one_day) else fail NotCovered { period }
+    source = @find_source(one_day, times, terms.max_gap)
+    day = Day { date, outcome: source.outcome(terms) }
+    show(Working { day, times, source })
+    days.push(day)
   }
 
   degrees.add_up(days, terms.base)

@@ -110,11 +110,23 @@ fn sum_up_periods(
   offset_table: Offsets,
 ) -> (Text, Int) {
   var stations = open_stations(folder, asked.fallback)
-  var output: Text = report.degree_days_header, missing = 0
+  var output: Text = if asked.explain { "" } else { report.degree_days_header }, missing = 0
+  fallback_name = asked.fallback?.text() else ""
   for period in question.periods() {
-    sums = stations.sum_up(offset_table, question.calendar, terms, period)
+    sums = stations.sum_up(offset_table, question.calendar, terms, period, working => {
+      if asked.explain {
+        output.add(report.day_explanation(working, terms, folder.text(), fallback_name))
+      }
+    })
+
     missing += sums.missing.size
-    output.add(report.degree_days_row(period, sums))
+    output.add(
+      if asked.explain {
+        report.sums_explanation(period, sums)
+      } else {
+        report.degree_days_row(period, sums)
+      }
+    )
   }
 
   (output, missing)

@@ -886,3 +886,49 @@ test "wherever degree days stall, changes go ahead, and each store is read in on
     expect operation > 10
   })
 }
+
+test "an explanation shows each day's spans, gaps, store, pieces and degrees" with scenarios {
+  with_stations(() => {
+    make_station("pier", [
+      ("2026-11-03T05:30", 1, "60"),
+      ("2026-11-03T17:00", 1, "61"),
+      ("2026-11-05T06:00", 1, "0"),
+    ])
+    _ = output_of("delete park --from 2026-11-04T07:00:00Z --until 2026-11-05T04:00:00Z")
+    _ = output_of("load park -", "time,value\n2026-11-04T16:00:00Z,48\n")
+    options = "--by total --max-gap 12:00 --fallback pier --fallback-shift 5 --explain"
+    outcome = degree_days_in_park("11-03", "11-05", options)
+    expect (outcome.exit_code, outcome.stderr) == (0, settled([], missing: 1).stderr)
+    expect outcome.stdout == """
+      2026-11-03: 24 hours
+        from 2026-11-03T05:00:00Z until 2026-11-04T05:00:00Z
+        not complete in park: no reading between the day's start and the day's end
+        filled from pier
+        add day 2026-11-03: count 2, sum 121, low 60, high 61
+        in all: count 2, sum 121, low 60, high 61
+        temperature 65.5 (mean 60.5, shifted by 5), base 65: hdd 0, cdd 0.5
+      2026-11-04: 24 hours
+        from 2026-11-04T05:00:00Z until 2026-11-05T05:00:00Z
+        complete in park
+        bypass day 2026-11-04, which awaits repair
+        bypass day 2026-11-05, which awaits repair
+        bypass month 2026-11, which awaits repair
+        add hour 2026-11-04T06: count 1, sum 45, low 45, high 45
+        add hour 2026-11-04T16: count 1, sum 48, low 48, high 48
+        add hour 2026-11-05T04: count 1, sum 45, low 45, high 45
+        in all: count 3, sum 138, low 45, high 48
+        temperature 46 (mean), base 65: hdd 19, cdd 0
+      2026-11-05: 24 hours
+        from 2026-11-05T05:00:00Z until 2026-11-06T05:00:00Z
+        not complete in park: no reading between the day's start and the day's end
+        not complete in pier: no reading between 2026-11-05T06:00:00Z and the day's end
+        missing
+      2026-11-03..2026-11-05 in all: 3 days, no sums, with 1 missing
+
+      """
+    expect degree_days_in_park("11-01", "11-01", "--explain").stdout.lines()[2]
+      == "  not complete in park: no reading between 2026-11-01T05:00:00Z and 2026-11-01T07:00:00Z"
+    expect degree_days_in_park("10-30", "10-31", "--by month --explain").stdout.lines().last()
+      == "2026-10-30..2026-10-31 in all: 2 days, hdd 5, cdd 3, cat 128"
+  })
+}

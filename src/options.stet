@@ -63,6 +63,7 @@ pub data DegreeDays {
   max_gap: Text = "01:00",    // a day is complete if every stretch that's this long has a reading
   fallback: cli.File?,        // a second station's store, to fill the days that aren't complete
   fallback_shift: Text?,      // what to add to a filled day's temperature (default: 0)
+  explain: Bool,              // print what's needed to check each day, in place of CSV
 }
 
 pub DegreeDays is cli.Cli {

@@ -1,10 +1,12 @@
 // Answers as text.
 import time { Date, DayNumber }
 import ./calendar { Period }
-import ./degrees { Sums }
+import ./degree_days { Terms, Working }
+import ./degrees { Degrees, Sums }
+import ./gaps { Gap }
 import ./planner { Goal, Piece }
 import ./query { Answer }
-import ./spans { Span, day, hour }
+import ./spans { Span, SpanSet, day, hour }
 import ./summary { Extremes, Reading, Totals }
 import ./tally { Share }
 import ./utc
@@ -129,13 +131,17 @@ fn figures(totals: Totals, extremes: Extremes?) -> Text {
   "{text}, low {millionths(found.low.value.units)}, high {millionths(found.high.value.units)}"
 }
 
-// The working behind a row: its exact spans, the summaries that it bypassed, and each piece.
-pub fn explanation(answer: Answer, goal: Goal) -> Text {
-  var text = "{period_text(answer.period)}: {hours(answer.times.seconds())} hours\n"
-  for span in answer.times.spans {
+fn explain_spans(period: Period, times: SpanSet) -> Text {
+  var text = "{period_text(period)}: {hours(times.seconds())} hours\n"
+  for span in times.spans {
     text.add("  from {utc.text(span.start)} until {utc.text(span.end)}\n")
   }
 
+  text
+}
+
+fn explain_pieces(answer: Answer, goal: Goal) -> Text {
+  var text = ""
   for cell in answer.bypassed {
     text.add("  bypass {units_text(unit_of_cell(cell), cell)}, which awaits repair\n")
   }
@@ -150,6 +156,11 @@ pub fn explanation(answer: Answer, goal: Goal) -> Text {
   extremes = if has_extremes { tally.extremes_of(answer.shares) } else { none }
   text.add("  in all: {figures(tally.totals_of(answer.shares), extremes)}\n")
   text
+}
+
+// The working behind a row: its exact spans, the summaries that it bypassed, and each piece.
+pub fn explanation(answer: Answer, goal: Goal) -> Text {
+  explain_spans(answer.period, answer.times) + explain_pieces(answer, goal)
 }
 
 // Joins consecutive dates.
@@ -189,4 +200,49 @@ pub fn degree_days_row(period: Period, sums: Sums) -> Text {
   ) else ",,"
 
   "{period_text(period)},{sums.days},{degrees},{dates_text(sums.filled)},{dates_text(sums.missing)}\n"
+}
+
+fn explain_gap(store: Str, gap: Gap) -> Text {
+  after = gap.after.map(second => utc.text(second)) else "the day's start"
+  before = gap.before.map(second => utc.text(second)) else "the day's end"
+  "  not complete in {store}: no reading between {after} and {before}\n"
+}
+
+fn explain_degrees(degrees: Degrees) -> Text {
+  "hdd {millionths(degrees.heating)}, cdd {millionths(degrees.cooling)}"
+}
+
+// What a counterparty needs to check a day. `own` and `fallback` name the stores.
+pub fn day_explanation(working: Working, terms: Terms, own: Str, fallback: Str) -> Text {
+  date = working.day.date
+  source: Text = match working.source {
+    :skipped => "  skipped: the clocks never showed this day\n"
+    :own(answer) => "  complete in {own}\n{explain_pieces(answer, :extremes)}"
+    :fallback(own_gap, answer) =>
+      "{explain_gap(own, own_gap)}  filled from {fallback}\n{explain_pieces(answer, :extremes)}"
+    :missing(own_gap, none) => "{explain_gap(own, own_gap)}  missing\n"
+    :missing(own_gap, some(gap)) =>
+      "{explain_gap(own, own_gap)}{explain_gap(fallback, gap)}  missing\n"
+  }
+
+  text = explain_spans(Period { first: date, last: date }, working.times) + source
+  temperature = working.day.outcome.temperature() else return text
+  shift = terms.fallback_shift.units
+  method: Text = if working.source is :fallback(_, _) {
+    "{terms.method.name} {millionths(temperature - shift)}, shifted by {millionths(shift)}"
+  } else {
+    terms.method.name
+  }
+
+  text
+    + "  temperature {millionths(temperature)} ({method}), base {millionths(terms.base.units)}: "
+    + "{explain_degrees(Degrees.of(temperature, terms.base))}\n"
+}
+
+// The line that follows a period's days.
+pub fn sums_explanation(period: Period, sums: Sums) -> Text {
+  figures = sums.degrees.map(
+    total => "{explain_degrees(total)}, cat {millionths(total.temperature)}"
+  ) else "no sums, with {sums.missing.size} missing"
+  "{period_text(period)} in all: {sums.days.with_noun("day", "days")}, {figures}\n"
 }
