@@ -45,7 +45,7 @@ pub fn Station.examine(edit self, day: Period, times: SpanSet, max_gap: MaxGap) 
   // Readings that can't be read are never taken for a gap.
   claim if succeeds { query.readings_for returned _ }
   claim if succeeds and result is :complete(answer) {
-    every share in answer.shares { share.piece.is_added }
+    answer.times == times and every share in answer.shares { share.piece.is_added }
   }
 
   {
