@@ -1,6 +1,6 @@
 # rollups
 
-Stores readings with summaries by universal hour, day and month, and answers questions about local trading days, peak hours and months. It turns each period into exact spans of time by your offset table, finds the cheapest stored pieces to add or subtract, and returns totals and extremes with the pieces that it used.
+Stores readings with summaries by universal hour, day and month, and answers questions about local trading days, peak hours and months. It turns each period into exact spans of time by your offset table, finds the cheapest stored pieces to add or subtract, and returns totals and extremes with the pieces that it used. It also adds up heating and cooling degree days, and finds and fills gaps as it does.
 
 ## Try it
 Build it with `stet build -o tmp/rollups`. A store is a folder, and holds one series.
@@ -33,12 +33,52 @@ A month's peak hours, from Monday to Friday:
 
 `--by total` gives one row for all the dates.
 
+## Degree days for a season
+This made-up winter has two readings a day, so a stretch of 12 hours with none is a gap:
+
+    tmp/rollups init tmp/city
+    tmp/rollups load tmp/city samples/winter.csv
+    season="--offsets samples/berlin.csv --from 2025-11-01 --to 2026-03-31 --base 18 --max-gap 12:00"
+    tmp/rollups degree-days tmp/city $season --by month
+
+    period,days,hdd,cdd,cat,filled,missing
+    2025-11-01..2025-11-30,30,421.9,0,118.1,,
+    2025-12-01..2025-12-31,31,,,,,2025-12-09
+    2026-01-01..2026-01-31,31,,,,,2026-01-17..2026-01-19
+    2026-02-01..2026-02-28,28,517.15,0,-13.15,,
+    2026-03-01..2026-03-31,31,382.25,0,175.75,,
+
+Four days are missing, so their months have no sums. The exit code is still 0, with a warning on standard error. A second station, half a degree colder, fills them:
+
+    tmp/rollups init tmp/airport
+    tmp/rollups load tmp/airport samples/winter-airport.csv
+    tmp/rollups degree-days tmp/city $season --by total --fallback tmp/airport --fallback-shift 0.5
+
+    period,days,hdd,cdd,cat,filled,missing
+    2025-11-01..2026-03-31,151,2465,0,253,2025-12-09; 2026-01-17..2026-01-19,
+
+Adding `--explain` prints what a counterparty needs to check each day, such as:
+
+    2025-12-09: 24 hours
+      from 2025-12-08T23:00:00Z until 2025-12-09T23:00:00Z
+      not complete in tmp/city: no reading between 2025-12-09T04:00:00Z and the day's end
+      filled from tmp/airport
+      add day 2025-12-09: count 2, sum -2.4, low -3, high 0.6
+      in all: count 2, sum -2.4, low -3, high 0.6
+      temperature -0.7 (mean -1.2, shifted by 0.5), base 18: hdd 18.7, cdd 0
+
+- **A day's temperature** is its mean, or with `--method midrange` halfway between its low and high. It's rounded once, to six places with halves to even, and all that follows is exact. `hdd` sums how far each day is below `--base`, `cdd` how far it's above, and `cat` the temperatures themselves.
+- **A day is complete** in a store if it has a reading there, and so does every stretch of it that lasts `--max-gap` (00:01 to 24:00, and 01:00 by default). A stretch includes its start but not its end, so readings an hour apart pass. A neighboring day's readings don't help, and a day that the clocks split is joined end to end.
+- **Any other day is filled** if it's complete in the `--fallback` store. Its temperature comes from that store alone, and `--fallback-shift` is added after rounding. Otherwise it's missing. A date that a country skipped is neither, and adds nothing.
+- A fallback has to be a store even if no day needs it. Damaged readings that are needed fail the command, which names their store and prints no rows.
+
 ## Commands
 | Command | What it does |
 |-|-|
 | `init STORE` | Makes an empty store. |
 | `load STORE FILE` | Adds readings from CSV, or from standard input for `-`. A new value for a stored time corrects it. |
 | `query STORE …` | Prints a row for each period. `query --help` lists its options. |
+| `degree-days STORE --base VALUE …` | Prints degree days for each period, with the trading days, refusals and warnings of `query`. `degree-days --help` lists its options. |
 | `delete STORE --from TIME --until TIME` | Deletes readings, up to but not including `--until`, which may be `end`. |
 | `repair STORE` | Rebuilds the summaries that await repair after a correction, a deletion or damage. Until then queries bypass them, and give the same figures. |
 | `status STORE` | Counts each universal month's readings, and its summaries that await repair. |
@@ -46,7 +86,7 @@ A month's peak hours, from Monday to Friday:
 
 It exits with 1 if a command fails, and with 2 if the command line is wrong. A change that's saved but can't print its counts, as on a full disk, exits with 101.
 
-**Commands can run at once.** `load`, `delete` and `repair` wait only for each other. `query`, `status` and `export` each read the store as it stood at one moment, with every change that was acknowledged before they began, and need no permission to write. Replaced files stay while anything is reading, so the folder grows if queries never pause. The next change that's made with nothing reading removes them, even a `repair` with nothing to do. Changes take turns by the empty file `changes.lock`, so don't remove it while one is running. A crash leaves nothing locked.
+**Commands can run at once.** `load`, `delete` and `repair` wait only for each other. `query`, `degree-days`, `status` and `export` each read a store as it stood at one moment, with every change that was acknowledged before they began, and need no permission to write. Replaced files stay while anything is reading, so the folder grows if queries never pause. The next change that's made with nothing reading removes them, even a `repair` with nothing to do. Changes take turns by the empty file `changes.lock`, so don't remove it while one is running. A crash leaves nothing locked.
 
 **Before you make a backup, check every reading with `export`,** as in `rollups export STORE > /dev/null`. It exits with 1 if any is damaged, which `status` and `repair` may not notice. Back up the whole folder while no change is running, and put back the whole folder, never the catalog alone.
 
@@ -67,7 +107,7 @@ These hold for every call that returns. Two proofs carry most of the weight: tha
 
 **Periods**
 - An offset table's eras are its rows, each lasting until the next, with no gap or overlap. A table whose last row isn't an end row is refused, so no offset is carried on past the rows that are there. This starts from the rows once their text has been read. (src/offsets.stet)
-- A query's periods take each of its days once, and each is one day, or its days in one month. A query that succeeds answers each of them once, in order. (src/query.stet)
+- A query's periods take each of its days once, and each is one day, its days in one month, or all its days. A query that succeeds answers each of them once, in order. (src/query.stet)
 - A period's spans are exactly the seconds at which the local clock, by the table, shows one of its chosen hours. Neighboring periods share no second and lose none, and the same goes for peak and off-peak. (src/calendar.stet)
 - A period that isn't near an end of the table has no time outside it, whatever the clocks do there. One that's near an end, and is answered, can only lack time if they go back. Printing the warning is only tested. (src/calendar.stet)
 - However long the table is, a period's spans are worked out from just the eras within a day of it. That finding those is quick is only tested. (src/calendar.stet)
@@ -84,8 +124,16 @@ These hold for every call that returns. Two proofs carry most of the weight: tha
 - Of the summaries that a month was found to lack, those that share a second with the period are picked as bypassed, and no others.
 - Joining pieces into ranges for a row, as in `add hour a..b`, counts each second just as the pieces did. (src/report.stet)
 
+**Degree days**
+- A store gives figures for a day just if the day is complete in it, and they're those of that day's readings in that store. This supposes what answers do, and that any months still open from earlier days agree with the readings. A failure to read them is never taken for a gap. (src/gaps.stet and src/station.stet)
+- A day that's complete in your own store is taken from there, and is never filled or missing. Any other day is filled just if it's complete in the fallback, and from that store alone. A date is skipped just if it has no time in it. (src/degree_days.stet)
+- A temperature is the mean or the midrange to the nearest millionth, with halves to even. Only a filled day's is shifted, after the rounding. A day's heating and cooling degrees are never negative, and at least one is 0. (src/degrees.stet and src/degree_days.stet)
+- A period takes each of its dates once, by that date's own spans. Its sums are exactly those of its days, or there are none if a day is missing, and it lists just its filled and missing days. Wherever a list of days is split, the parts add up to the whole. (src/degrees.stet and src/degree_days.stet)
+- Joining dates into ranges keeps each one, and adds none. (src/report.stet)
+- That the options reach these rules, and that the right figures are printed, is only tested. So is where `--explain` says that a gap is.
+
 **Files**
-- A change takes an exclusive lock before it reads the catalog, and commits once if it succeeds. Month files and the catalog are saved durably, and no file is swept away before the new catalog is saved, or if that names it. A query changes no file. (src/store.stet, src/month_file.stet and src/main.stet)
+- A change takes an exclusive lock before it reads the catalog, and commits once if it succeeds. Month files and the catalog are saved durably, and no file is swept away before the new catalog is saved, or if that names it. `query` and `degree-days` change no file. (src/store.stet, src/month_file.stet and src/main.stet)
 - A reader takes a shared lock on the folder before it reads the catalog, takes no other kind, and writes nothing. A change never waits for the folder's exclusive lock, and sweeps no file away unless it got that lock after saving its catalog. That each lock is held for long enough is only tested. (src/store.stet)
 - Each change keeps the catalog's months in order, with none listed twice. (src/store.stet)
 - The function that decodes stored bytes refuses any that don't match their checksum. (src/chunk.stet)
@@ -97,6 +145,7 @@ These hold for every call that returns. Two proofs carry most of the weight: tha
 ## What's only tested
 - That a month reads back as it was written, that a command saves each month that it changed, and that `load`, `delete` and `repair` go to the right months. Whole answers are compared with a model that looks at each reading, through random changes and under random offset tables, and on a million readings through the built program.
 - Printing, and the mean. In the model's test, each row and explanation is read back, and its figures and pieces have to match the readings. The bypassed summaries, each change's counts and the export are compared too.
+- Whole rows of degree days. They're compared with a model that tries every stretch of each day, under random offset tables, outages and summaries that await repair, and on thirty years of ten-minute readings through the built program. That a failure names the right store, and that unneeded damage doesn't stop the command, are tested by example.
 - That no plan is cheaper. This is compared with a wider search, for periods of half hours, and hours with up to 40 readings.
 - That a change is all or nothing through kills, power cuts and a failing disk, that commands can run at once, and that a command stays in one store if another is moved or linked into its place.
 - That changes finish wherever a reader stalls, that the reader still gives one whole state, and that the replaced files are removed afterward.
@@ -104,4 +153,4 @@ These hold for every call that returns. Two proofs carry most of the weight: tha
 - Reading CSV, times and options. Other columns and fractions of a second are drawn at random. A file of readings that's cut at any byte gives just its whole rows, or is refused. An offset table that's cut at any byte is refused, or has every era that it had.
 
 ## Size
-Loading ten million readings took about 2 s and 900 MB, since a load holds its input in memory. Every gas day of a century of hourly readings took 0.7 s. With five loops reading 30 years of hourly readings, the slowest of 1,500 small loads took 0.1 s. A change rewrites the file of each month that it touches.
+Loading ten million readings took about 2 s and 900 MB, since a load holds its input in memory. Every gas day of a century of hourly readings took 0.7 s. Degree days for thirty years of ten-minute readings took 0.2 s, or 0.3 s if every day needed the fallback too. With five loops reading 30 years of hourly readings, the slowest of 1,500 small loads took 0.1 s. A change rewrites the file of each month that it touches.
