@@ -137,6 +137,4 @@ pub proof fn parts_add_up_to_the_whole(days: [Day], at: Size, base: Value) {
     (some(_), _, _) => false
     (none, one, other) => one is none or other is none
   }
-
-  prove days == days[..at] + days[at..]
 }

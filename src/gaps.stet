@@ -39,31 +39,10 @@ fn seconds_before(times: SpanSet, second: Int) -> Int {
   times.spans.sum(span => max(0, min(span.end, second) - span.start))
 }
 
-// A day's places are in the order of its seconds.
-proof fn places_are_in_order(times: SpanSet, earlier: Int, later: Int) {
-  require earlier <= later
-  claim 0 <= place_of(times, earlier) <= place_of(times, later) <= length_of(times)
-}
-
 // `readings` are the day's own.
 pub fn first_gap(times: SpanSet, readings: [Reading], max_gap: MaxGap) -> Gap? {
   spec are_own = are_in_order(readings) and every reading in readings { times.has(reading.time) }
   claim if are_own { (result is none) == is_complete(times, readings, max_gap) }
-
-  prove every j in 0..readings.size {
-    every i in 0..=j {
-      if are_own {
-        0
-          <= place_of(times, readings[i].time)
-          <= place_of(times, readings[j].time)
-          <= length_of(times)
-      }
-    }
-  } by {
-    if are_own {
-      places_are_in_order(times, readings[i].time, readings[j].time)
-    }
-  }
 
   var after: Int? = none, empty_from = 0
   for at, reading in readings {

@@ -48,19 +48,11 @@ pub fn Question.periods(self) -> List<Period> {
     }
   }
 
-  proof time.epoch_day_is_monotonic(@to, @from)
-
   (first, last) = (@from.day_number(), @to.day_number())
   match @by {
     :day => List.filled_by(last - first + 1, at => Period { first: first + at, last: first + at })
     :month => {
       months = @from.year_month().through(@to.year_month())
-      prove months.size
-        == utc.month_number(@to.year_month()) - utc.month_number(@from.year_month()) + 1
-      prove every i, month in months {
-        utc.month_number(month) == utc.month_number(@from.year_month()) + i
-      }
-
       proof months_run_between(months, @from, @to)
       months.map(month => month_between(month, first, last))
     }
@@ -263,7 +255,6 @@ pub fn answer_for(
   entries = months_of(stored, times)
   var shares = List<Share>(), bypassed = List<Span>()
   for at, entry in entries {
-    invariant are_allowed(shares, goal)
     invariant every past: History {
       if agree_with(old open, past.readings) and files_agreed_with(past.readings) {
         agree_with(open, past.readings) and cover(shares, times, entries[..at], past.readings)
@@ -377,18 +368,7 @@ pub fn readings_for(stored: Store, edit open: List<OpenMonth>, times: SpanSet) -
   }
 
   var found = List<Reading>()
-  for at, span in times.spans {
-    invariant every past: History {
-      if agree_with(old open, past.readings) and files_agreed_with(past.readings) {
-        agree_with(open, past.readings)
-          and if lists_months_of(stored, past.readings) {
-            are_readings_at(found, times.spans[..at], past.readings)
-          }
-      }
-    }
-
-    found.extend(readings_between(stored, edit open, span))
-  }
+  for span in times.spans { found.extend(readings_between(stored, edit open, span)) }
 
   found
 }

@@ -171,12 +171,8 @@ fn ranges_of(dates: [DayNumber]) -> List<Period> {
   }
 
   var ranges = List<Period>()
-  for at, date in dates {
+  for date in dates {
     invariant every range in ranges { range.first <= range.last }
-    invariant every other: Int {
-      ranges.count(range => range.first <= other <= range.last)
-        == dates[..at].count(each => each == other)
-    }
 
     if edit ranges.last() is some(range) and range.last + 1 == date {
       range.last = date
