@@ -191,11 +191,14 @@ fn dates_text(dates: [DayNumber]) -> Text {
 pub const degree_days_header = "period,days,hdd,cdd,cat,filled,missing\n"
 
 pub fn degree_days_row(period: Period, sums: Sums) -> Text {
-  degrees = sums.degrees.map(
-    total => "{millionths(total.heating)},{millionths(total.cooling)},{millionths(total.temperature)}"
-  ) else ",,"
+  figures: List<Text> = if sums.degrees is some(total) {
+    [millionths(total.heating), millionths(total.cooling), millionths(total.temperature)]
+  } else {
+    ["", "", ""]
+  }
 
-  "{period_text(period)},{sums.days},{degrees},{dates_text(sums.filled)},{dates_text(sums.missing)}\n"
+  "{period_text(period)},{sums.days},{figures.join(",")},"
+    + "{dates_text(sums.filled)},{dates_text(sums.missing)}\n"
 }
 
 fn explain_gap(store: Str, gap: Gap) -> Text {

@@ -10,7 +10,7 @@ import ./store { Snapshot }
 import ./summary { Reading }
 import ./tally
 
-pub type Station { pub readonly name: Text, snapshot: Snapshot, open: List<OpenMonth> }
+pub type Station { name: Text, snapshot: Snapshot, open: List<OpenMonth> }
 
 // There may be two stores, so a failure says which it's about.
 pub data StationFailure { name: Text, message: Text }
