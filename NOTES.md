@@ -1,7 +1,7 @@
 # Notes
 
 ## Open questions
-- Is a skipped date still no day if `--day-start` isn't midnight? Samoa skipped 2011-12-30, but with days from 06:00 that trading day keeps the first six hours of the 31st, as `query` shows. For now it's a day, since those readings would otherwise count nowhere (rule 1). It adds a whole day's degrees.
+- With `--places`, should a month or a total be the sum of its rounded days, or its exact sum rounded once? The ticket's cases fit both, but only the first keeps rule 9, so that's what it is. To two places, days of 18.125 and 15.625 are `18.12` and `15.62`, and their total is `33.74`, not `33.75`. The two can differ by up to half of the last place for each day. If confirmations round just the total, rule 9 needs an exception.
 
 ## Rules that must always hold
 1. Every reading counts exactly once in its period, and in no other, even on a day with a repeated or missing hour.
@@ -17,9 +17,12 @@
    - About one in four billion random changes to a stored file gets past its checksum.
 7. Wherever a file of readings or an offset table is cut, it never gives me a wrong value or a wrong offset.
 8. No reader delays a change, and every answer comes from one whole state of each store that it reads.
-9. A period's degree days are exactly the sum of its days' own, however I group or split the dates.
+9. A period's degree days are exactly the sum of its days' own, however I group or split the dates. That goes for the figures that `--places` prints too.
 10. No degree-day figure rests on a day that isn't complete, or on two stations' readings mixed within a day.
 11. A day that's complete in my own store is never filled or called missing.
+12. With `--places N`, each of `hdd`, `cdd` and `cat` that isn't blank has exactly N decimal places.
+13. `--places` never changes which days are filled or missing.
+14. Without `--places`, nothing is rounded after a day's temperature, and figures have no trailing zeros.
 
 ## Other rules
 - A trading day is named for the date on which it starts, or for the next if `--day-start` is negative. Its weekday is that date's, even for its hours after midnight. A trading month is the trading days with that month's dates.
@@ -45,8 +48,9 @@
 - A store's first change makes `changes.lock`, with the catalog's permissions. Changes also take turns with those of earlier releases, which don't know that file.
 - A command stays in the store that it opened, even if that's moved away, or a link to it is changed, while it runs. The store's folder may be a link, but the files in it may not.
 - `init` leaves an existing store as it is, and refuses any other folder that isn't empty.
-- In `degree-days`, a trading day with no time in it is a skipped date. By itself it has a row of zeros. It breaks a run of dates, so the days on either side of it are listed apart, as in `2011-12-29; 2011-12-31`.
+- In `degree-days`, a date is skipped only if its trading day has no time in it at all. So Samoa's six-hour 2011-12-30, with days from 06:00, is a day, and adds a whole day's degrees. By itself a skipped date has a row of zeros. It breaks a run of dates, so the days on either side of it are listed apart, as in `2011-12-29; 2011-12-31`.
 - A day that's shorter than `--max-gap` is complete with one reading.
 - `degree-days` needs every reading of each day in my own store, even after it has found a gap. In the fallback it needs just those of the days that aren't complete in mine. Damage to other readings doesn't stop it.
 - A period with missing days still lists its filled ones.
 - A store that's given as its own fallback fills nothing.
+- `--places` rounds each day's `hdd`, `cdd` and `cat` separately, to the nearest with halves to even. All three come from the six-place temperature, after any shift, and the whole base. So a rounded `hdd` needn't be the base less the rounded `cat`.
