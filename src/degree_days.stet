@@ -1,6 +1,6 @@
 // Decides where each day's temperature comes from, and adds up a period's days.
 import ./calendar { Calendar, Period }
-import ./degrees { Day, Method, Outcome, Sums }
+import ./degrees { Day, Method, Outcome, Places, Sums }
 import ./gaps { Gap, MaxGap }
 import ./history { History }
 import ./offsets { Offsets }
@@ -10,7 +10,15 @@ import ./station { Station }
 import ./summary { Summary, Value }
 import ./tally
 
-pub data Terms { base: Value, method: Method, max_gap: MaxGap, fallback_shift: Value }
+pub data Terms {
+  base: Value,
+  method: Method,
+  max_gap: MaxGap,
+  fallback_shift: Value,
+  places: Places? = none,
+}
+
+pub fn Terms.places_kept(self) -> Places { @places else degrees.all_places }
 
 pub data Stations { own: Station, fallback: Station? }
 
@@ -124,8 +132,8 @@ pub fn Stations.sum_up(
 
   // The sums are those of just these days.
   claim if succeeds {
-    any degrees.add_up(days, _) returned _ {
-      result.describe(days, terms.base)
+    any degrees.add_up(days, _, _) returned _ {
+      result.describe(days, terms.base, terms.places_kept())
         and days.size == Stations.find_source.calls.size == max(period.last + 1 - period.first, 0)
         and every i, day in days {
           day.date == period.first + i
@@ -152,5 +160,5 @@ pub fn Stations.sum_up(
     days.push(day)
   }
 
-  degrees.add_up(days, terms.base)
+  degrees.add_up(days, terms.base, terms.places_kept())
 }

@@ -235,7 +235,7 @@ pub fn day_explanation(working: Working, terms: Terms, own: Str, fallback: Str) 
 
   text
     + "  temperature {millionths(temperature)} ({method}), base {millionths(terms.base.units)}: "
-    + "{explain_degrees(Degrees.of(temperature, terms.base))}\n"
+    + "{explain_degrees(Degrees.of(temperature, terms.base, terms.places_kept()))}\n"
 }
 
 // The line that follows a period's days.
