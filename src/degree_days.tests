@@ -151,7 +151,7 @@ test "rows match the readings, however the clocks jump and the dates are grouped
     for by in Grouping.all {
       for period in Question { from, to, by, calendar, goal: :extremes }.periods() {
         sums = stations.sum_up(offset_table, calendar, terms, period, _ => {})
-        expect report.degree_days_row(period, sums) == model.row(period, terms)
+        expect report.degree_days_row(period, sums, terms.places) == model.row(period, terms)
       }
     }
   }

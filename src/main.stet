@@ -122,9 +122,9 @@ fn sum_up_periods(
     missing += sums.missing.size
     output.add(
       if asked.explain {
-        report.sums_explanation(period, sums)
+        report.sums_explanation(period, sums, terms.places)
       } else {
-        report.degree_days_row(period, sums)
+        report.degree_days_row(period, sums, terms.places)
       }
     )
   }

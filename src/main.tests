@@ -774,6 +774,13 @@ test "degree days' options that make no sense are refused" with scenarios {
       "--base 65 --peak 08:00-20:00",
       "--base 65 --fallback-shift 0",
       "--base 65 --fallback airport --fallback-shift 1,5",
+      "--base 65 --places 7",
+      "--base 65 --places -1",
+      "--base 65 --places 2.0",
+      "--base 65 --places two",
+      "--base 65 --places=",
+      "--base 65 --places",
+      "--base 65 --places 2 --places 3",
     )
     outcome = run_command(
       "degree-days park --offsets new-york.csv --from 2026-10-30 --to 2026-10-30 {wrong}"
@@ -930,5 +937,134 @@ test "an explanation shows each day's spans, gaps, store, pieces and degrees" wi
       == "  not complete in park: no reading between 2026-11-01T05:00:00Z and 2026-11-01T07:00:00Z"
     expect degree_days_in_park("10-30", "10-31", "--by month --explain").stdout.lines().last()
       == "2026-10-30..2026-10-31 in all: 2 days, hdd 5, cdd 3, cat 128"
+  })
+}
+
+const town_readings = """
+  time,value
+  2026-01-29T04:00:00+01:00,-2.1
+  2026-01-29T12:00:00+01:00,3.4
+  2026-01-29T20:00:00+01:00,0.4
+  2026-01-30T04:00:00+01:00,-1.5
+  2026-01-30T12:00:00+01:00,1.625
+  2026-01-30T20:00:00+01:00,-0.5
+  2026-01-31T04:00:00+01:00,-1.2
+  2026-01-31T12:00:00+01:00,1.5
+  2026-01-31T20:00:00+01:00,-0.31
+  2026-02-01T04:00:00+01:00,1
+  2026-02-01T12:00:00+01:00,5.5
+  2026-02-01T20:00:00+01:00,1
+  2026-02-02T04:00:00+01:00,0.125
+  2026-02-02T12:00:00+01:00,5
+  2026-02-02T20:00:00+01:00,2
+  2026-02-03T04:00:00+01:00,3.2
+  2026-02-04T04:00:00+01:00,10
+  2026-02-04T12:00:00+01:00,16
+  2026-02-04T20:00:00+01:00,13
+  2011-12-29T12:00:00-10:00,30.5
+  2011-12-29T20:00:00-10:00,27
+  2011-12-31T04:00:00+14:00,24.35
+  2011-12-31T12:00:00+14:00,31
+  2011-12-31T20:00:00+14:00,27.5
+  2012-01-01T04:00:00+14:00,24.1
+
+  """
+
+fn with_town(scene: fn()) {
+  winter = "from,offset\n2025-10-26T01:00:00Z,+01:00\n2026-03-29T01:00:00Z,end\n"
+  scenarios.run(main, autostart: false, files: [("berlin.csv", winter.bytes)], () => {
+    _ = output_of("init town")
+    expect output_of("load town -", town_readings) == "25 added, 0 corrected, 0 unchanged\n"
+    scene()
+  })
+}
+
+fn degree_days_in_town(from: Str, to: Str, options: Str) -> CommandResult {
+  dates = "--offsets berlin.csv --from 2026-{from} --to 2026-{to}"
+  run_command("degree-days town {dates} --base 18 --max-gap 08:00 {options}")
+}
+
+test "degree days are given to the places of a confirmation" with scenarios {
+  with_town(() => {
+    expect degree_days_in_town("01-29", "02-04", "--places 2") == settled(
+      [
+        "2026-01-29,1,17.43,0.00,0.57,,",
+        "2026-01-30,1,18.12,0.00,-0.12,,",
+        "2026-01-31,1,18.00,0.00,0.00,,",
+        "2026-02-01,1,15.50,0.00,2.50,,",
+        "2026-02-02,1,15.62,0.00,2.38,,",
+        "2026-02-03,1,,,,,2026-02-03",
+        "2026-02-04,1,5.00,0.00,13.00,,",
+      ],
+      missing: 1,
+    )
+    expect degree_days_in_town("01-30", "02-02", "--places 0") == settled([
+      "2026-01-30,1,18,0,0,,",
+      "2026-01-31,1,18,0,0,,",
+      "2026-02-01,1,16,0,2,,",
+      "2026-02-02,1,16,0,2,,",
+    ])
+    expect degree_days_in_town("01-29", "02-04", "--by month --method midrange --places 3")
+      == settled(
+        [
+          "2026-01-29..2026-01-31,3,53.138,0.000,0.862,,",
+          "2026-02-01..2026-02-04,4,,,,,2026-02-03",
+        ],
+        missing: 1,
+      )
+    expect degree_days_in_town("01-30", "02-02", "--by total --places 6")
+      == settled(["2026-01-30..2026-02-02,4,67.253333,0.000000,4.746667,,"])
+  })
+}
+
+// The exact sums are 67.253333 and 4.746667, which would round to 67 and 5.
+test "rounded months and totals are the sums of their rounded days" with scenarios {
+  with_town(() => {
+    expect degree_days_in_town("01-30", "02-02", "--by month --places 0")
+      == settled(["2026-01-30..2026-01-31,2,36,0,0,,", "2026-02-01..2026-02-02,2,32,0,4,,"])
+    expect degree_days_in_town("01-30", "02-02", "--by total --places 0")
+      == settled(["2026-01-30..2026-02-02,4,68,0,4,,"])
+  })
+}
+
+test "a date is skipped only if its trading day has no time in it at all" with scenarios {
+  with_town(() => {
+    write_file(
+      "samoa.csv",
+      "from,offset\n2011-10-01T00:00:00Z,-10:00\n2011-12-30T10:00:00Z,+14:00\n2012-03-01T00:00:00Z,end\n",
+    )
+    command = "degree-days town --offsets samoa.csv --base 18 --max-gap 08:00 --places 1"
+    expect run_command("{command} --from 2011-12-29 --to 2011-12-31 --day-start 06:00") == settled([
+      "2011-12-29,1,0.0,10.8,28.8,,",
+      "2011-12-30,1,0.0,6.4,24.4,,",
+      "2011-12-31,1,0.0,9.5,27.5,,",
+    ])
+    expect run_command("{command} --from 2011-12-30 --to 2011-12-30")
+      == settled(["2011-12-30,0,0.0,0.0,0.0,,"])
+  })
+}
+
+test "an explanation rounds its degrees as the rows do, and nothing else" with scenarios {
+  with_stations(() => {
+    command = "degree-days park --offsets new-york.csv --from 2026-11-01 --to 2026-11-02 --by total"
+      + " --base 50.004999 --fallback airport --fallback-shift 0.123456"
+    expect run_command("{command} --places 2")
+      == settled(["2026-11-01..2026-11-02,2,9.96,2.32,92.36,2026-11-01,"])
+
+    in_full = output_of("{command} --explain").lines().map(line => copy line)
+    rounded = output_of("{command} --explain --places 2").lines().map(line => copy line)
+    expect rounded.size == in_full.size
+    expect rounded.filter(line => not in_full.has(line)) == [
+      "  temperature 52.323456 (mean 52.2, shifted by 0.123456), base 50.004999: hdd 0.00, cdd 2.32",
+      "  temperature 40.041667 (mean), base 50.004999: hdd 9.96, cdd 0.00",
+      "2026-11-01..2026-11-02 in all: 2 days, hdd 9.96, cdd 2.32, cat 92.36",
+    ]
+  })
+}
+
+test "a query takes no places" with scenarios {
+  with_town(() => {
+    command = "query town --offsets berlin.csv --from 2026-01-29 --to 2026-01-29"
+    expect ["", "--places 2"].map(option => run_command("{command} {option}").exit_code) == [0, 2]
   })
 }

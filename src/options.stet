@@ -3,7 +3,7 @@ import cli
 import time { Date }
 import ./calendar { Calendar, DayStart, Hours, Peak }
 import ./degree_days { Terms }
-import ./degrees { Method }
+import ./degrees { Method, Places }
 import ./gaps { MaxGap }
 import ./query { Grouping, Question }
 import ./spans { Span, day }
@@ -63,6 +63,7 @@ pub data DegreeDays {
   max_gap: Text = "01:00",    // a day is complete if every stretch that's this long has a reading
   fallback: cli.File?,        // a second station's store, to fill the days that aren't complete
   fallback_shift: Text?,      // what to add to a filled day's temperature (default: 0)
+  places: Places?,            // round each day's hdd, cdd and cat to this many decimal places
   explain: Bool,              // print what's needed to check each day, in place of CSV
 }
 
@@ -76,6 +77,7 @@ pub DegreeDays is cli.Cli {
   max_gap as "--max-gap HH:MM"
   fallback as "--fallback STORE"
   fallback_shift as "--fallback-shift VALUE"
+  places as "--places N"
 }
 
 pub table Mistake    | message: LogLine {
@@ -128,6 +130,7 @@ pub fn DegreeDays.terms(self) -> Terms {
     method: @method,
     max_gap: parse_max_gap(@max_gap) else fail Mistake.bad_max_gap,
     fallback_shift: Value.read(@fallback_shift else "0") else fail Mistake.bad_shift,
+    places: @places,
   }
 }
 

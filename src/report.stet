@@ -2,7 +2,7 @@
 import time { Date, DayNumber }
 import ./calendar { Period }
 import ./degree_days { Terms, Working }
-import ./degrees { Degrees, Sums }
+import ./degrees { Degrees, Places, Sums }
 import ./gaps { Gap }
 import ./planner { Goal, Piece }
 import ./query { Answer }
@@ -11,10 +11,21 @@ import ./summary { Extremes, Reading, Totals }
 import ./tally { Share }
 import ./utc
 
-fn millionths(units: i128) -> Text {
+fn six_places(units: i128) -> Text {
   sign = if units < 0 { "-" } else { "" }
   fraction = Int(units.abs() % 1_000_000).zero_pad(6)
-  "{sign}{units.abs() / 1_000_000}.{fraction}".without_trailing_zeros()
+  "{sign}{units.abs() / 1_000_000}.{fraction}"
+}
+
+fn millionths(units: i128) -> Text { six_places(units).without_trailing_zeros() }
+
+// An hdd, a cdd or a cat. It has been rounded already, so only zeros are left off.
+fn degrees_text(units: i128, places: Places?) -> Text {
+  require if places is some(kept) { units % degrees.last_place(kept) == 0 }
+
+  kept = places else return millionths(units)
+  text = six_places(units)
+  text[..text.size - (degrees.all_places - kept)].trim_suffix(".")
 }
 
 fn hours(seconds: Int) -> Text {
@@ -190,9 +201,9 @@ fn dates_text(dates: [DayNumber]) -> Text {
 
 pub const degree_days_header = "period,days,hdd,cdd,cat,filled,missing\n"
 
-pub fn degree_days_row(period: Period, sums: Sums) -> Text {
+pub fn degree_days_row(period: Period, sums: Sums, places: Places?) -> Text {
   figures: List<Text> = if sums.degrees is some(total) {
-    [millionths(total.heating), millionths(total.cooling), millionths(total.temperature)]
+    [total.heating, total.cooling, total.temperature].map(units => degrees_text(units, places))
   } else {
     ["", "", ""]
   }
@@ -207,8 +218,8 @@ fn explain_gap(store: Str, gap: Gap) -> Text {
   "  not complete in {store}: no reading between {after} and {before}\n"
 }
 
-fn explain_degrees(degrees: Degrees) -> Text {
-  "hdd {millionths(degrees.heating)}, cdd {millionths(degrees.cooling)}"
+fn explain_degrees(found: Degrees, places: Places?) -> Text {
+  "hdd {degrees_text(found.heating, places)}, cdd {degrees_text(found.cooling, places)}"
 }
 
 // What a counterparty needs to check a day. `own` and `fallback` name the stores.
@@ -235,13 +246,13 @@ pub fn day_explanation(working: Working, terms: Terms, own: Str, fallback: Str) 
 
   text
     + "  temperature {millionths(temperature)} ({method}), base {millionths(terms.base.units)}: "
-    + "{explain_degrees(Degrees.of(temperature, terms.base, terms.places_kept()))}\n"
+    + "{explain_degrees(Degrees.of(temperature, terms.base, terms.places_kept()), terms.places)}\n"
 }
 
 // The line that follows a period's days.
-pub fn sums_explanation(period: Period, sums: Sums) -> Text {
+pub fn sums_explanation(period: Period, sums: Sums, places: Places?) -> Text {
   figures = sums.degrees.map(
-    total => "{explain_degrees(total)}, cat {millionths(total.temperature)}"
+    total => "{explain_degrees(total, places)}, cat {degrees_text(total.temperature, places)}"
   ) else "no sums, with {sums.missing.size} missing"
   "{period_text(period)} in all: {sums.days.with_noun("day", "days")}, {figures}\n"
 }

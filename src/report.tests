@@ -9,6 +9,14 @@ test "numbers are exact, with no zeros to spare" {
   expect hours(23 * hour + 2400) == "23.666667"
 }
 
+test "degrees have just the places that were asked for" {
+  expect List.filled_by(7, places => degrees_text(-50_000_000, places))
+    == ["-50", "-50.0", "-50.00", "-50.000", "-50.0000", "-50.00000", "-50.000000"]
+  expect [0, -10_000, 100_000].map(units => degrees_text(units, 2)) == ["0.00", "-0.01", "0.10"]
+  expect degrees_text(0, 0) == "0"
+  expect degrees_text(i128(Int.min_value()) * 1000, 4) == "-9223372036854775.8080"
+}
+
 fn hour_share(number: Int, is_added: Bool, source: Source = :summary) -> Share {
   span = Span { start: number * hour, end: (number + 1) * hour }
   Share { piece: Piece { source, span, cost: 1, is_added }, summary: none }
