@@ -22,12 +22,12 @@ const reach = 8 * day_slots
 // Each has a reading, in millionths, at the start of some slots.
 data ModelStore { values: Map<Int, Int> }
 
-fn any_store(edit rng: Rng, folder: Path) -> ModelStore {
+fn any_store(edit rng: Rng, folder: Path, scale: Int) -> ModelStore {
   var values = Map<Int, Int>()
   (one_in, outage) = ([1000, 30, 3][rng.below(3)], rng.below(2 * reach) - reach)
   outage_end = outage + rng.below(3 * day_slots)
   for slot in -reach..reach {
-    if rng.below(one_in) > 0 { values[slot] = rng.below(41) - 20 }
+    if rng.below(one_in) > 0 { values[slot] = (rng.below(41) - 20) * scale }
   }
 
   store.create(folder)
@@ -37,7 +37,7 @@ fn any_store(edit rng: Rng, folder: Path) -> ModelStore {
   _ = upkeep.delete(folder, Span { start: outage * slot_seconds, end: outage_end * slot_seconds })
   values.retain((slot, _) => not (outage <= slot < outage_end))
   for slot in values.keys() {
-    if rng.below(200) == 0 { values[slot] = 99 }
+    if rng.below(200) == 0 { values[slot] = 99 * scale }
   }
 
   _ = upkeep.put(folder, readings_of(values))
@@ -96,6 +96,15 @@ fn listed(dates: [Int]) -> Text {
 
 data Model { own: ModelStore, fallback: ModelStore?, days: Map<Int, List<Int>> }
 
+// Each day's figure is rounded before they're added up.
+fn printed_sum(figures: [Int], places: Places?) -> Text {
+  kept = places else return Value.units(figures.sum()).text().without_trailing_zeros()
+  sum = figures.sum(each => each.mul_div(10.pow(kept), 1_000_000, :half_even) else panic("too big"))
+  digits = sum.abs().zero_pad(kept + 1)
+  (whole, fraction) = (digits[..digits.size - kept], digits[digits.size - kept..])
+  "{if sum < 0 { "-" } else { "" }}{whole}{if kept > 0 { "." } else { "" }}{fraction}"
+}
+
 fn Model.row(self, period: Period, terms: Terms) -> Text {
   var temperatures = List<Int>(), filled = List<Int>(), missing = List<Int>()
   for date in period.first..=period.last {
@@ -111,14 +120,10 @@ fn Model.row(self, period: Period, terms: Terms) -> Text {
   }
 
   sums = [
-    temperatures.sum(each => max(terms.base.units - each, 0)),
-    temperatures.sum(each => max(each - terms.base.units, 0)),
-    temperatures.sum(),
-  ].map(sum => if missing.is_empty() {
-    Value.units(sum).text().without_trailing_zeros()
-  } else {
-    ""
-  })
+    temperatures.map(each => max(terms.base.units - each, 0)),
+    temperatures.map(each => max(each - terms.base.units, 0)),
+    temperatures,
+  ].map(figures => if missing.is_empty() { printed_sum(figures, terms.places) } else { "" })
 
   "{report.period_text(period)},{temperatures.size + missing.size},{sums.join(",")},"
     + "{listed(filled)},{listed(missing)}\n"
@@ -127,18 +132,21 @@ fn Model.row(self, period: Period, terms: Terms) -> Text {
 test "rows match the readings, however the clocks jump and the dates are grouped" {
   run_as_written()
   set_time_limit(120s)
-  var rng = random.new(each(0..40))
-  (own, second) = (any_store(edit rng, "own"), any_store(edit rng, "second"))
-  for _ in 0..8 {
+
+  // In millionths, temperatures often tie at the sixth place. In eighths, degrees do at the others.
+  (seed, scale) = (each(0..40), each(1, 125_000))
+  var rng = random.new(seed)
+  (own, second) = (any_store(edit rng, "own", scale), any_store(edit rng, "second", scale))
+  for turn in 0..8 {
     day_start = if rng.below(2) == 0 { 0 } else { any_offset(edit rng) }
     (offset_table, days) = any_clocks(edit rng, day_start)
     has_fallback = rng.below(4) > 0
     model = Model { own, fallback: if has_fallback { second } else { none }, days }
-    terms = Terms {
-      base: Value.units(rng.below(7) - 3),
+    var terms = Terms {
+      base: Value.units((rng.below(7) - 3) * scale),
       method: Method.all[rng.below(2)],
       max_gap: [1, 2, 3, 5, day_slots][rng.below(5)] * slot_seconds,
-      fallback_shift: Value.units(rng.below(7) - 3),
+      fallback_shift: Value.units((rng.below(7) - 3) * scale),
     }
 
     var stations = Stations {
@@ -150,8 +158,11 @@ test "rows match the readings, however the clocks jump and the dates are grouped
     calendar = Calendar { day_start: day_start * slot_seconds }
     for by in Grouping.all {
       for period in Question { from, to, by, calendar, goal: :extremes }.periods() {
-        sums = stations.sum_up(offset_table, calendar, terms, period, _ => {})
-        expect report.degree_days_row(period, sums, terms.places) == model.row(period, terms)
+        for places in [none, Places.of(turn % 7)] {
+          terms.places = places
+          sums = stations.sum_up(offset_table, calendar, terms, period, _ => {})
+          expect report.degree_days_row(period, sums, places) == model.row(period, terms)
+        }
       }
     }
   }

@@ -6,10 +6,13 @@ Its degree days are compared with those that are worked out here from the readin
 import csv
 import os
 import random
+import re
 import resource
 import subprocess
 from datetime import date, datetime, timedelta
 from fractions import Fraction
+from functools import cache
+from itertools import product
 
 HOUR = timedelta(hours=1)
 
@@ -63,6 +66,7 @@ park, airport = make_station("park", outages), make_station("airport", {})
 filled = [day for day in dates if outages.get(day) == 6]
 
 
+@cache
 def temperature(day, method):
     values, shift = (airport[day], Fraction(-3, 2)) if outages.get(day) == 6 else (park[day], 0)
     if method == "midrange":
@@ -76,10 +80,20 @@ def listed_dates(cell):
         yield from (first + timedelta(days=at) for at in range((last - first).days + 1))
 
 
+def check_sum(cell, figures, places):
+    if places is not None:
+        assert re.fullmatch(r"\d+" + (r"\." + r"\d" * places if places else ""), cell), cell
+        figures = [round(one, places) for one in figures]
+    assert Fraction(cell) == sum(figures), (cell, places)
+
+
 resource.setrlimit(resource.RLIMIT_NOFILE, (64, 64))
 question = "degree-days park --offsets offsets.csv --from 1996-01-01 --to 2025-12-31 --base 65"
-for by, method, count in ("day", "mean", 10_958), ("month", "midrange", 360), ("total", "mean", 1):
+groupings = ("day", "mean", 10_958), ("month", "midrange", 360), ("total", "mean", 1)
+for (by, method, count), places in product(groupings, (None, 0, 1, 2, 6)):
     options = f"--by {by} --method {method} --fallback airport --fallback-shift -1.5"
+    if places is not None:
+        options += f" --places {places}"
     rows = list(csv.DictReader(rollups(f"{question} {options}").splitlines()))
     assert len(rows) == count
     assert [day for row in rows for day in listed_dates(row["period"])] == dates
@@ -87,9 +101,9 @@ for by, method, count in ("day", "mean", 10_958), ("month", "midrange", 360), ("
     for row in rows:
         each = [temperature(day, method) for day in listed_dates(row["period"])]
         assert (int(row["days"]), row["missing"]) == (len(each), ""), row
-        assert Fraction(row["hdd"]) == sum(max(65 - one, 0) for one in each), row
-        assert Fraction(row["cdd"]) == sum(max(one - 65, 0) for one in each), row
-        assert Fraction(row["cat"]) == sum(each), row
+        check_sum(row["hdd"], [max(65 - one, 0) for one in each], places)
+        check_sum(row["cdd"], [max(one - 65, 0) for one in each], places)
+        check_sum(row["cat"], each, places)
 
 [row] = csv.DictReader(rollups(f"{question} --by total").splitlines())
 assert (row["hdd"], row["filled"], list(listed_dates(row["missing"]))) == ("", "", filled)
