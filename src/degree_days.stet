@@ -18,7 +18,12 @@ pub data Terms {
   places: Places? = none,
 }
 
-pub fn Terms.places_kept(self) -> Places { @places else degrees.all_places }
+pub fn Terms.places_kept(self) -> Places {
+  // Unless places were asked for, none of a temperature's six is lost.
+  claim if @places is some(asked) { result == asked } else { result == 6 }
+
+  @places else degrees.all_places
+}
 
 pub data Stations { own: Station, fallback: Station? }
 
