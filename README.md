@@ -67,9 +67,17 @@ Adding `--explain` prints what a counterparty needs to check each day, such as:
       in all: count 2, sum -2.4, low -3, high 0.6
       temperature -0.7 (mean -1.2, shifted by 0.5), base 18: hdd 18.7, cdd 0
 
-- **A day's temperature** is its mean, or with `--method midrange` halfway between its low and high. It's rounded once, to six places with halves to even, and all that follows is exact. `hdd` sums how far each day is below `--base`, `cdd` how far it's above, and `cat` the temperatures themselves.
+For a confirmation, `--places N` gives `hdd`, `cdd` and `cat` to N decimal places, from 0 to 6:
+
+    tmp/rollups degree-days tmp/city $season --by total --fallback tmp/airport --fallback-shift 0.5 --places 2
+
+    period,days,hdd,cdd,cat,filled,missing
+    2025-11-01..2026-03-31,151,2465.00,0.00,253.00,2025-12-09; 2026-01-17..2026-01-19,
+
+- **A day's temperature** is its mean, or with `--method midrange` halfway between its low and high. It's rounded once, to six places with halves to even, and without `--places` all that follows is exact. `hdd` sums how far each day is below `--base`, `cdd` how far it's above, and `cat` the temperatures themselves.
+- **`--places` rounds each day, and a period adds up its rounded days,** so a statement's rows always add up to its total. That can differ from rounding the exact total: with `--places 1`, this season's `hdd` is `2464.9`. A day's three figures are rounded separately, to the nearest with halves to even, and a zero has no sign. `--explain` gives the same figures, and still shows readings, temperatures, the base and the shift in full.
 - **A day is complete** in a store if it has a reading there, and so does every stretch of it that lasts `--max-gap` (00:01 to 24:00, and 01:00 by default). A stretch includes its start but not its end, so readings an hour apart pass. A neighboring day's readings don't help, and a day that the clocks split is joined end to end.
-- **Any other day is filled** if it's complete in the `--fallback` store. Its temperature comes from that store alone, and `--fallback-shift` is added after rounding. Otherwise it's missing. A date that a country skipped is neither, and adds nothing.
+- **Any other day is filled** if it's complete in the `--fallback` store. Its temperature comes from that store alone, and `--fallback-shift` is added after rounding. Otherwise it's missing. A date that a country skipped is neither, and adds nothing, if its trading day has no time in it at all.
 - A fallback has to be a store even if no day needs it. Damaged readings that are needed fail the command, which names their store and prints no rows.
 
 ## Commands
@@ -128,9 +136,10 @@ These hold for every call that returns. Two proofs carry most of the weight: tha
 - A store gives figures for a day just if the day is complete in it, and they're those of that day's readings in that store. This supposes what answers do, and that any months still open from earlier days agree with the readings. A failure to read them is never taken for a gap. (src/gaps.stet and src/station.stet)
 - A day that's complete in your own store is taken from there, and is never filled or missing. Any other day is filled just if it's complete in the fallback, and from that store alone. A date is skipped just if it has no time in it. (src/degree_days.stet)
 - A temperature is the mean or the midrange to the nearest millionth, with halves to even. Only a filled day's is shifted, after the rounding. A day's heating and cooling degrees are never negative, and at least one is 0. (src/degrees.stet and src/degree_days.stet)
-- A period takes each of its dates once, by that date's own spans. Its sums are exactly those of its days, or there are none if a day is missing, and it lists just its filled and missing days. Wherever a list of days is split, the parts add up to the whole. (src/degrees.stet and src/degree_days.stet)
+- A day's three figures are each its exact one, to the nearest at the places that were asked for, with halves to even. If none were, they're exact. Which days are filled or missing doesn't depend on the places. (src/degrees.stet and src/degree_days.stet)
+- A period takes each of its dates once, by that date's own spans. Its sums are exactly those of its days, or there are none if a day is missing, and it lists just its filled and missing days. Wherever a list of days is split, the parts add up to the whole, at any number of places. (src/degrees.stet and src/degree_days.stet)
 - Joining dates into ranges keeps each one, and adds none. (src/report.stet)
-- That the options reach these rules, and that the right figures are printed, is only tested. So is where `--explain` says that a gap is.
+- That the options reach these rules, and that the right figures are printed with the right number of places, is only tested. So is where `--explain` says that a gap is.
 
 **Files**
 - A change takes an exclusive lock before it reads the catalog, and commits once if it succeeds. Month files and the catalog are saved durably, and no file is swept away before the new catalog is saved, or if that names it. `query` and `degree-days` change no file. (src/store.stet, src/month_file.stet and src/main.stet)
@@ -141,11 +150,12 @@ These hold for every call that returns. Two proofs carry most of the weight: tha
 ## What's checked as it runs
 - Each part of a file is compared with its CRC-32C as it's decoded, so about one in four billion random changes would get through. A catalog whose months are out of order counts as damaged.
 - A batch for a month has to be in order and inside that month, and a sum has to fit in 128 bits. Otherwise the command panics, and saves nothing.
+- Printing a figure to `--places` may drop only zeros. Otherwise the command panics, and prints no rows.
 
 ## What's only tested
 - That a month reads back as it was written, that a command saves each month that it changed, and that `load`, `delete` and `repair` go to the right months. Whole answers are compared with a model that looks at each reading, through random changes and under random offset tables, and on a million readings through the built program.
 - Printing, and the mean. In the model's test, each row and explanation is read back, and its figures and pieces have to match the readings. The bypassed summaries, each change's counts and the export are compared too.
-- Whole rows of degree days. They're compared with a model that tries every stretch of each day, under random offset tables, outages and summaries that await repair, and on thirty years of ten-minute readings through the built program. That a failure names the right store, and that unneeded damage doesn't stop the command, are tested by example.
+- Whole rows of degree days, with `--places` and without. They're compared with a model that tries every stretch of each day, under random offset tables, outages and summaries that await repair, and on thirty years of ten-minute readings through the built program. That a failure names the right store, that unneeded damage doesn't stop the command, and that `--explain` rounds as the rows do, are tested by example.
 - That no plan is cheaper. This is compared with a wider search, for periods of half hours, and hours with up to 40 readings.
 - That a change is all or nothing through kills, power cuts and a failing disk, that commands can run at once, and that a command stays in one store if another is moved or linked into its place.
 - That changes finish wherever a reader stalls, that the reader still gives one whole state, and that the replaced files are removed afterward.
