@@ -111,41 +111,49 @@ It exits with 1 if a command fails, and with 2 if the command line is wrong. A c
 Periods are local dates. Every other time that's printed is universal, and `a..b` includes both ends.
 
 ## What's proved
-These hold for every call that returns. Two proofs carry most of the weight: that changes keep a month's summaries right, and that right summaries give right answers. Between them, a month is written to its file and read back, which is only tested.
+These rules hold unless the program panics or never finishes. They share three gaps, which are only tested:
+- **Input and output.** The proofs start once your files and options have been read, and end before anything is printed. That leaves out warnings, `--explain`'s text and printing the right number of places.
+- **The store's files.** Answers and degree days are proved right if the store gives back what was put in it. That it does, or else reports damage, is only tested.
+- **Changes across months.** Readings and summaries are proved right for one month in memory. That `load`, `delete` and `repair` go to the right months, and save each one that they change, is only tested.
 
-**Periods**
-- An offset table's eras are its rows, each lasting until the next, with no gap or overlap. A table whose last row isn't an end row is refused, so no offset is carried on past the rows that are there. This starts from the rows once their text has been read. (src/offsets.stet)
-- A query's periods take each of its days once, and each is one day, its days in one month, or all its days. A query that succeeds answers each of them once, in order. (src/query.stet)
-- A period's spans are exactly the seconds at which the local clock, by the table, shows one of its chosen hours. Neighboring periods share no second and lose none, and the same goes for peak and off-peak. (src/calendar.stet)
-- A period that isn't near an end of the table has no time outside it, whatever the clocks do there. One that's near an end, and is answered, can only lack time if they go back. Printing the warning is only tested. (src/calendar.stet)
-- However long the table is, a period's spans are worked out from just the eras within a day of it. That finding those is quick is only tested. (src/calendar.stet)
+**Periods** (src/offsets.stet, src/calendar.stet and src/query.stet)
+- Each offset in a table holds from its row until the next, with no gap or overlap. A table whose last row isn't an end row is refused.
+- Each date that you ask for is in exactly one period: that day, its month or the total. A query that succeeds answers each period once, in order.
+- A period has exactly the seconds at which the local clock, by the table, shows one of its chosen hours. Neighboring periods share no second and lose none, and the same goes for peak and off-peak.
+- A period can lack time only if it's near an end of the table, and the clocks go back at or beyond that end.
+- However long the table is, a period is worked out from just the offsets that hold within a day of it. That finding those is quick is only tested.
 
-**Summaries** (src/month.stet)
-- If a month's summaries are right for its readings, as a new month's are, then each is right or gone after a load, a correction, a deletion or a repair that succeeds. Any other change that's added to `Month` has to prove that too.
-- In such a month, a load stores each of its readings in place of any other at that time, and keeps the rest. A deletion takes exactly its span. A repair changes no reading, and leaves no summary awaiting repair.
-- That a change doesn't discard more summaries than it has to is only tested, and so is refusing no change but one to a damaged hour.
+**Readings and summaries** (src/month.stet)
+- A load stores each of its readings in place of any other at that time, and keeps the rest. A deletion removes exactly the readings in its span.
+- A new month's summaries are right. After any change that succeeds, each is still right or awaits repair.
+- A repair changes no reading, and leaves no summary awaiting repair.
+- It's only tested that a change marks no more summaries for repair than it has to, and that a month refuses a change only for a damaged hour.
 
-**Answers** (src/query.stet, src/planner.stet and src/tally.stet)
-- An answer's count, sum, low and high are those of the readings in its period, each counted once, however many months it reaches into. This supposes that the catalog lists each month with readings, and that the indexes, summaries and hours that were read agree with those readings.
-- Nothing is subtracted for a low or a high. A plan uses only summaries that its month's file has, and one that awaits repair isn't kept there.
-- Each piece is costed by the rule in NOTES.md, from the counts in the month's index.
-- Of the summaries that a month was found to lack, those that share a second with the period are picked as bypassed, and no others.
-- Joining pieces into ranges for a row, as in `add hour a..b`, counts each second just as the pieces did. (src/report.stet)
+**Answers** (src/query.stet, src/planner.stet, src/tally.stet and src/report.stet)
+- An answer's count, sum, low and high are those of the readings in its period, each counted once, however many months it reaches into.
+- Nothing is subtracted for a low or a high.
+- A summary that awaits repair is never used. Which ones `--explain` lists as bypassed is only tested.
+- Each piece is costed by the rule in NOTES.md. That no other choice of pieces is cheaper is only tested.
+- Joining pieces into a range, as in `add hour a..b`, doesn't change what they count.
 
-**Degree days**
-- A store gives figures for a day just if the day is complete in it, and they're those of that day's readings in that store. This supposes what answers do, and that any months still open from earlier days agree with the readings. A failure to read them is never taken for a gap. (src/gaps.stet and src/station.stet)
-- A day that's complete in your own store is taken from there, and is never filled or missing. Any other day is filled just if it's complete in the fallback, and from that store alone. A date is skipped just if it has no time in it. (src/degree_days.stet)
-- A temperature is the mean or the midrange to the nearest millionth, with halves to even. Only a filled day's is shifted, after the rounding. A day's heating and cooling degrees are never negative, and at least one is 0. (src/degrees.stet and src/degree_days.stet)
-- A day's three figures are each its exact one, to the nearest at the places that were asked for, with halves to even. If none were, they're exact. Which days are filled or missing doesn't depend on the places. (src/degrees.stet and src/degree_days.stet)
-- A period takes each of its dates once, by that date's own spans. Its sums are exactly those of its days, or there are none if a day is missing, and it lists just its filled and missing days. Wherever a list of days is split, the parts add up to the whole, at any number of places. (src/degrees.stet and src/degree_days.stet)
-- Joining dates into ranges keeps each one, and adds none. (src/report.stet)
-- That the options reach these rules, and that the right figures are printed with the right number of places, is only tested. So is where `--explain` says that a gap is.
+**Degree days** (src/gaps.stet, src/station.stet, src/degrees.stet, src/degree_days.stet and src/report.stet)
+- A day that's complete in your own store comes from its readings there, and is never filled or missing. Any other day is filled from the fallback alone if it's complete there, and is missing if it isn't. A date is skipped exactly when it has no time in it.
+- Damage is never taken for a gap, so long as reading the file reports it. That part is only tested.
+- A day's temperature is its mean or its midrange to the nearest millionth, with halves to even. Only a filled day's is shifted, after the rounding.
+- A day's heating and cooling degrees are never negative, and at least one is 0.
+- With `--places`, each of a day's three figures is rounded to the nearest, with halves to even. Without it, they're exact. The places never change which days are filled or missing.
+- A period takes each of its dates once. Its figures are exactly the sums of its days' figures, after any rounding, and it has none if a day is missing. Wherever it's split, the parts add up to the whole.
+- A period lists exactly its filled days and its missing days. Joining dates into ranges keeps each one, and adds none.
 
-**Files**
-- A change takes an exclusive lock before it reads the catalog, and commits once if it succeeds. Month files and the catalog are saved durably, and no file is swept away before the new catalog is saved, or if that names it. `query` and `degree-days` change no file. (src/store.stet, src/month_file.stet and src/main.stet)
-- A reader takes a shared lock on the folder before it reads the catalog, takes no other kind, and writes nothing. A change never waits for the folder's exclusive lock, and sweeps no file away unless it got that lock after saving its catalog. That each lock is held for long enough is only tested. (src/store.stet)
-- Each change keeps the catalog's months in order, with none listed twice. (src/store.stet)
-- The function that decodes stored bytes refuses any that don't match their checksum. (src/chunk.stet)
+**Files** (src/store.stet, src/month_file.stet, src/chunk.stet and src/main.stet)
+
+A store has a file for each month, and a catalog that names them. The proofs cover some of the steps that keep those safe. **That a crash or another command can't lose or mix up your data is only tested.** That includes holding each lock for long enough, and never writing over a month's file that's in use.
+- `query` and `degree-days` change no file.
+- A change takes an exclusive lock before it reads the catalog. If it succeeds, it has saved the catalog durably. Month files are saved durably too.
+- A reader takes a shared lock on the folder before it reads the catalog, takes no other kind, and writes nothing. A change never waits to lock readers out of the folder.
+- A change removes files only after it has saved the catalog, and then found that nothing is reading. It removes no month's file that the new catalog names. Which other files it removes is only tested.
+- The catalog lists its months in order, and none twice.
+- Stored bytes that are decoded with their checksum are refused if it doesn't match. That every read does this is only tested.
 
 ## What's checked as it runs
 - Each part of a file is compared with its CRC-32C as it's decoded, so about one in four billion random changes would get through. A catalog whose months are out of order counts as damaged.
