@@ -1,7 +1,7 @@
 # Notes
 
 ## Open questions
-- With `--places`, should a month or a total be the sum of its rounded days, or its exact sum rounded once? The ticket's cases fit both, but only the first keeps rule 9, so that's what it is. To two places, days of 18.125 and 15.625 are `18.12` and `15.62`, and their total is `33.74`, not `33.75`. The two can differ by up to half of the last place for each day. If confirmations round just the total, rule 9 needs an exception.
+None.
 
 ## Rules that must always hold
 1. Every reading counts exactly once in its period, and in no other, even on a day with a repeated or missing hour.
@@ -17,7 +17,7 @@
    - About one in four billion random changes to a stored file gets past its checksum.
 7. Wherever a file of readings or an offset table is cut, it never gives me a wrong value or a wrong offset.
 8. No reader delays a change, and every answer comes from one whole state of each store that it reads.
-9. A period's degree days are exactly the sum of its days' own, however I group or split the dates. That goes for the figures that `--places` prints too.
+9. A period's degree days are exactly the sum of its days' own, however I group or split the dates. That goes for the figures that `--places` prints too, with no exception: a period is the sum of its rounded days.
 10. No degree-day figure rests on a day that isn't complete, or on two stations' readings mixed within a day.
 11. A day that's complete in my own store is never filled or called missing.
 12. With `--places N`, each of `hdd`, `cdd` and `cat` that isn't blank has exactly N decimal places.
