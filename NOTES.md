@@ -23,6 +23,7 @@ None.
 12. With `--places N`, each of `hdd`, `cdd` and `cat` that isn't blank has exactly N decimal places.
 13. `--places` never changes which days are filled or missing.
 14. Without `--places`, nothing is rounded after a day's temperature, and figures have no trailing zeros.
+15. Every value and offset that's used comes from the same line as its time.
 
 ## Other rules
 - A trading day is named for the date on which it starts, or for the next if `--day-start` is negative. Its weekday is that date's, even for its hours after midnight. A trading month is the trading days with that month's dates.
@@ -37,6 +38,7 @@ None.
 - A summary costs 1, and reading from an hour's own readings costs 1 plus their number. An hour with no readings needs no piece, so a piece may reach outside its period over such hours.
 - A load is refused whole if any line is bad, or if it gives two values for one time. A line that repeats another counts once. A blank value, a fraction of a second and a leap second are bad. Other columns are ignored, whatever their names, but each row needs a cell for each.
 - A last line with no line break is reported ahead of any other mistake in a file of readings. An empty file counts as one such line.
+- A cell that runs over several lines is reported ahead of any other mistake in its row. A quote that's never closed makes such a cell, unless it's on the last line, and so does a CR inside an unquoted cell.
 - In an offset table, any other mistake is reported ahead of a missing end row. If it's on the last line, the message gives both.
 - One end row does need a line break after it: one whose time comes last, and has an offset with no minutes, as in `end,2030-01-01T00:00:00+05`. That may be the front of `+05:30`, so rule 7 refuses it.
 - An option that's given two values is refused. So a query has one window of peak hours, and several days are listed as `--peak-days fri,sat`.

@@ -106,6 +106,8 @@ It exits with 1 if a command fails, and with 2 if the command line is wrong. A c
     2000-01-01T00:00:00Z,+09:00
     2100-01-01T00:00:00Z,end
 
+**In both kinds of file, each row has to be on one line.** A file is refused if any cell has a line break (LF or CR) inside it, even in the header or a column that's ignored. Two ditto marks (`"`) make such a cell, so write one as `""""`.
+
 **Let the table run two days past your dates, at both ends.** It can't tell what the clocks do outside it, so if they go back just where it starts or ends, a period that it seems to cover is short of the repeated time. Santiago's 2026-04-04 has 25 hours, but 24 by a table that ends at `2026-04-05T03:00:00Z`. A query answers for a period that's so near an end, with a warning on standard error.
 
 Periods are local dates. Every other time that's printed is universal, and `a..b` includes both ends.
@@ -168,7 +170,7 @@ A store has a file for each month, and a catalog that names them. The proofs cov
 - That a change is all or nothing through kills, power cuts and a failing disk, that commands can run at once, and that a command stays in one store if another is moved or linked into its place.
 - That changes finish wherever a reader stalls, that the reader still gives one whole state, and that the replaced files are removed afterward.
 - That every read goes through the checksum. A month's file that's changed or cut at any byte gives the right answer or a refusal, and one that's missing or swapped for another is refused.
-- Reading CSV, times and options. Other columns and fractions of a second are drawn at random. A file of readings that's cut at any byte gives just its whole rows, or is refused. An offset table that's cut at any byte is refused, or has every era that it had.
+- Reading CSV, times and options. Other columns and fractions of a second are drawn at random. Whatever quotes and line breaks its notes have, a file gives each time the value or offset on its own line, or is refused. A file of readings that's cut at any byte gives just its whole rows, or is refused. An offset table that's cut at any byte is refused, or has every era that it had.
 
 ## Size
 Loading ten million readings took about 2 s and 900 MB, since a load holds its input in memory. Every gas day of a century of hourly readings took 0.7 s. Degree days for thirty years of ten-minute readings took 0.2 s, or 0.3 s if every day needed the fallback too. With five loops reading 30 years of hourly readings, the slowest of 1,500 small loads took 0.1 s. A change rewrites the file of each month that it touches.

@@ -60,12 +60,12 @@ test "a table may run from the first second that can be written to the last" {
   expect parse(text).range() == Span { start: utc.all_time.start, end: utc.all_time.end - 1 }
 }
 
-// The ways to lay out a table. A note has a line break inside its quotes.
+// The ways to lay out a table. A note has a comma and quotes inside its own.
 table Layout  | header: Str        | row: Str {
   offset_last | "from,offset"      | "FROM,OFFSET"
   from_last   | "offset,from"      | "OFFSET,FROM"
   quoted      | "from,offset"      | `"FROM","OFFSET"`
-  noted       | "from,offset,note" | "FROM,OFFSET,\"two\nlines\""
+  noted       | "from,offset,note" | `FROM,OFFSET,"a, ""b"""`
 }
 
 type FewOffsets = List<Offset> where 1 <= it.size <= 4

@@ -27,13 +27,13 @@ test "a reading that's written reads back" (time: AnyTime, value: Value) {
   expect parse("{header}{row(Reading { time, value })}") == [Reading { time, value }]
 }
 
-// The ways to lay out a file. A note has a line break inside its quotes.
+// The ways to lay out a file. A note has a comma and quotes inside its own.
 table Layout | header: Str       | row: Str {
   value_last | "time,value"      | "TIME,VALUE"
   time_last  | "value,time"      | "VALUE,TIME"
   quoted     | "time,value"      | `"TIME","VALUE"`
   flagged    | "time,value,flag" | "TIME,VALUE,ok"
-  noted      | "time,value,note" | "TIME,VALUE,\"two\nlines\""
+  noted      | "time,value,note" | `TIME,VALUE,"a, ""b"""`
 }
 
 type FewValues = List<Value> where it.size <= 4

@@ -3,12 +3,42 @@ import csv
 
 pub data BadLine { line: Int, reason: Text }
 
+// CSV allows such a cell, but two ditto marks make one, which joins a time to a later line's value.
+const several_lines = "a cell runs over several lines"
+
+// Whether a malformed row, which starts on the line `start`, has a line break inside a cell too.
+fn runs_on(text: Str, start: Int, e: csv.ParseError) -> Bool {
+  lines = text.lines()
+  e.line > start
+    or (e.kind is :unclosed_quote and start < lines.size)
+    or lines[start - 1].trim_end().has('\r')
+}
+
+// Moves to the next row of `text`, which has to be all on one line. Returns false if none is left.
+fn next_row(text: Str, edit reader: csv.Reader) -> Bool {
+  has_row = reader.next() catch e {
+    if not runs_on(text, reader.line, e) { fail e }
+    fail BadLine { line: reader.line, reason: "{several_lines}, and {e.kind.message()}" }
+  }
+
+  if reader.row.any(cell => cell.has('\n') or cell.has('\r')) {
+    fail BadLine { line: reader.line, reason: several_lines }
+  }
+
+  has_row
+}
+
 // Passes on each row's line number and its cells in the two named columns, without their spaces.
 pub fn each_pair(text: Str, first: Str, second: Str, handle: fn(Int, Str, Str) fails BadLine) {
   {
     // A `named_reader` would refuse other columns that share a name.
     var reader = csv.reader(text, ',')
-    names = if reader.next() { reader.row.map(name => name.trim().lower_ascii()) } else { [] }
+    names = if next_row(text, edit reader) {
+      reader.row.map(name => name.trim().lower_ascii())
+    } else {
+      []
+    }
+
     (some(first_at), some(second_at)) = (
       names.find_where(name => name == first),
       names.find_where(name => name == second),
@@ -22,7 +52,7 @@ pub fn each_pair(text: Str, first: Str, second: Str, handle: fn(Int, Str, Str) f
       fail csv.ParseError { line: reader.line, kind: :duplicate_column }
     }
 
-    while reader.next() {
+    while next_row(text, edit reader) {
       if reader.row.size != names.size {
         fail csv.ParseError { line: reader.line, kind: :wrong_cell_count }
       }

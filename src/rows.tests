@@ -80,3 +80,9 @@ test "a file is refused at its first note that isn't whole, and only there" {
 
   expect first_bad is none
 }
+
+test "a malformed end is refused at a line that the text has" {
+  var text: Text = each("", "time,value\n")
+  for _ in 0..4 { text.add(each("", "a", `"`, "\r", "\n")) }
+  _ = pairs_in(text) catch bad { expect 1 <= bad.line <= text.count("\n") + 1 }
+}
