@@ -164,6 +164,34 @@ test "a quoted cell on one line may hold commas and quotes" with scenarios {
   })
 }
 
+// A reading of this value every ten minutes.
+fn feed_of(value: Str, count: Int) -> Text {
+  "time,value\n{List.filled_by(count, at => "{utc.text(at * 600)},{value}\n").join("")}"
+}
+
+// Writes over the front of a file, as `dd conv=notrunc` does.
+fn overwrite(path: Path, text: Str) { io.open_to_write(path).write_at(0, text) }
+
+fn file_changed(name: Str) -> CommandResult {
+  refusal("{name}: the file changed while it was being read: try again once it's all written")
+}
+
+test "a feed that's overwritten during its load stores no mix of its versions" with scenarios {
+  with_store(() => {
+    write_file("feed.csv", feed_of("19.9", 6000))
+    (outcome, _) = sim.pause_at_file_operation(
+      4,
+      1m,
+      () => run_command("load s feed.csv"),
+      _ => main_host().run_function(() => overwrite("feed.csv", feed_of("20.1", 6000))),
+    )
+
+    exported = output_of("export s")
+    expect (exported.count(",19."), exported.count(",20.")) == (0, 0)
+    expect outcome == file_changed("feed.csv")
+  })
+}
+
 test "a mistyped name is refused" with scenarios {
   with_store(() => {
     expect run_command("load t first.csv")
