@@ -192,6 +192,83 @@ test "a feed that's overwritten during its load stores no mix of its versions" w
   })
 }
 
+// How another program puts a new version of input.csv in place.
+type Delivery = overwritten | backdated | emptied_first | renamed
+
+fn Delivery.make(self, text: Str) {
+  main_host().run_function(() => match self {
+    :overwritten => overwrite("input.csv", text)
+    :backdated => {
+      before = io.open("input.csv").stat()
+      overwrite("input.csv", text)
+      file_details.set_times("input.csv", before.modified, before.modified)
+    }
+    :emptied_first => {
+      io.open_to_write("input.csv").resize(0)
+      overwrite("input.csv", text)
+    }
+    :renamed => io.save("input.csv", text)
+  })
+}
+
+// Every command that reads a user's file, and the two cells that differ between its versions.
+table Input   | arguments: Str     | old_cell: Str | new_cell: Str {
+  load        | "load s input.csv" | "19.9"        | "20.1"
+  query       | "query s --offsets input.csv --from 2026-03-28 --to 2026-03-29 --explain" | "+01:00" | "+02:30"
+  degree_days | "degree-days s --offsets input.csv --from 2026-03-28 --to 2026-03-29 --base 18 --explain" | "+01:00" | "+02:30"
+}
+
+// The note is long enough for the two cells to fall in separate reads.
+fn Input.version(self, cell: Str, note_size: Int) -> Text {
+  (header, last) = if self is :load { ("time,value", "0") } else { ("from,offset", "end") }
+  "{header},note\n2026-01-01T00:00:00Z,{cell},{"n".repeat(note_size)}\n"
+    + "2026-03-29T01:00:00Z,{cell},\n2027-01-01T00:00:00Z,{last},\n"
+}
+
+test "whenever and however a file is rewritten, it's used as it stood or refused" with scenarios {
+  set_time_limit(120s)
+  input = each(Input.all)
+  (delivery, note_size) = each(
+    (Delivery.overwritten, 5000),
+    (Delivery.overwritten, 5010),
+    (Delivery.backdated, 5000),
+    (Delivery.emptied_first, 5000),
+    (Delivery.emptied_first, 10),
+    (Delivery.renamed, 5000),
+  )
+  versions = [input.version(input.old_cell, 5000), input.version(input.new_cell, note_size)]
+  with_store(() => {
+    reset_store()
+    refused = (file_changed("input.csv"), output_of("export s"))
+    whole = versions.map(text => {
+      reset_store()
+      write_file("input.csv", text)
+      (run_command(input.arguments), output_of("export s"))
+    })
+
+    expect whole[0] != whole[1] and whole.all(((outcome, _)) => outcome.exit_code == 0)
+
+    var operation = 0
+    loop {
+      operation += 1
+      if input is :load { reset_store() }
+      write_file("input.csv", versions[0])
+      (outcome, delivered) = sim.pause_at_file_operation(
+        operation,
+        1m,
+        () => run_command(input.arguments),
+        _ => delivery.make(versions[1]),
+      )
+
+      if delivered is none { break }
+      found = (outcome, output_of("export s"))
+      expect whole.has(found) or (found == refused and delivery != :renamed)
+    }
+
+    expect operation > 5
+  })
+}
+
 test "a mistyped name is refused" with scenarios {
   with_store(() => {
     expect run_command("load t first.csv")

@@ -12,3 +12,8 @@ for minute in 10 11 12 13 14 15 16 17 18 19 20 21; do
 done
 wait
 "$PROGRAM" export store | diff expected -
+
+# A named pipe is read once, to its end, however late its writer comes.
+mkfifo pipe
+(sleep 0.2; cat expected > pipe) &
+test "$("$PROGRAM" load store pipe)" = "0 added, 0 corrected, 12 unchanged"
