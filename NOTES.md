@@ -24,6 +24,7 @@ None.
 13. `--places` never changes which days are filled or missing.
 14. Without `--places`, nothing is rounded after a day's temperature, and figures have no trailing zeros.
 15. Every value and offset that's used comes from the same line as its time.
+16. Within README.md's limit, a file of readings or an offset table is used as it stood at one moment, or refused.
 
 ## Other rules
 - A trading day is named for the date on which it starts, or for the next if `--day-start` is negative. Its weekday is that date's, even for its hours after midnight. A trading month is the trading days with that month's dates.
@@ -37,6 +38,7 @@ None.
 - A period is warned of as near an end of the table if its local times, read as universal ones, come within 24 hours of the table's start or end. No offset can reach further.
 - A summary costs 1, and reading from an hour's own readings costs 1 plus their number. An hour with no readings needs no piece, so a piece may reach outside its period over such hours.
 - A load is refused whole if any line is bad, or if it gives two values for one time. A line that repeats another counts once. A blank value, a fraction of a second and a leap second are bad. Other columns are ignored, whatever their names, but each row needs a cell for each.
+- A file that's seen to change while it's read is refused, even if it was only added to. The command doesn't try again, and reports none of the file's mistakes.
 - A last line with no line break is reported ahead of any other mistake in a file of readings. An empty file counts as one such line.
 - A cell that runs over several lines is reported ahead of any other mistake in its row. A quote that's never closed makes such a cell, unless it's on the last line, and so does a CR inside an unquoted cell.
 - In an offset table, any other mistake is reported ahead of a missing end row. If it's on the last line, the message gives both.

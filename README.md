@@ -108,6 +108,10 @@ It exits with 1 if a command fails, and with 2 if the command line is wrong. A c
 
 **In both kinds of file, each row has to be on one line.** A file is refused if any cell has a line break (LF or CR) inside it, even in the header or a column that's ignored. Two ditto marks (`"`) make such a cell, so write one as `""""`.
 
+**Deliver a feed or a table by renaming it into place.** Write it under another name in the same folder, and then run `mv feed.new feed.csv`. A command then gets all of one version, whenever it starts.
+
+If a file is rewritten in place while it's read, whether it's named or redirected to standard input, the command says that the file changed, exits with 1 and changes nothing. To notice that, it reads the file twice, watches its size and modification time, and waits until that time is 50 ms old. **Some rewrites can't be noticed,** such as one that's paused halfway for longer than all that takes, or one on another machine that a network disk has yet to show. The command may then mix two versions, and use a value that neither had. A pipe is read just once, so `cat feed.csv | rollups load STORE -` has no such check.
+
 **Let the table run two days past your dates, at both ends.** It can't tell what the clocks do outside it, so if they go back just where it starts or ends, a period that it seems to cover is short of the repeated time. Santiago's 2026-04-04 has 25 hours, but 24 by a table that ends at `2026-04-05T03:00:00Z`. A query answers for a period that's so near an end, with a warning on standard error.
 
 Periods are local dates. Every other time that's printed is universal, and `a..b` includes both ends.
@@ -170,6 +174,7 @@ A store has a file for each month, and a catalog that names them. The proofs cov
 - That a change is all or nothing through kills, power cuts and a failing disk, that commands can run at once, and that a command stays in one store if another is moved or linked into its place.
 - That changes finish wherever a reader stalls, that the reader still gives one whole state, and that the replaced files are removed afterward.
 - That every read goes through the checksum. A month's file that's changed or cut at any byte gives the right answer or a refusal, and one that's missing or swapped for another is refused.
+- That a file is used as it stood at one moment, or refused. It's rewritten in several ways at each step of `load`, `query` and `degree-days`, and during loads from standard input by the built program.
 - Reading CSV, times and options. Other columns and fractions of a second are drawn at random. Whatever quotes and line breaks its notes have, a file gives each time the value or offset on its own line, or is refused. A file of readings that's cut at any byte gives just its whole rows, or is refused. An offset table that's cut at any byte is refused, or has every era that it had.
 
 ## Size

@@ -15,6 +15,7 @@ import ./rows { BadLine }
 import ./station { Station, StationFailure }
 import ./store
 import ./upkeep
+import ./user_file { FileChanged }
 import ./utc
 
 // A file is only changed by making a store, taking a turn, writing a month's new file or
@@ -47,7 +48,7 @@ data BadFile { name: Text, bad: BadLine }
 fn print(text: Str) { io.with_stdout(add => add(text)) }
 
 fn load(folder: Path, file: cli.FileOrDash) {
-  input = io.reader_or_stdin(file.path()).read_all()
+  input = if file.file() is some(named) { user_file.read(named) } else { user_file.read_stdin() }
   batch = readings.parse(input.utf8_lossy()) catch bad { fail BadFile { name: file.text(), bad } }
   changes = upkeep.put(folder, batch)
   Console.print(
@@ -56,7 +57,7 @@ fn load(folder: Path, file: cli.FileOrDash) {
 }
 
 fn read_offsets(file: cli.File) -> Offsets {
-  input = io.read(file.path())
+  input = user_file.read(file)
   offsets.parse(input.utf8_lossy()) catch bad { fail BadFile { name: file.text(), bad } }
 }
 
@@ -176,6 +177,7 @@ fn main() -> u8 {
       io.Error(e) => e.unquoted()
       store.Problem(problem) => problem.message
       BadFile(file) => "{file.name}, line {file.bad.line}: {file.bad.reason}"
+      FileChanged(changed) => changed.message()
       NotCovered(gap) => "the offset table doesn't cover all of {report.period_text(gap.period)}"
       DamagedHour(hour) => hour.message()
       DamagedMonth(damaged) => damaged.message()

@@ -192,6 +192,30 @@ test "a feed that's overwritten during its load stores no mix of its versions" w
   })
 }
 
+test "a feed whose writer is held up for a moment is refused" with scenarios {
+  sim.set_max_delay(0s)  // Otherwise the writer's own calls lengthen its pause.
+  with_store(() => {
+    write_file("feed.csv", feed_of("19.9", 2))
+    next = feed_of("20.1", 2)
+    main_host().run_function(() => overwrite("feed.csv", next.cut('.').0))
+    process = start_command("load s feed.csv")
+    sim.sleep(40ms)
+    main_host().run_function(() => overwrite("feed.csv", next))
+
+    expect process.wait_for_exit(1m) == 1
+    expect process.stderr() == file_changed("feed.csv").stderr
+    expect output_of("export s") == first_readings
+  })
+}
+
+test "a feed is loaded promptly, however far off its file's time is" with scenarios {
+  with_store(() => {
+    modified = system.FileTime.from_seconds(each(-1 << 50, 0, 1 << 32, 1 << 50))
+    main_host().run_function(() => file_details.set_times("later.csv", modified, modified))
+    expect start_command("load s later.csv").wait_for_exit(5s) == 0
+  })
+}
+
 // How another program puts a new version of input.csv in place.
 type Delivery = overwritten | backdated | emptied_first | renamed
 
