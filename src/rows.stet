@@ -15,13 +15,14 @@ fn runs_on(text: Str, start: Int, e: csv.ParseError) -> Bool {
 }
 
 // Moves to the next row of `text`, which has to be all on one line. Returns false if none is left.
-fn next_row(text: Str, edit reader: csv.Reader) -> Bool {
+fn next_row(text: Str, has_quotes: Bool, edit reader: csv.Reader) -> Bool {
   has_row = reader.next() catch e {
     if not runs_on(text, reader.line, e) { fail e }
     fail BadLine { line: reader.line, reason: "{several_lines}, and {e.kind.message()}" }
   }
 
-  if reader.row.any(cell => cell.has('\n') or cell.has('\r')) {
+  // In a row that's well formed, only a quoted cell can have a line break.
+  if has_quotes and reader.row.any(cell => cell.has('\n') or cell.has('\r')) {
     fail BadLine { line: reader.line, reason: several_lines }
   }
 
@@ -33,7 +34,8 @@ pub fn each_pair(text: Str, first: Str, second: Str, handle: fn(Int, Str, Str) f
   {
     // A `named_reader` would refuse other columns that share a name.
     var reader = csv.reader(text, ',')
-    names = if next_row(text, edit reader) {
+    has_quotes = text.has('"')
+    names = if next_row(text, has_quotes, edit reader) {
       reader.row.map(name => name.trim().lower_ascii())
     } else {
       []
@@ -52,7 +54,7 @@ pub fn each_pair(text: Str, first: Str, second: Str, handle: fn(Int, Str, Str) f
       fail csv.ParseError { line: reader.line, kind: :duplicate_column }
     }
 
-    while next_row(text, edit reader) {
+    while next_row(text, has_quotes, edit reader) {
       if reader.row.size != names.size {
         fail csv.ParseError { line: reader.line, kind: :wrong_cell_count }
       }
