@@ -1,5 +1,6 @@
 // These tests run the real main on a simulated machine.
 import bytes
+import csv
 import file_details
 import server/scenarios {
   CommandResult, check_all_or_nothing, check_concurrent, main_host, read_file_bytes, run_command,
@@ -352,6 +353,23 @@ test "a damaged month can be deleted and loaded again" with scenarios {
       == "4 deleted\n"
     expect output_of("load s first.csv") == "4 added, 0 corrected, 1 unchanged\n"
     expect output_of("export s") == first_readings
+  })
+}
+
+test "an export that stops at damage says so, and can't be loaded" with scenarios {
+  with_store(() => {
+    write_file("s/2026-04.1.month", "damaged\n")
+    exported = run_command("export s")
+    _ = output_of("init t")
+    expect run_command("load t -", input: exported.stdout)
+      == refusal("-, line 6: {csv.ErrorKind.wrong_cell_count.message()}")
+    expect output_of("export t") == "time,value\n"
+
+    damaged = refusal(
+      "the file for 2026-04 is damaged or missing: delete all of that month, and load it again"
+    )
+    march = first_readings.lines()[..5].join("\n")
+    expect exported == CommandResult { ..damaged, stdout: "{march}\nexport failed\n" }
   })
 }
 
