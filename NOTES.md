@@ -25,6 +25,7 @@ None.
 14. Without `--places`, nothing is rounded after a day's temperature, and figures have no trailing zeros.
 15. Every value and offset that's used comes from the same line as its time.
 16. Within README.md's limit, a file of readings or an offset table is used as it stood at one moment, or refused.
+17. `load` never accepts the output of an export that stopped at damage.
 
 ## Other rules
 - A trading day is named for the date on which it starts, or for the next if `--day-start` is negative. Its weekday is that date's, even for its hours after midnight. A trading month is the trading days with that month's dates.
@@ -44,7 +45,7 @@ None.
 - In an offset table, any other mistake is reported ahead of a missing end row. If it's on the last line, the message gives both.
 - One end row does need a line break after it: one whose time comes last, and has an offset with no minutes, as in `end,2030-01-01T00:00:00+05`. That may be the front of `+05:30`, so rule 7 refuses it.
 - An option that's given two values is refused. So a query has one window of peak hours, and several days are listed as `--peak-days fri,sat`.
-- A query that fails prints no rows. An export that fails may have printed some.
+- A query that fails prints no rows. An export that fails before its header prints nothing, which `load` refuses too.
 - A summary needs repair after a corrected or deleted reading, or damage on disk. New readings, however late, go straight into their summaries.
 - Damaged readings stop any command that needs them, until their whole hour or month is deleted. If a repair needs one damaged hour, it repairs no month at all. `status` doesn't read the readings, so it doesn't see their damage.
 - A damaged catalog stops every command, and the store can't be rebuilt without a backup. Put back the whole folder, never the catalog alone, and make the later changes again.

@@ -98,6 +98,8 @@ It exits with 1 if a command fails, and with 2 if the command line is wrong. A c
 
 **Before you make a backup, check every reading with `export`,** as in `rollups export STORE > /dev/null`. It exits with 1 if any is damaged, which `status` and `repair` may not notice. Back up the whole folder while no change is running, and put back the whole folder, never the catalog alone.
 
+**An export that fails after its header ends with the line `export failed`,** if it can still print. `load` refuses that line, so `rollups export old | rollups load new -` then loads nothing. An export that's killed has no such line, so check its exit code too, as `set -o pipefail` does.
+
 **Readings** have the columns `time` and `value`. A time is in RFC 3339, in whole seconds and with its offset. A value is exact, has up to six decimal places, and is within about 9.2 trillion of zero. The last line has to end in a line break (LF or CRLF), or the load is refused whole, since the file may be cut short. A file that's cut exactly between lines can't be told from a whole one, so the lines that it still has are loaded.
 
 **An offset table** has the columns `from` and `offset`, as in [samples/berlin.csv](samples/berlin.csv). Each offset holds until the next row. The last row has to be an end row, whose offset is the word `end`. It says where the table stops, and needs no line break after it. A table without one is refused, since it may be cut short, and so is a period that reaches outside the table. For a zone whose clocks never change, such as Tokyo's, write:
@@ -174,6 +176,7 @@ A store has a file for each month, and a catalog that names them. The proofs cov
 - That a change is all or nothing through kills, power cuts and a failing disk, that commands can run at once, and that a command stays in one store if another is moved or linked into its place.
 - That changes finish wherever a reader stalls, that the reader still gives one whole state, and that the replaced files are removed afterward.
 - That every read goes through the checksum. A month's file that's changed or cut at any byte gives the right answer or a refusal, and one that's missing or swapped for another is refused.
+- That `load` takes all of an export or none of it, with damage at each byte of the store, and with a failure at each call on the disk.
 - That a file is used as it stood at one moment, or refused. It's rewritten in several ways at each step of `load`, `query` and `degree-days`, and during loads from standard input by the built program.
 - Reading CSV, times and options. Other columns and fractions of a second are drawn at random. Whatever quotes and line breaks its notes have, a file gives each time the value or offset on its own line, or is refused. A file of readings that's cut at any byte gives just its whole rows, or is refused. An offset table that's cut at any byte is refused, or has every era that it had.
 

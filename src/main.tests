@@ -498,7 +498,8 @@ test "a damaged hour is named, and can be deleted and loaded again" with scenari
     expect run_command("query s --offsets berlin.csv {from_half_past}") == damaged
 
     // An export finds it, though the status doesn't.
-    expect run_command("export s") == CommandResult { ..damaged, stdout: first_readings }
+    expect run_command("export s")
+      == CommandResult { ..damaged, stdout: "{first_readings}export failed\n" }
     expect output_of("status s").ends_with("2026-06,1,0\n")
 
     expect output_of("delete s --from 2026-06-01T12:00:00Z --until 2026-06-01T13:00:00Z")

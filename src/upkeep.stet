@@ -3,7 +3,7 @@ import io
 import ./month { Changes }
 import ./readings
 import ./spans { Span }
-import ./store
+import ./store { Store }
 import ./summary { Reading }
 import ./utc
 
@@ -72,14 +72,23 @@ pub fn status(folder: Path) -> Text {
   })
 }
 
+fn export_rows(stored: Store, add: fn([u8]) fails io.Error) {
+  for entry in stored.months_in(utc.all_time) {
+    file = stored.open(entry)
+    for start in file.hour_starts() {
+      for reading in file.readings_in(start) { add(readings.row(reading)) }
+    }
+  }
+}
+
 pub fn export(folder: Path, add: fn([u8]) fails io.Error) {
   store.read(folder, stored => {
     add(readings.header)
-    for entry in stored.months_in(utc.all_time) {
-      file = stored.open(entry)
-      for start in file.hour_starts() {
-        for reading in file.readings_in(start) { add(readings.row(reading)) }
-      }
+    export_rows(stored, add) catch failure {
+      // The rows so far would pass for a whole file, so they end with a line that `load` refuses.
+      // If that can't be printed, it's still the first failure that's reported.
+      add("export failed\n") catch _ {}
+      fail failure
     }
   })
 }
