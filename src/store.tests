@@ -77,6 +77,16 @@ test "a store with no lock file can be read without permission to write, and the
   expect file_details.metadata("s/changes.lock", follow: false)?.mode == 0o660
 }
 
+test "a correction under umask 077 doesn't shut colleagues out of its month" {
+  create("s")
+  change("s", (edit draft) => add_reading(edit draft, 0))
+  for name in io.list_names("s") { file_details.chmod("s/{name}", 0o664) }
+
+  Fs.default_umask = 0o077
+  change("s", (edit draft) => add_reading(edit draft, 1))
+  expect file_details.metadata("s/1970-01.2.month", follow: false)?.mode == 0o664
+}
+
 test "a change leaves nothing in a folder that isn't a store" {
   io.make_folders("s")
   expect change("s", (edit _) => {}) fails Problem.not_a_store
