@@ -717,6 +717,41 @@ fn month_files() -> List<Text> {
   main_host().run_function(() => io.list_names("s").filter(name => name.ends_with(".month")))
 }
 
+// The mode and the group of a file in s.
+fn permissions_of(name: Str) -> (Int, Int)? {
+  found = main_host().run_function(() => file_details.metadata("s/{name}", follow: false))
+  found.map(file => (file.mode, file.group))
+}
+
+test "whatever the umask, a change gives the catalog's permissions to just the files that it writes"
+    with scenarios {
+  change = each(Use.load, Use.delete, Use.repair)
+  (mode, umask) = (each(0o600, 0o640, 0o664, 0o666), each(0, 0o022, 0o077))
+  with_store(() => {
+    correct_two_months()
+    _ = output_of("load s -", "time,value\n2026-08-01T00:00:00Z,9\n")
+    august = "2026-08.3.month"
+    as_it_was = permissions_of(august)
+
+    // An interrupted change left this, under the name that the next one needs.
+    write_file("s/2026-03.4.month", "unfinished")
+
+    group = 50
+    main_host().run_function(() => {
+      file_details.chown("s/catalog", none, group)
+      file_details.chmod("s/catalog", mode)
+    })
+
+    main_host().edit_disk(disk => { disk.default_umask = umask })
+    _ = output_of(change.arguments)
+
+    expect month_files().has("2026-03.4.month") and month_files().has(august)
+    for name in month_files() + ["catalog"] {
+      expect permissions_of(name) == if name == august { as_it_was } else { (mode, group) }
+    }
+  })
+}
+
 test "wherever a reader stalls, changes go ahead, and it reads one whole state" with scenarios {
   set_time_limit(120s)
   reader = each(state)
