@@ -51,6 +51,7 @@ None.
 - A damaged catalog stops every command, and the store can't be rebuilt without a backup. Put back the whole folder, never the catalog alone, and make the later changes again.
 - A reader waits only while a store is being made, or a change is removing replaced files. `init` on an existing store counts as a reader.
 - A store's first change makes `changes.lock`, with the catalog's permissions. Changes also take turns with those of earlier releases, which don't know that file.
+- A month's file takes the catalog's group and ACL along with its mode, and its owner too if root makes the change.
 - A command stays in the store that it opened, even if that's moved away, or a link to it is changed, while it runs. The store's folder may be a link, but the files in it may not.
 - `init` leaves an existing store as it is, and refuses any other folder that isn't empty.
 - In `degree-days`, a date is skipped only if its trading day has no time in it at all. So Samoa's six-hour 2011-12-30, with days from 06:00, is a day, and adds a whole day's degrees. By itself a skipped date has a row of zeros. It breaks a run of dates, so the days on either side of it are listed apart, as in `2011-12-29; 2011-12-31`.

@@ -96,6 +96,8 @@ It exits with 1 if a command fails, and with 2 if the command line is wrong. A c
 
 **Commands can run at once.** `load`, `delete` and `repair` wait only for each other. `query`, `degree-days`, `status` and `export` each read a store as it stood at one moment, with every change that was acknowledged before they began, and need no permission to write. Replaced files stay while anything is reading, so the folder grows if queries never pause. The next change that's made with nothing reading removes them, even a `repair` with nothing to do. Changes take turns by the empty file `changes.lock`, so don't remove it while one is running. A crash leaves nothing locked.
 
+**Each month's file that a change writes gets the catalog's permissions,** whatever the umask. Other months' files are left alone, so to share a store or make it private, run `chmod` on its folder and all of its files.
+
 **Before you make a backup, check every reading with `export`,** as in `rollups export STORE > /dev/null`. It exits with 1 if any is damaged, which `status` and `repair` may not notice. Back up the whole folder while no change is running, and put back the whole folder, never the catalog alone.
 
 **An export that fails after its header ends with the line `export failed`,** if it can still print. `load` refuses that line, so `rollups export old | rollups load new -` then loads nothing. An export that's killed has no such line, so check its exit code too, as `set -o pipefail` does.
@@ -159,7 +161,8 @@ A store has a file for each month, and a catalog that names them. The proofs cov
 - `query` and `degree-days` change no file.
 - A change takes an exclusive lock before it reads the catalog. If it succeeds, it has saved the catalog durably. Month files are saved durably too.
 - A reader takes a shared lock on the folder before it reads the catalog, takes no other kind, and writes nothing. A change never waits to lock readers out of the folder.
-- A change removes files only after it has saved the catalog, and then found that nothing is reading. It removes no month's file that the new catalog names. Which other files it removes is only tested.
+- A change clears away old files only after it has saved the catalog, and then found that nothing is reading. That removes no month's file that the new catalog names. Which other files it removes is only tested.
+- Writing a month's file removes nothing but a file of the same name. That only an interrupted change leaves one is only tested.
 - The catalog lists its months in order, and none twice.
 - Stored bytes that are decoded with their checksum are refused if it doesn't match. That every read does this is only tested.
 
@@ -176,6 +179,7 @@ A store has a file for each month, and a catalog that names them. The proofs cov
 - That a change is all or nothing through kills, power cuts and a failing disk, that commands can run at once, and that a command stays in one store if another is moved or linked into its place.
 - That changes finish wherever a reader stalls, that the reader still gives one whole state, and that the replaced files are removed afterward.
 - That every read goes through the checksum. A month's file that's changed or cut at any byte gives the right answer or a refusal, and one that's missing or swapped for another is refused.
+- That the files which a change writes have the catalog's mode and group, under several umasks, and that other months' files keep theirs.
 - That `load` takes all of an export or none of it, with damage at each byte of the store, and with a failure at each call on the disk.
 - That a file is used as it stood at one moment, or refused. It's rewritten in several ways at each step of `load`, `query` and `degree-days`, and during loads from standard input by the built program.
 - Reading CSV, times and options. Other columns and fractions of a second are drawn at random. Whatever quotes and line breaks its notes have, a file gives each time the value or offset on its own line, or is refused. A file of readings that's cut at any byte gives just its whole rows, or is refused. An offset table that's cut at any byte is refused, or has every era that it had.

@@ -45,14 +45,18 @@ fn append(edit body: List<u8>, chunk: Chunk) -> Extent {
   extent
 }
 
-// The file is durable when this returns.
-pub fn write(folder: Folder, contents: Month, generation: Size) -> Entry {
+// The file gets the permissions of the one named `like`, and is durable when this returns. A crash
+// may leave part of it, so `generation` has to be later than the saved catalog's.
+pub fn write(folder: Folder, contents: Month, generation: Size, like: Str) -> Entry {
   claim if succeeds {
     result.month == contents.name and result.generation == generation
   }
 
-  claim if succeeds { Folder.save_with returned _ }
-  claim before Folder.save_with(_, _, _, durable, _) { durable }
+  claim if succeeds { Folder.stage_with returned _ }
+  claim before Folder.stage_with(_, path, _, _, durable, _, _) { durable and path == like }
+
+  // A file is only removed to make way for this one.
+  claim after Folder.remove(_, name, _) returned _ { Folder.stage_with(at: name) called }
 
   var body = List<u8>(), hours = Map<Int, HourEntry>()
   for start, block in contents.blocks {
@@ -68,7 +72,10 @@ pub fn write(folder: Folder, contents: Month, generation: Size) -> Entry {
     index: Extent { offset: 0, size: index.bytes.size, checksum: index.checksum },
   }
 
-  folder.save_with(entry.file_name(), add => {
+  // An interrupted change may have left a file of this name.
+  name = entry.file_name()
+  folder.remove(name, durable: false)
+  folder.stage_with(like, at: name, add => {
     add(index.bytes)
     add(body)
   })

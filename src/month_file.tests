@@ -13,7 +13,7 @@ fn sample() -> Month {
 
 test "a month reads back as it was written" {
   folder = Folder.open_or_create("s")
-  entry = write(folder, sample(), 7)
+  entry = write(folder, sample(), 7, like: "catalog")
   expect io.list_names("s") == ["1970-01.7.month"]
   expect open(folder, entry).load() == sample()
   expect open(folder, entry).readings_in(3600) == [readings[1]]
@@ -27,7 +27,7 @@ test "only a month's file has such a name" {
 test "wherever a file is changed or cut, what's read is right or is refused" {
   run_as_written()  // It does its own damage, at every byte.
   folder = Folder.open_or_create("s")
-  entry = write(folder, sample(), 1)
+  entry = write(folder, sample(), 1, like: "catalog")
   path: Path = "s/{entry.file_name()}"
   var damaged = io.read(path)
   at = each(0..damaged.size)

@@ -196,7 +196,7 @@ pub fn Draft.put(edit self, contents: Month) {
   @drop(contents.name)
   if contents.blocks.is_empty() { return }
 
-  entry = month_file.write(@store.folder, contents, @store.catalog.generation)
+  entry = month_file.write(@store.folder, contents, @store.catalog.generation, like: catalog_name)
   at = @store.catalog.months.partition_point(other => other.month < entry.month)
   @store.catalog.months.insert(at, entry)
 }
