@@ -932,6 +932,17 @@ test "whatever fails, a new store is made whole or not at all" with scenarios {
   with_store(() => check_all_or_nothing("init t", reads: ["status t"]))
 }
 
+const may_be_saved = ": the change may have been saved, and is safe to run again"
+
+test "a load whose last sync fails says that it may have been saved" with scenarios {
+  with_store(() => {
+    main_host().edit_disk(disk => { disk.syncs_before_failure = 3 })
+    outcome = run_command("load s -", input: "time,value\n2026-04-01T00:00:00Z,11\n")
+    expect output_of("export s").ends_with(",11\n")
+    expect outcome == refusal("s/catalog: the system reported an error{may_be_saved}")
+  })
+}
+
 test "a reader that goes away ends the tool quietly" with scenarios {
   with_store(() => {
     process = start_command(each(state))
