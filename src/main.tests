@@ -943,6 +943,58 @@ test "a load whose last sync fails says that it may have been saved" with scenar
   })
 }
 
+// How a disk fails, once it has let some steps through.
+type Breakdown = one_call | every_change | every_sync
+
+fn Breakdown.run(self, arguments: Str, steps: Int) -> CommandResult {
+  main_host().edit_disk(disk => match self {
+    :one_call => disk.failing_calls = [steps]
+    :every_change => disk.failing_changes = [steps] + List.filled(100, 0)
+    :every_sync => disk.syncs_before_failure = steps
+  })
+
+  outcome = run_command(arguments)
+  main_host().edit_disk(disk => {
+    disk.failing_calls = []
+    disk.failing_changes = []
+    disk.syncs_before_failure = none
+  })
+
+  outcome
+}
+
+test "wherever a change fails, it says that it may have been saved just if readers see it"
+    with scenarios {
+  set_time_limit(120s)
+  (change, breakdown) = (each(Use.init, Use.load, Use.delete, Use.repair), each(Breakdown.all))
+  with_store(() => {
+    var seen = 0, unseen = 0, successes_in_a_row = 0, steps = 0
+    while successes_in_a_row < 10 {
+      if change is :init {
+        main_host().run_function(() => io.remove_tree("s"))
+      } else {
+        reset_store()
+      }
+
+      before = run_command("status s")
+      outcome = breakdown.run(change.arguments, steps)
+      is_seen = run_command("status s") != before
+      steps += 1
+      if outcome.exit_code == 0 {
+        expect is_seen
+        successes_in_a_row += 1
+        continue
+      }
+
+      expect outcome.exit_code == 1 and outcome.stderr.contains(may_be_saved) == is_seen
+      if is_seen { seen += 1 } else { unseen += 1 }
+      successes_in_a_row = 0
+    }
+
+    expect seen > 0 and unseen > 0
+  })
+}
+
 test "a reader that goes away ends the tool quietly" with scenarios {
   with_store(() => {
     process = start_command(each(state))
