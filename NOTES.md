@@ -1,7 +1,7 @@
 # Notes
 
 ## Open questions
-None.
+- Should a change that's saved, but can't print its counts, exit with 1 and say that it may have been saved? It exits with 101, as README.md says, and its message is only about the output. The change itself hasn't failed, and is durable, so it's been left that way.
 
 ## Rules that must always hold
 1. Every reading counts exactly once in its period, and in no other, even on a day with a repeated or missing hour.
@@ -51,6 +51,7 @@ None.
 - A damaged catalog stops every command, and the store can't be rebuilt without a backup. Put back the whole folder, never the catalog alone, and make the later changes again.
 - A reader waits only while a store is being made, or a change is removing replaced files. `init` on an existing store counts as a reader.
 - A store's first change makes `changes.lock`, with the catalog's permissions. Changes also take turns with those of earlier releases, which don't know that file.
+- If saving the catalog fails and it can't be read back, there's no telling whether it was replaced, so the message says that the change may have been saved. `init` reports such failures as a change does.
 - A month's file takes the catalog's group and ACL along with its mode, and its owner too if root makes the change.
 - A command stays in the store that it opened, even if that's moved away, or a link to it is changed, while it runs. The store's folder may be a link, but the files in it may not.
 - `init` leaves an existing store as it is, and refuses any other folder that isn't empty.

@@ -92,7 +92,7 @@ For a confirmation, `--places N` gives `hdd`, `cdd` and `cat` to N decimal place
 | `status STORE` | Counts each universal month's readings, and its summaries that await repair. |
 | `export STORE` | Prints every reading. |
 
-It exits with 1 if a command fails, and with 2 if the command line is wrong. A change that's saved but can't print its counts, as on a full disk, exits with 101.
+It exits with 1 if a command fails, and with 2 if the command line is wrong. If a change fails once readers may see it, its message adds that it `may have been saved`, and is safe to run again. Do run it again, since a power cut could still undo it. A change that's saved but can't print its counts, as on a full disk, exits with 101.
 
 **Commands can run at once.** `load`, `delete` and `repair` wait only for each other. `query`, `degree-days`, `status` and `export` each read a store as it stood at one moment, with every change that was acknowledged before they began, and need no permission to write. Replaced files stay while anything is reading, so the folder grows if queries never pause. The next change that's made with nothing reading removes them, even a `repair` with nothing to do. Changes take turns by the empty file `changes.lock`, so don't remove it while one is running. A crash leaves nothing locked.
 
@@ -177,6 +177,7 @@ A store has a file for each month, and a catalog that names them. The proofs cov
 - Whole rows of degree days, with `--places` and without. They're compared with a model that tries every stretch of each day, under random offset tables, outages and summaries that await repair, and on thirty years of ten-minute readings through the built program. That a failure names the right store, that unneeded damage doesn't stop the command, and that `--explain` rounds as the rows do, are tested by example.
 - That no plan is cheaper. This is compared with a wider search, for periods of half hours, and hours with up to 40 readings.
 - That a change is all or nothing through kills, power cuts and a failing disk, that commands can run at once, and that a command stays in one store if another is moved or linked into its place.
+- That a failed change says that it may have been saved if readers see it, and otherwise doesn't, unless it can't read the catalog back. The disk is failed at each step in turn.
 - That changes finish wherever a reader stalls, that the reader still gives one whole state, and that the replaced files are removed afterward.
 - That every read goes through the checksum. A month's file that's changed or cut at any byte gives the right answer or a refusal, and one that's missing or swapped for another is refused.
 - That the files which a change writes have the catalog's mode and group, under several umasks, and that other months' files keep theirs.

@@ -176,6 +176,7 @@ fn main() -> u8 {
       Mistake(mistake) => return cli.report(cli.invalid("rollups", mistake.message))
       io.Error(e) => e.unquoted()
       store.Problem(problem) => problem.message
+      store.MaybeSaved(unsure) => unsure.message()
       BadFile(file) => "{file.name}, line {file.bad.line}: {file.bad.reason}"
       FileChanged(changed) => changed.message()
       NotCovered(gap) => "the offset table doesn't cover all of {report.period_text(gap.period)}"

@@ -944,11 +944,12 @@ test "a load whose last sync fails says that it may have been saved" with scenar
 }
 
 // How a disk fails, once it has let some steps through.
-type Breakdown = one_call | every_change | every_sync
+type Breakdown = one_call | every_call | every_change | every_sync
 
 fn Breakdown.run(self, arguments: Str, steps: Int) -> CommandResult {
   main_host().edit_disk(disk => match self {
     :one_call => disk.failing_calls = [steps]
+    :every_call => disk.failing_calls = [steps] + List.filled(100, 0)
     :every_change => disk.failing_changes = [steps] + List.filled(100, 0)
     :every_sync => disk.syncs_before_failure = steps
   })
@@ -986,7 +987,10 @@ test "wherever a change fails, it says that it may have been saved just if reade
         continue
       }
 
-      expect outcome.exit_code == 1 and outcome.stderr.contains(may_be_saved) == is_seen
+      // If the disk fails every call from the middle of the catalog's save, there's no telling.
+      is_unknown = breakdown is :every_call and not is_seen and outcome.stderr.contains("catalog")
+      expect outcome.exit_code == 1
+      expect outcome.stderr.contains(may_be_saved) == is_seen or is_unknown
       if is_seen { seen += 1 } else { unseen += 1 }
       successes_in_a_row = 0
     }

@@ -47,15 +47,33 @@ pub table Problem | message: Str {
   damaged_catalog | "the store's catalog is damaged: put back the whole folder from a backup, and never the catalog alone"
 }
 
+// A change failed once readers could see it.
+pub data MaybeSaved { cause: io.Error }
+
+pub fn MaybeSaved.message(self) -> Text {
+  "{@cause.unquoted()}: the change may have been saved, and is safe to run again"
+}
+
 const catalog_name = "catalog"
 const turn_name = "changes.lock"
+
+// This is true of a catalog that can't be read, since there's then no telling.
+fn catalog_may_be(folder: Folder, contents: [u8]) -> Bool {
+  found = folder.read(catalog_name) catch e { return e.reason != :missing }
+  found == contents
+}
 
 fn save_catalog(folder: Folder, catalog: Catalog) {
   claim if succeeds { Folder.save returned _ }
   claim before Folder.save(_, _, _, _, durable) { durable }
 
   chunk = Chunk.of(catalog)
-  folder.save(catalog_name, concat([chunk.checksum.be_bytes(), chunk.bytes]))
+  contents = concat([chunk.checksum.be_bytes(), chunk.bytes])
+  folder.save(catalog_name, contents) catch cause {
+    // A save can fail in the same way before it has replaced the catalog and after.
+    if catalog_may_be(folder, contents) { fail MaybeSaved { cause } }
+    fail cause
+  }
 }
 
 fn read_catalog(folder: Folder) -> Catalog {
@@ -201,7 +219,8 @@ pub fn Draft.put(edit self, contents: Month) {
   @store.catalog.months.insert(at, entry)
 }
 
-// Saves all that `edit_draft` does, durably, or else none of it.
+// Saves all that `edit_draft` does, durably, or else none of it. After `MaybeSaved`, readers may
+// see all of it, though a power cut could still undo it.
 pub fn change<R, E>(path: Path, edit_draft: fn(edit Draft) -> R fails E) -> R {
   claim before read_catalog(_) { take_turn returned _ }
   claim if succeeds { commit returned _ }
