@@ -2,7 +2,6 @@
 // at one moment, or refused. A pipe is just read to its end.
 import cli
 import io
-import tasks
 
 pub data FileChanged { name: Text }
 
@@ -17,7 +16,7 @@ const settling_time = 50ms
 fn let_settle(file: io.File) {
   // The disk's clock may be ahead of ours.
   age = max(Clock.now() - file.stat().modified.moment(), 0s)
-  if age < settling_time { _ = tasks.sleep(settling_time - age) }
+  if age < settling_time { _ = Timer.sleep(settling_time - age) }
 }
 
 // Returns the bytes that `read_rest` reads from a file, so long as the file stays as it is.
