@@ -1,5 +1,7 @@
 # Reviews
 
+Each review describes the program as it was then. README.md and NOTES.md say what holds today, and which questions are still open.
+
 ## 2027-01-08, at cef1b83
 **No bug was found.**
 
