@@ -57,6 +57,8 @@ pub fn write(folder: Folder, contents: Month, generation: Size, like: Str) -> En
 
   // A file is only removed to make way for this one.
   claim after Folder.remove(_, name, _) returned _ { Folder.stage_with(at: name) called }
+  claim Folder.stage_with.calls.size <= 1
+  claim never uses files except [files.read, Folder.remove, Folder.stage_with]
 
   var body = List<u8>(), hours = Map<Int, HourEntry>()
   for start, block in contents.blocks {
