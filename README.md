@@ -98,7 +98,7 @@ It exits with 1 if a command fails, and with 2 if the command line is wrong. If 
 
 **Each month's file that a change writes gets the catalog's permissions,** whatever the umask. Other months' files are left alone, so to share a store or make it private, run `chmod` on its folder and all of its files.
 
-**Before you make a backup, check every reading with `export`,** as in `rollups export STORE > /dev/null`. It exits with 1 if any is damaged, which `status` and `repair` may not notice. Back up the whole folder while no change is running, and put back the whole folder, never the catalog alone.
+**Before you make a backup, check every reading with `export`,** as in `rollups export STORE > /dev/null`. It exits with 1 if any is damaged, which `status` and `repair` may not notice. Back up the whole folder while no change is running, and put back the whole folder, never the catalog alone. An older catalog isn't noticed: months that were added since count as empty, and the next change removes their files.
 
 **An export that fails after its header ends with the line `export failed`,** if it can still print. `load` refuses that line, so `rollups export old | rollups load new -` then loads nothing. An export that's killed has no such line, so check its exit code too, as `set -o pipefail` does.
 
@@ -111,6 +111,8 @@ It exits with 1 if a command fails, and with 2 if the command line is wrong. If 
     2100-01-01T00:00:00Z,end
 
 **In both kinds of file, each row has to be on one line.** A file is refused if any cell has a line break (LF or CR) inside it, even in the header or a column that's ignored. Two ditto marks (`"`) make such a cell, so write one as `""""`.
+
+**Neither kind of file has a checksum,** so a changed digit, or a row that's lost from the middle, isn't noticed.
 
 **Deliver a feed or a table by renaming it into place.** Write it under another name in the same folder, and then run `mv feed.new feed.csv`. A command then gets all of one version, whenever it starts.
 
