@@ -14,6 +14,9 @@ from pathlib import Path
 PROGRAM = os.environ["PROGRAM"]
 FEED = Path("feed.csv").resolve()
 
+# Which of these the program reads with depends on how it was built.
+READ_CALLS = "read,readv,pread64,preadv,preadv2"
+
 if not shutil.which("strace") or subprocess.run(["strace", "-o", os.devnull, "true"]).returncode:
     Path(os.environ["SKIP_FILE"]).write_text("it needs strace, to hold up a read")
     sys.exit()
@@ -36,7 +39,7 @@ def load(name, mode, banner, meanwhile):
     shutil.rmtree("store", ignore_errors=True)
     rollups("init", "store")
     FEED.write_text(banner + OLD)
-    strace = ["strace", "-P", FEED, "-e", "inject=read,pread64:signal=STOP:when=1"]
+    strace = ["strace", "-P", FEED, "-e", f"inject={READ_CALLS}:signal=STOP:when=1"]
     with open(FEED, mode, buffering=0) as stdin:
         stdin.read(len(banner))
         process = subprocess.Popen(
