@@ -4,24 +4,17 @@
 Its degree days are compared with those that are worked out here from the readings alone.
 """
 import csv
-import os
 import random
 import re
 import resource
-import subprocess
 from datetime import date, datetime, timedelta
 from fractions import Fraction
 from functools import cache
 from itertools import product
 
+from program import rollups
+
 HOUR = timedelta(hours=1)
-
-
-def rollups(arguments, stdin=None):
-    command = [os.environ["PROGRAM"], *arguments.split()]
-    return subprocess.run(
-        command, input=stdin, capture_output=True, text=True, check=True, timeout=30
-    ).stdout
 
 
 # The clocks are five hours behind, and four from April to October.

@@ -4,18 +4,13 @@
 Each answer is compared with one that's worked out here from the readings alone.
 """
 import csv
-import os
 import random
-import subprocess
 from datetime import datetime, timedelta, timezone
 from decimal import Decimal
 
+from program import rollups
+
 HOUR = timedelta(hours=1)
-
-
-def rollups(*arguments, stdin=None):
-    command = [os.environ["PROGRAM"], *arguments]
-    return subprocess.run(command, input=stdin, stdout=subprocess.PIPE, text=True, check=True).stdout
 
 
 def utc(*parts):
@@ -24,7 +19,7 @@ def utc(*parts):
 
 def load(readings):
     rows = "".join(f"{at.isoformat()},{tenths / 10}\n" for at, tenths in readings.items())
-    rollups("load", "store", "-", stdin="time,value\n" + rows)
+    rollups("load store -", "time,value\n" + rows)
 
 
 # Adelaide, whose days start halfway through a universal hour.
@@ -48,9 +43,9 @@ def check(readings, options, period_of):
         if period and period.year in (2024, 2025):
             expected.setdefault(period.isoformat(), []).append(tenths)
 
-    query = f"query store --offsets offsets.csv --from 2024-01-01 --to 2025-12-31 {options}".split()
-    for flags in [], ["--totals-only"]:
-        rows = list(csv.DictReader(rollups(*query, *flags).splitlines()))
+    query = f"query store --offsets offsets.csv --from 2024-01-01 --to 2025-12-31 {options}"
+    for flags in "", "--totals-only":
+        rows = list(csv.DictReader(rollups(f"{query} {flags}").splitlines()))
         assert [row["period"][:10] for row in rows] == sorted(expected), options
         for row in rows:
             values = expected[row["period"][:10]]
@@ -77,7 +72,7 @@ with open("offsets.csv", "w") as table:
 rng = random.Random(1)
 minutes = [utc(2023, 12, 30) + timedelta(minutes=at) for at in range(735 * 24 * 60)]
 readings = {at: rng.randrange(-99_999, 99_999) for at in minutes}
-rollups("init", "store")
+rollups("init store")
 load(readings)
 check(readings, "--day-start 06:00", gas_day)
 
@@ -86,6 +81,6 @@ readings.update(corrections)
 load(corrections)
 check(readings, "--by month --off-peak 08:00-20:00", off_peak_month)
 
-assert rollups("repair", "store") != "0 repaired\n"
+assert rollups("repair store") != "0 repaired\n"
 check(readings, "--by month --day-start 06:00", lambda clock: gas_day(clock).replace(day=1))
-assert rollups("export", "store").count("\n") == len(readings) + 1
+assert rollups("export store").count("\n") == len(readings) + 1

@@ -4,14 +4,9 @@
 A calendar that's exported from a database often looks like that. The answers have to be those of a
 table with only the clock changes, and come in seconds.
 """
-import os
-import subprocess
 from datetime import datetime, timedelta
 
-
-def rollups(arguments):
-    command = [os.environ["PROGRAM"], *arguments.split()]
-    return subprocess.run(command, stdout=subprocess.PIPE, check=True, timeout=30).stdout
+from program import rollups
 
 
 def write(name, header, rows):

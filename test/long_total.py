@@ -1,17 +1,9 @@
 #!/usr/bin/env python3
 """Asks the built program, $PROGRAM, for one total of far more months than it may have open files."""
-import os
 import resource
-import subprocess
 from datetime import datetime, timedelta
 
-
-def rollups(arguments, stdin=None):
-    command = [os.environ["PROGRAM"], *arguments.split()]
-    return subprocess.run(
-        command, input=stdin, stdout=subprocess.PIPE, text=True, check=True, timeout=30
-    ).stdout
-
+from program import rollups
 
 resource.setrlimit(resource.RLIMIT_NOFILE, (64, 64))
 with open("offsets.csv", "w") as table:

@@ -4,14 +4,7 @@ import os
 import subprocess
 from datetime import datetime, timedelta
 
-PROGRAM = os.environ["PROGRAM"]
-
-
-def rollups(arguments, stdin=None):
-    command = [PROGRAM, *arguments.split()]
-    return subprocess.run(
-        command, input=stdin, stdout=subprocess.PIPE, text=True, check=True, timeout=30
-    ).stdout
+from program import PROGRAM, rollups
 
 
 def month_files():

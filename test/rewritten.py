@@ -11,7 +11,8 @@ import sys
 from datetime import datetime, timedelta
 from pathlib import Path
 
-PROGRAM = os.environ["PROGRAM"]
+from program import PROGRAM, rollups
+
 FEED = Path("feed.csv").resolve()
 
 # Which of these the program reads with depends on how it was built.
@@ -20,10 +21,6 @@ READ_CALLS = "read,readv,pread64,preadv,preadv2"
 if not shutil.which("strace") or subprocess.run(["strace", "-o", os.devnull, "true"]).returncode:
     Path(os.environ["SKIP_FILE"]).write_text("it needs strace, to hold up a read")
     sys.exit()
-
-
-def rollups(*arguments):
-    return subprocess.check_output([PROGRAM, *arguments], text=True, timeout=30)
 
 
 def version(value):
@@ -37,7 +34,7 @@ OLD, NEW = version("19.9"), version("20.1")
 def load(name, mode, banner, meanwhile):
     """Loads OLD into a new store, stopping after its first read of the feed to call `meanwhile`."""
     shutil.rmtree("store", ignore_errors=True)
-    rollups("init", "store")
+    rollups("init store")
     FEED.write_text(banner + OLD)
     strace = ["strace", "-P", FEED, "-e", f"inject={READ_CALLS}:signal=STOP:when=1"]
     with open(FEED, mode, buffering=0) as stdin:
@@ -62,7 +59,7 @@ def load(name, mode, banner, meanwhile):
             os.killpg(process.pid, signal.SIGCONT)
 
     assert stops > 0
-    return process.wait(), message, rollups("export", "store")
+    return process.wait(), message, rollups("export store")
 
 
 def overwrite(text):
