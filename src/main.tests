@@ -59,6 +59,53 @@ fn with_store(scene: fn()) {
   })
 }
 
+// Gives a repair something to do in two months.
+fn correct_two_months() {
+  _ = output_of("load s -", "time,value\n2026-03-28T05:00:00Z,-3\n2026-04-01T00:00:00Z,11\n")
+}
+
+// Puts s back to the first readings, with two months to repair.
+fn reset_store() {
+  main_host().run_function(() => io.remove_tree("s"))
+  _ = output_of("init s")
+  _ = output_of("load s first.csv")
+  correct_two_months()
+}
+
+// A feed made of runs of readings, each with its first time, its length and its value.
+fn feed_of(runs: [(Str, Int, Str)], apart: Duration = 1h) -> Text {
+  var feed: Text = "time,value\n"
+  for (first, length, value) in runs {
+    start = utc.parse("{first}:00Z") else panic("not a time")
+    for at in 0..length {
+      feed.add("{utc.text(start + at * apart.seconds())},{value}\n")
+    }
+  }
+
+  feed
+}
+
+fn make_station(name: Str, runs: [(Str, Int, Str)]) {
+  _ = output_of("init {name}")
+  _ = output_of("load {name} -", feed_of(runs))
+}
+
+// A reading in this hour, whose value is easy to find in a file.
+fn marked_reading(hour: Str) -> Text { "time,value\n{hour}:40:00Z,1234.567891\n" }
+
+// Adds the marked reading to a store that has had one change, and then damages its hour.
+fn damage_hour(name: Str, hour: Str) {
+  _ = output_of("load {name} -", marked_reading(hour))
+  path = "{name}/{hour[..7]}.2.month"
+  var saved = read_file_bytes(path) else panic("the load wrote this")
+
+  // The value is stored first in its hour, and only then in its summaries.
+  value = bytes.encode(Value(1234.567891))
+  at = saved.find_bytes(value[value.size - 4..]) else panic("the value is in the file")
+  saved[at] ^= 1
+  write_file(path, saved)
+}
+
 test "what's loaded is exported, and loading it again changes nothing" with scenarios {
   with_store(() => {
     expect output_of("load s -", first_readings) == "0 added, 0 corrected, 5 unchanged\n"
@@ -165,11 +212,6 @@ test "a quoted cell on one line may hold commas and quotes" with scenarios {
   })
 }
 
-// A reading of this value every ten minutes.
-fn feed_of(value: Str, count: Int) -> Text {
-  "time,value\n{List.filled_by(count, at => "{utc.text(at * 600)},{value}\n").join("")}"
-}
-
 // Writes over the front of a file, as `dd conv=notrunc` does.
 fn overwrite(path: Path, text: Str) { io.open_to_write(path).write_at(0, text) }
 
@@ -179,12 +221,13 @@ fn file_changed(name: Str) -> CommandResult {
 
 test "a feed that's overwritten during its load stores no mix of its versions" with scenarios {
   with_store(() => {
-    write_file("feed.csv", feed_of("19.9", 6000))
+    write_file("feed.csv", feed_of([("1970-01-01T00:00", 6000, "19.9")], 10m))
+    next = feed_of([("1970-01-01T00:00", 6000, "20.1")], 10m)
     (outcome, _) = sim.pause_at_file_operation(
       4,
       1m,
       () => run_command("load s feed.csv"),
-      _ => main_host().run_function(() => overwrite("feed.csv", feed_of("20.1", 6000))),
+      _ => main_host().run_function(() => overwrite("feed.csv", next)),
     )
 
     exported = output_of("export s")
@@ -196,8 +239,8 @@ test "a feed that's overwritten during its load stores no mix of its versions" w
 test "a feed whose writer is held up for a moment is refused" with scenarios {
   sim.set_max_delay(0s)  // Otherwise the writer's own calls lengthen its pause.
   with_store(() => {
-    write_file("feed.csv", feed_of("19.9", 2))
-    next = feed_of("20.1", 2)
+    write_file("feed.csv", feed_of([("1970-01-01T00:00", 2, "19.9")], 10m))
+    next = feed_of([("1970-01-01T00:00", 2, "20.1")], 10m)
     main_host().run_function(() => overwrite("feed.csv", next.cut('.').0))
     process = start_command("load s feed.csv")
     sim.sleep(40ms)
@@ -434,13 +477,6 @@ fn rows_of(options: Str) -> List<Text> {
   output_of("query s --offsets berlin.csv {options}").lines()[1..].map(line => Text(line))
 }
 
-// Loads a reading of 1 for every hour of some days.
-fn load_hourly(first: Str, days: Int) {
-  start = utc.parse("{first}T00:00:00Z") else panic("not a date")
-  rows = List.filled_by(days * 24, at => "{utc.text(start + at * 3600)},1")
-  _ = output_of("load s -", "time,value\n{rows.join("\n")}\n")
-}
-
 test "each local day has a row, even if it has no readings" with scenarios {
   with_store(() => {
     expect output_of("query s --offsets berlin.csv --from 2026-03-29 --to 2026-03-30") == """
@@ -454,7 +490,7 @@ test "each local day has a row, even if it has no readings" with scenarios {
 
 test "a month's totals subtract, and its extremes only add" with scenarios {
   with_store(() => {
-    load_hourly("2026-09-29", 35)
+    _ = output_of("load s -", feed_of([("2026-09-29T00:00", 35 * 24, "1")]))
     october = "--from 2026-10-01 --to 2026-10-31 --by month"
     expect rows_of("{october} --totals-only") == [
       "2026-10-01..2026-10-31,745,745,745,1,add hour 2026-09-30T22..2026-09-30T23; "
@@ -482,15 +518,7 @@ test "a corrected high is right before its repair and after it" with scenarios {
 
 test "a damaged hour is named, and can be deleted and loaded again" with scenarios {
   with_store(() => {
-    // This reading's value is stored first in its hour, and only then in its summaries.
-    reading = "time,value\n2026-06-01T12:40:00Z,1234.567891\n"
-    _ = output_of("load s -", reading)
-    var saved = read_file_bytes("s/2026-06.2.month") else panic("the load wrote this")
-    value = bytes.encode(Value(1234.567891))
-    at = saved.find_bytes(value[value.size - 4..]) else panic("the value is in the file")
-    saved[at] ^= 1
-    write_file("s/2026-06.2.month", saved)
-
+    damage_hour("s", "2026-06-01T12")
     from_half_past = "--from 2026-06-01 --to 2026-06-01 --day-start 14:30"
     damaged =
       refusal("the hour from 2026-06-01T12:00:00Z is damaged: delete all of it, and load it again")
@@ -504,7 +532,7 @@ test "a damaged hour is named, and can be deleted and loaded again" with scenari
 
     expect output_of("delete s --from 2026-06-01T12:00:00Z --until 2026-06-01T13:00:00Z")
       == "1 deleted\n"
-    _ = output_of("load s -", reading)
+    _ = output_of("load s -", marked_reading("2026-06-01T12"))
     expect totals_of(from_half_past) == ["2026-06-01,24,1,1234.567891"]
   })
 }
@@ -608,7 +636,7 @@ test "a total is one period of all the dates" with scenarios {
 
 test "a month's peak and off-peak hours add up to all of it" with scenarios {
   with_store(() => {
-    load_hourly("2026-09-29", 35)
+    _ = output_of("load s -", feed_of([("2026-09-29T00:00", 35 * 24, "1")]))
     october = "--from 2026-10-01 --to 2026-10-31 --by month"
     expect totals_of("{october} --peak 08:00-20:00") == ["2026-10-01..2026-10-31,264,264,264"]
     expect totals_of("{october} --off-peak 08:00-20:00") == ["2026-10-01..2026-10-31,481,481,481"]
@@ -691,11 +719,6 @@ table Use | arguments: Str {
 
 const state: List<Text> = ["export s", "status s", Use.query.arguments]
 
-// Gives a repair something to do in two months.
-fn correct_two_months() {
-  _ = output_of("load s -", "time,value\n2026-03-28T05:00:00Z,-3\n2026-04-01T00:00:00Z,11\n")
-}
-
 test "two commands at once act as if one ran after the other" with scenarios {
   set_time_limit(120s)
   (first, second) = (each(Use.all), each(Use.all))
@@ -703,14 +726,6 @@ test "two commands at once act as if one ran after the other" with scenarios {
     correct_two_months()
     check_concurrent(first.arguments, second.arguments, reads: state)
   })
-}
-
-// Puts s back to the first readings, with two months to repair.
-fn reset_store() {
-  main_host().run_function(() => io.remove_tree("s"))
-  _ = output_of("init s")
-  _ = output_of("load s first.csv")
-  correct_two_months()
 }
 
 fn month_files() -> List<Text> {
@@ -877,10 +892,8 @@ test "a store that's moved into place during a load keeps its readings" with sce
 
 // Starts with two new stores, and returns what `scene` gave and what each of them then holds.
 fn with_two_stores(replacement: Replacement, scene: fn() -> CommandResult) -> List<CommandResult> {
-  main_host().run_function(() => for name in ["s", "t", "was_s"] { io.remove_tree("./{name}") })
-  _ = output_of("init s")
-  _ = output_of("load s first.csv")
-  correct_two_months()
+  main_host().run_function(() => for name in ["t", "was_s"] { io.remove_tree("./{name}") })
+  reset_store()
   replacement.prepare()
   outcome = scene()
   reads = ["export s", "status s", "export was_s", "status was_s"]
@@ -1013,18 +1026,6 @@ const new_york = """
   2026-11-01T06:00:00Z,-05:00
   2027-03-14T07:00:00Z,end
   """
-
-// Makes a store from runs of hourly readings, each with its first time, its length and its value.
-fn make_station(name: Str, runs: [(Str, Int, Str)]) {
-  var feed: Text = "time,value\n"
-  for (first, length, value) in runs {
-    start = utc.parse("{first}:00Z") else panic("not a time")
-    for at in 0..length { feed.add("{utc.text(start + at * 3600)},{value}\n") }
-  }
-
-  _ = output_of("init {name}")
-  _ = output_of("load {name} -", feed)
-}
 
 // The park lacks one hour of November 1, all but one of the 3rd, and the first of the 4th. The
 // airport has October 31, November 1 and 3, and just that first hour of the 4th.
@@ -1186,16 +1187,6 @@ test "a fallback has to be a store, even if no day needs it" with scenarios {
     expect degree_days_in_park("10-30", "10-30", "--fallback airport")
       == refusal("airport: {store.Problem.damaged_catalog.message}")
   })
-}
-
-// Adds a reading to a store's November, and then damages the hour that it's in.
-fn damage_hour(name: Str, time: Str) {
-  _ = output_of("load {name} -", "time,value\n{time}:40:00Z,1234.567891\n")
-  var saved = read_file_bytes("{name}/2026-11.2.month") else panic("the load wrote this")
-  value = bytes.encode(Value(1234.567891))
-  at = saved.find_bytes(value[value.size - 4..]) else panic("the value is in the file")
-  saved[at] ^= 1
-  write_file("{name}/2026-11.2.month", saved)
 }
 
 test "damaged readings that are needed name their store, and aren't a gap" with scenarios {
