@@ -106,6 +106,31 @@ fn damage_hour(name: Str, hour: Str) {
   write_file(path, saved)
 }
 
+// Runs a command once for each of its file operations, and pauses it just before that one to call
+// `meanwhile`. Each run comes between `prepare` and `check`. Returns how many pauses there were.
+fn pause_at_each_file_operation(
+  arguments: Str,
+  prepare: fn(),
+  meanwhile: concurrent fn(Int),
+  check: fn(CommandResult),
+) -> Int {
+  var pauses = 0
+  loop {
+    prepare()
+    operation = pauses + 1
+    (outcome, paused) = sim.pause_at_file_operation(
+      operation,
+      1h,
+      () => run_command(arguments),
+      _ => meanwhile(operation),
+    )
+
+    if paused is none { return pauses }
+    check(outcome)
+    pauses += 1
+  }
+}
+
 test "what's loaded is exported, and loading it again changes nothing" with scenarios {
   with_store(() => {
     expect output_of("load s -", first_readings) == "0 added, 0 corrected, 5 unchanged\n"
@@ -316,24 +341,20 @@ test "whenever and however a file is rewritten, it's used as it stood or refused
 
     expect whole[0] != whole[1] and whole.all(((outcome, _)) => outcome.exit_code == 0)
 
-    var operation = 0
-    loop {
-      operation += 1
-      if input is :load { reset_store() }
-      write_file("input.csv", versions[0])
-      (outcome, delivered) = sim.pause_at_file_operation(
-        operation,
-        1m,
-        () => run_command(input.arguments),
-        _ => delivery.make(versions[1]),
-      )
+    pauses = pause_at_each_file_operation(
+      input.arguments,
+      prepare: () => {
+        if input is :load { reset_store() }
+        write_file("input.csv", versions[0])
+      },
+      meanwhile: _ => delivery.make(versions[1]),
+      check: outcome => {
+        found = (outcome, output_of("export s"))
+        expect whole.has(found) or (found == refused and delivery != :renamed)
+      },
+    )
 
-      if delivered is none { break }
-      found = (outcome, output_of("export s"))
-      expect whole.has(found) or (found == refused and delivery != :renamed)
-    }
-
-    expect operation > 5
+    expect pauses >= 5
   })
 }
 
@@ -767,6 +788,9 @@ test "whatever the umask, a change gives the catalog's permissions to just the f
   })
 }
 
+// Runs a change that has to succeed without waiting for any reader.
+fn change_promptly(arguments: Str) { expect start_command(arguments).wait_for_exit(5s) == 0 }
+
 test "wherever a reader stalls, changes go ahead, and it reads one whole state" with scenarios {
   set_time_limit(120s)
   reader = each(state)
@@ -780,28 +804,22 @@ test "wherever a reader stalls, changes go ahead, and it reads one whole state" 
     }
 
     swept = month_files()
-    var operation = 0
-    loop {
-      operation += 1
-      reset_store()
-      (answer, exit_codes) = sim.pause_at_file_operation(
-        operation,
-        1h,
-        () => output_of(reader),
-        _ => changes.map(change => start_command(change.arguments).wait_for_exit(5s)),
-      )
+    pauses = pause_at_each_file_operation(
+      reader,
+      prepare: reset_store,
+      meanwhile: _ => for change in changes { change_promptly(change.arguments) },
+      check: outcome => {
+        expect (outcome.exit_code, outcome.stderr) == (0, "")
+        expect outcome.stdout == answers[0] or outcome.stdout == answers[2]
+        expect output_of(reader) == answers[2]
 
-      if exit_codes is none { break }
-      expect exit_codes == [0, 0]
-      expect answer == answers[0] or answer == answers[2]
-      expect output_of(reader) == answers[2]
+        // With nothing reading, even a change that has nothing to do removes the replaced files.
+        expect output_of("delete s --from 2030-01-01T00:00:00Z --until end") == "0 deleted\n"
+        expect month_files() == swept
+      },
+    )
 
-      // With nothing reading, even a change that has nothing to do removes the replaced files.
-      expect output_of("delete s --from 2030-01-01T00:00:00Z --until end") == "0 deleted\n"
-      expect month_files() == swept
-    }
-
-    expect operation > 5
+    expect pauses >= 5
   })
 }
 
@@ -890,45 +908,42 @@ test "a store that's moved into place during a load keeps its readings" with sce
   })
 }
 
-// Starts with two new stores, and returns what `scene` gave and what each of them then holds.
-fn with_two_stores(replacement: Replacement, scene: fn() -> CommandResult) -> List<CommandResult> {
+// Starts again with two new stores.
+fn Replacement.reset(self) {
   main_host().run_function(() => for name in ["t", "was_s"] { io.remove_tree("./{name}") })
   reset_store()
-  replacement.prepare()
-  outcome = scene()
-  reads = ["export s", "status s", "export was_s", "status was_s"]
-  [outcome] + reads.map(arguments => run_command(arguments))
+  @prepare()
+}
+
+// What each store holds, once s has been replaced.
+fn both_stores() -> List<CommandResult> {
+  ["export s", "status s", "export was_s", "status was_s"].map(arguments => run_command(arguments))
 }
 
 test "whenever its store is replaced, a command acts wholly on one of the two" with scenarios {
   set_time_limit(120s)
   (arguments, replacement) = (each(Use.all).arguments, each(Replacement.all))
   with_store(() => {
-    on_the_second = with_two_stores(replacement, () => {
-      replacement.make()
-      run_command(arguments)
-    })
+    replacement.reset()
+    before_it_is_replaced = run_command(arguments)
+    replacement.make()
+    on_the_first = (before_it_is_replaced, both_stores())
 
-    // The replacement comes before each file operation in turn, and last of all after the command.
-    var outcomes = List<List<CommandResult>>(), has_ended = false
-    while not has_ended {
-      operation = outcomes.size + 1
-      outcomes.push(with_two_stores(replacement, () => {
-        (outcome, replaced) = sim.pause_at_file_operation(
-          operation,
-          1m,
-          () => run_command(arguments),
-          _ => replacement.make(),
-        )
+    replacement.reset()
+    replacement.make()
+    on_the_second = (run_command(arguments), both_stores())
 
-        has_ended = replaced is none
-        if has_ended { replacement.make() }
-        outcome
-      }))
-    }
+    pauses = pause_at_each_file_operation(
+      arguments,
+      prepare: () => replacement.reset(),
+      meanwhile: _ => replacement.make(),
+      check: outcome => {
+        found = (outcome, both_stores())
+        expect found == on_the_first or found == on_the_second
+      },
+    )
 
-    on_the_first = outcomes.pop() else panic("there's at least one")
-    for outcome in outcomes { expect outcome == on_the_first or outcome == on_the_second }
+    expect pauses >= 5
   })
 }
 
@@ -1214,35 +1229,29 @@ test "damaged readings that are needed name their store, and aren't a gap" with 
 test "wherever degree days stall, changes go ahead, and each store is read in one state"
     with scenarios {
   set_time_limit(120s)
-  options = "--fallback {each("airport", "./park")}"
+  arguments = "degree-days park --offsets new-york.csv --from 2026-10-31 --to 2026-11-01 --base 65"
+    + " --fallback {each("airport", "./park")}"
   with_stations(() => {
-    before = degree_days_in_park("10-31", "11-01", options)
-    var operation = 0
-    loop {
-      operation += 1
-      _ = output_of("delete park --from 2026-11-01T06:00:00Z --until 2026-11-01T07:00:00Z")
-      (outcome, exit_codes) = sim.pause_at_file_operation(
-        operation,
-        1h,
-        () => degree_days_in_park("10-31", "11-01", options),
-        _ => {
-          // This makes the park's day complete, and replaces both stores' files for November.
-          write_file(
-            "late.csv",
-            "time,value\n2026-11-01T06:00:00Z,52\n2026-11-20T00:00:00Z,{operation}\n",
-          )
-          ["load park late.csv", "load airport late.csv"].map(
-            change => start_command(change).wait_for_exit(5s)
-          )
-        },
-      )
+    before = run_command(arguments)
+    pauses = pause_at_each_file_operation(
+      arguments,
+      prepare: () => {
+        _ = output_of("delete park --from 2026-11-01T06:00:00Z --until 2026-11-01T07:00:00Z")
+      },
+      meanwhile: operation => {
+        // This makes the park's day complete, and replaces both stores' files for November.
+        write_file(
+          "late.csv",
+          "time,value\n2026-11-01T06:00:00Z,52\n2026-11-20T00:00:00Z,{operation}\n",
+        )
+        for name in ["park", "airport"] { change_promptly("load {name} late.csv") }
+      },
+      check: outcome => {
+        expect outcome == before or outcome == run_command(arguments)
+      },
+    )
 
-      if exit_codes is none { break }
-      expect exit_codes == [0, 0]
-      expect outcome == before or outcome == degree_days_in_park("10-31", "11-01", options)
-    }
-
-    expect operation > 10
+    expect pauses >= 10
   })
 }
 
