@@ -244,12 +244,19 @@ fn file_changed(name: Str) -> CommandResult {
   refusal("{name}: the file changed while it was being read: try again once it's all written")
 }
 
+// Two of a load's file operations. By the 4th, it has taken the feed's size and time, but read none
+// of it. By the 7th, it has read the first 256 KiB, which is as much as one read gives.
+const before_the_first_read = 4
+const between_two_reads = 7
+
 test "a feed that's overwritten during its load stores no mix of its versions" with scenarios {
+  operation = each(before_the_first_read, between_two_reads)
   with_store(() => {
-    write_file("feed.csv", feed_of([("1970-01-01T00:00", 6000, "19.9")], 10m))
-    next = feed_of([("1970-01-01T00:00", 6000, "20.1")], 10m)
+    write_file("feed.csv", feed_of([("1970-01-01T00:00", 12_000, "19.9")], 10m))
+    next = feed_of([("1970-01-01T00:00", 12_000, "20.1")], 10m)
+    sim.sleep(1s)  // Otherwise both versions could have the same modification time.
     (outcome, _) = sim.pause_at_file_operation(
-      4,
+      operation,
       1m,
       () => run_command("load s feed.csv"),
       _ => main_host().run_function(() => overwrite("feed.csv", next)),
@@ -311,7 +318,9 @@ table Input   | arguments: Str     | old_cell: Str | new_cell: Str {
   degree_days | "degree-days s --offsets input.csv --from 2026-03-28 --to 2026-03-29 --base 18 --explain" | "+01:00" | "+02:30"
 }
 
-// The note is long enough for the two cells to fall in separate reads.
+// A note of this size puts the two cells in separate reads.
+const long_note = 300_000
+
 fn Input.version(self, cell: Str, note_size: Int) -> Text {
   (header, last) = if self is :load { ("time,value", "0") } else { ("from,offset", "end") }
   "{header},note\n2026-01-01T00:00:00Z,{cell},{"n".repeat(note_size)}\n"
@@ -322,14 +331,14 @@ test "whenever and however a file is rewritten, it's used as it stood or refused
   set_time_limit(120s)
   input = each(Input.all)
   (delivery, note_size) = each(
-    (Delivery.overwritten, 5000),
-    (Delivery.overwritten, 5010),
-    (Delivery.backdated, 5000),
-    (Delivery.emptied_first, 5000),
+    (Delivery.overwritten, long_note),
+    (Delivery.overwritten, long_note + 10),
+    (Delivery.backdated, long_note),
+    (Delivery.emptied_first, long_note),
     (Delivery.emptied_first, 10),
-    (Delivery.renamed, 5000),
+    (Delivery.renamed, long_note),
   )
-  versions = [input.version(input.old_cell, 5000), input.version(input.new_cell, note_size)]
+  versions = [input.version(input.old_cell, long_note), input.version(input.new_cell, note_size)]
   with_store(() => {
     reset_store()
     refused = (file_changed("input.csv"), output_of("export s"))
@@ -893,17 +902,25 @@ fn Replacement.make(self) {
   })
 }
 
+// By this file operation, loading later.csv has written March's new file, but no other, and has yet
+// to save the catalog. If it went on by the store's name, it would finish in the other store.
+const halfway_through_a_load = 40
+
 test "a store that's moved into place during a load keeps its readings" with scenarios {
   with_store(() => {
     Replacement.moved.prepare()
-    (_, replaced) = sim.pause_at_file_operation(
-      40,
+    (_, files_at_the_pause) = sim.pause_at_file_operation(
+      halfway_through_a_load,
       1m,
       () => run_command("load s later.csv"),
-      _ => Replacement.moved.make(),
+      _ => {
+        files = month_files()
+        Replacement.moved.make()
+        files
+      },
     )
 
-    expect replaced is not none
+    expect files_at_the_pause == ["2026-03.1.month", "2026-03.2.month", "2026-04.1.month"]
     expect output_of("export s") == other_readings
   })
 }
@@ -964,6 +981,8 @@ const may_be_saved = ": the change may have been saved, and is safe to run again
 
 test "a load whose last sync fails says that it may have been saved" with scenarios {
   with_store(() => {
+    // The load syncs the month's new file, its name in the folder, and the new catalog. It then
+    // renames that catalog into place, and syncs the folder again, which is the sync that fails.
     main_host().edit_disk(disk => { disk.syncs_before_failure = 3 })
     outcome = run_command("load s -", input: "time,value\n2026-04-01T00:00:00Z,11\n")
     expect output_of("export s").ends_with(",11\n")
