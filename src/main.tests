@@ -1341,12 +1341,6 @@ const town_readings = """
   2026-02-04T04:00:00+01:00,10
   2026-02-04T12:00:00+01:00,16
   2026-02-04T20:00:00+01:00,13
-  2011-12-29T12:00:00-10:00,30.5
-  2011-12-29T20:00:00-10:00,27
-  2011-12-31T04:00:00+14:00,24.35
-  2011-12-31T12:00:00+14:00,31
-  2011-12-31T20:00:00+14:00,27.5
-  2012-01-01T04:00:00+14:00,24.1
 
   """
 
@@ -1354,7 +1348,7 @@ fn with_town(scene: fn()) {
   winter = "from,offset\n2025-10-26T01:00:00Z,+01:00\n2026-03-29T01:00:00Z,end\n"
   scenarios.run(main, autostart: false, files: [("berlin.csv", winter.bytes)], () => {
     _ = output_of("init town")
-    expect output_of("load town -", town_readings) == "25 added, 0 corrected, 0 unchanged\n"
+    expect output_of("load town -", town_readings) == "19 added, 0 corrected, 0 unchanged\n"
     scene()
   })
 }
@@ -1407,13 +1401,27 @@ test "rounded months and totals are the sums of their rounded days" with scenari
   })
 }
 
+// Samoa skipped 2011-12-30, when its clocks went from -10:00 to +14:00.
+const apia_readings = """
+  time,value
+  2011-12-29T12:00:00-10:00,30.5
+  2011-12-29T20:00:00-10:00,27
+  2011-12-31T04:00:00+14:00,24.35
+  2011-12-31T12:00:00+14:00,31
+  2011-12-31T20:00:00+14:00,27.5
+  2012-01-01T04:00:00+14:00,24.1
+
+  """
+
 test "a date is skipped only if its trading day has no time in it at all" with scenarios {
-  with_town(() => {
+  scenarios.run(main, autostart: false, () => {
+    _ = output_of("init apia")
+    expect output_of("load apia -", apia_readings) == "6 added, 0 corrected, 0 unchanged\n"
     write_file(
       "samoa.csv",
       "from,offset\n2011-10-01T00:00:00Z,-10:00\n2011-12-30T10:00:00Z,+14:00\n2012-03-01T00:00:00Z,end\n",
     )
-    command = "degree-days town --offsets samoa.csv --base 18 --max-gap 08:00 --places 1"
+    command = "degree-days apia --offsets samoa.csv --base 18 --max-gap 08:00 --places 1"
     expect run_command("{command} --from 2011-12-29 --to 2011-12-31 --day-start 06:00") == settled([
       "2011-12-29,1,0.0,10.8,28.8,,",
       "2011-12-30,1,0.0,6.4,24.4,,",
