@@ -1,135 +1,20 @@
 // These tests run the real main on a simulated machine.
-import bytes
 import csv
 import file_details
+import io
+import sim
+import system
+import tasks
 import server/scenarios {
   CommandResult, check_all_or_nothing, check_concurrent, main_host, read_file_bytes, run_command,
   start_command, write_file,
 }
-import sim
-import tasks
-import ./summary { Value }
-
-const first_readings = """
-  time,value
-  2026-03-28T04:30:00Z,1.5
-  2026-03-28T05:00:00Z,-2
-  2026-03-29T03:59:59Z,7
-  2026-03-29T04:00:00Z,4
-  2026-04-01T00:00:00Z,10
-
-  """
-
-// One correction, one late reading, one that's there already and one in a new month.
-const later_readings = """
-  time,value
-  2026-03-29T03:59:59Z,3
-  2026-04-01T00:10:00Z,20
-  2026-03-28T04:30:00Z,1.5
-  2026-05-01T00:00:00Z,0
-
-  """
-
-const berlin = """
-  from,offset
-  2025-10-26T01:00:00Z,+01:00
-  2026-03-29T01:00:00Z,+02:00
-  2026-10-25T01:00:00Z,+01:00
-  2027-03-28T01:00:00Z,end
-  """
-
-// Runs a command that has to succeed, and returns what it printed.
-fn output_of(arguments: Str, input: Str = "") -> Text {
-  outcome = run_command(arguments, input: input)
-  expect (outcome.exit_code, outcome.stderr) == (0, "")
-  outcome.stdout
+import ./scenarios/helpers {
+  Use, correct_two_months, damage_hour, feed_of, first_readings, later_readings, marked_reading,
+  month_files, output_of, pause_at_each_file_operation, refusal, reset_store, rows_of, state,
+  totals_of, with_program, with_store,
 }
-
-fn refusal(message: Str) -> CommandResult {
-  CommandResult { exit_code: 1, stderr: "rollups: {message}\n" }
-}
-
-// Runs a scene on a machine whose store, s, has the first readings.
-fn with_store(scene: fn()) {
-  files = [("first.csv", first_readings), ("later.csv", later_readings), ("berlin.csv", berlin)]
-  scenarios.run(main, autostart: false, files: files.map(x => (x.0, x.1.bytes)), () => {
-    expect output_of("init s") == ""
-    expect output_of("load s first.csv") == "5 added, 0 corrected, 0 unchanged\n"
-    scene()
-  })
-}
-
-// Gives a repair something to do in two months.
-fn correct_two_months() {
-  _ = output_of("load s -", "time,value\n2026-03-28T05:00:00Z,-3\n2026-04-01T00:00:00Z,11\n")
-}
-
-// Puts s back to the first readings, with two months to repair.
-fn reset_store() {
-  main_host().run_function(() => io.remove_tree("s"))
-  _ = output_of("init s")
-  _ = output_of("load s first.csv")
-  correct_two_months()
-}
-
-// A feed made of runs of readings, each with its first time, its length and its value.
-fn feed_of(runs: [(Str, Int, Str)], apart: Duration = 1h) -> Text {
-  var feed: Text = "time,value\n"
-  for (first, length, value) in runs {
-    start = utc.parse("{first}:00Z") else panic("not a time")
-    for at in 0..length {
-      feed.add("{utc.text(start + at * apart.seconds())},{value}\n")
-    }
-  }
-
-  feed
-}
-
-fn make_station(name: Str, runs: [(Str, Int, Str)]) {
-  _ = output_of("init {name}")
-  _ = output_of("load {name} -", feed_of(runs))
-}
-
-// A reading in this hour, whose value is easy to find in a file.
-fn marked_reading(hour: Str) -> Text { "time,value\n{hour}:40:00Z,1234.567891\n" }
-
-// Adds the marked reading to a store that has had one change, and then damages its hour.
-fn damage_hour(name: Str, hour: Str) {
-  _ = output_of("load {name} -", marked_reading(hour))
-  path = "{name}/{hour[..7]}.2.month"
-  var saved = read_file_bytes(path) else panic("the load wrote this")
-
-  // The value is stored first in its hour, and only then in its summaries.
-  value = bytes.encode(Value(1234.567891))
-  at = saved.find_bytes(value[value.size - 4..]) else panic("the value is in the file")
-  saved[at] ^= 1
-  write_file(path, saved)
-}
-
-// Runs a command once for each of its file operations, and pauses it just before that one to call
-// `meanwhile`. Each run comes between `prepare` and `check`. Returns how many pauses there were.
-fn pause_at_each_file_operation(
-  arguments: Str,
-  prepare: fn(),
-  meanwhile: concurrent fn(Int),
-  check: fn(CommandResult),
-) -> Int {
-  var pauses = 0
-  loop {
-    prepare()
-    operation = pauses + 1
-    (outcome, paused) = sim.pause_at_file_operation(
-      operation,
-      1h,
-      () => run_command(arguments),
-      _ => meanwhile(operation),
-    )
-
-    if paused is none { return pauses }
-    check(outcome)
-    pauses += 1
-  }
-}
+import ./scenarios/stations { degree_days_in_park, make_station, settled, with_stations }
 
 test "what's loaded is exported, and loading it again changes nothing" with scenarios {
   with_store(() => {
@@ -502,11 +387,6 @@ test "a damaged catalog stops every command, and asks for the whole folder" with
   })
 }
 
-// The rows of a query's answer, without the header.
-fn rows_of(options: Str) -> List<Text> {
-  output_of("query s --offsets berlin.csv {options}").lines()[1..].map(line => Text(line))
-}
-
 test "each local day has a row, even if it has no readings" with scenarios {
   with_store(() => {
     expect output_of("query s --offsets berlin.csv --from 2026-03-29 --to 2026-03-30") == """
@@ -642,11 +522,6 @@ test "a table that starts just as the clocks go back gives a warning" with scena
   })
 }
 
-// The period, hours, count and sum of each row.
-fn totals_of(arguments: Str) -> List<Text> {
-  rows_of("{arguments} --totals-only").map(row => row.split(',').list()[..4].join(","))
-}
-
 test "gas days meet at six on the local clock, across a missing hour" with scenarios {
   with_store(() => {
     expect totals_of("--from 2026-03-27 --to 2026-03-29 --day-start 06:00")
@@ -738,17 +613,6 @@ test "an explanation leaves out the summaries that don't touch its period" with 
   })
 }
 
-// Every command that writes, and one that reads several months.
-table Use | arguments: Str {
-  init    | "init s"
-  load    | "load s later.csv"
-  delete  | "delete s --from 2026-03-29T00:00:00Z --until 2026-04-01T00:05:00Z"
-  repair  | "repair s"
-  query   | "query s --offsets berlin.csv --from 2026-03-01 --to 2026-05-31 --by month"
-}
-
-const state: List<Text> = ["export s", "status s", Use.query.arguments]
-
 test "two commands at once act as if one ran after the other" with scenarios {
   set_time_limit(120s)
   (first, second) = (each(Use.all), each(Use.all))
@@ -756,10 +620,6 @@ test "two commands at once act as if one ran after the other" with scenarios {
     correct_two_months()
     check_concurrent(first.arguments, second.arguments, reads: state)
   })
-}
-
-fn month_files() -> List<Text> {
-  main_host().run_function(() => io.list_names("s").filter(name => name.ends_with(".month")))
 }
 
 // The mode and the group of a file in s.
@@ -1054,58 +914,6 @@ test "a reader that goes away ends the tool quietly" with scenarios {
   })
 }
 
-const new_york = """
-  from,offset
-  2026-03-08T07:00:00Z,-04:00
-  2026-11-01T06:00:00Z,-05:00
-  2027-03-14T07:00:00Z,end
-  """
-
-// The park lacks one hour of November 1, all but one of the 3rd, and the first of the 4th. The
-// airport has October 31, November 1 and 3, and just that first hour of the 4th.
-fn with_stations(scene: fn()) {
-  scenarios.run(main, autostart: false, files: [("new-york.csv", new_york.bytes)], () => {
-    make_station("park", [
-      ("2026-10-30T04:00", 8, "64"),
-      ("2026-10-30T12:00", 16, "70"),
-      ("2026-10-31T04:00", 12, "57"),
-      ("2026-10-31T16:00", 12, "63"),
-      ("2026-11-01T04:00", 2, "50"),
-      ("2026-11-01T07:00", 10, "50"),
-      ("2026-11-01T17:00", 12, "55"),
-      ("2026-11-02T05:00", 23, "40"),
-      ("2026-11-03T04:00", 1, "41"),
-      ("2026-11-04T06:00", 23, "45"),
-    ])
-    make_station("airport", [
-      ("2026-10-31T04:00", 24, "80"),
-      ("2026-11-01T04:00", 24, "52"),
-      ("2026-11-02T04:00", 1, "57"),
-      ("2026-11-03T05:51", 12, "66"),
-      ("2026-11-03T17:51", 12, "69"),
-      ("2026-11-04T05:00", 1, "46"),
-    ])
-    scene()
-  })
-}
-
-fn degree_days_in_park(from: Str, to: Str, options: Str = "") -> CommandResult {
-  run_command(
-    "degree-days park --offsets new-york.csv --from 2026-{from} --to 2026-{to} --base 65 {options}"
-  )
-}
-
-// What's printed for these rows, if this many days are missing.
-fn settled(rows: [Str], missing: Int = 0) -> CommandResult {
-  warned =
-    "rollups: warning: {missing} {if missing == 1 { "day is" } else { "days are" }} missing, "
-      + "and a period with a missing day has no sums\n"
-  CommandResult {
-    stdout: "period,days,hdd,cdd,cat,filled,missing\n{rows.join("\n")}\n",
-    stderr: if missing > 0 { warned } else { "" },
-  }
-}
-
 test "a complete day has degrees, and any other is missing" with scenarios {
   with_stations(() => {
     expect degree_days_in_park("10-30", "11-04") == settled(
@@ -1346,7 +1154,8 @@ const town_readings = """
 
 fn with_town(scene: fn()) {
   winter = "from,offset\n2025-10-26T01:00:00Z,+01:00\n2026-03-29T01:00:00Z,end\n"
-  scenarios.run(main, autostart: false, files: [("berlin.csv", winter.bytes)], () => {
+  with_program(() => {
+    write_file("berlin.csv", winter)
     _ = output_of("init town")
     expect output_of("load town -", town_readings) == "19 added, 0 corrected, 0 unchanged\n"
     scene()
@@ -1414,7 +1223,7 @@ const apia_readings = """
   """
 
 test "a date is skipped only if its trading day has no time in it at all" with scenarios {
-  scenarios.run(main, autostart: false, () => {
+  with_program(() => {
     _ = output_of("init apia")
     expect output_of("load apia -", apia_readings) == "6 added, 0 corrected, 0 unchanged\n"
     write_file(
