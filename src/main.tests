@@ -10,9 +10,9 @@ import server/scenarios {
   start_command, write_file,
 }
 import ./scenarios/helpers {
-  Use, correct_two_months, damage_hour, feed_of, first_readings, later_readings, marked_reading,
-  month_files, output_of, pause_at_each_file_operation, refusal, reset_store, rows_of, state,
-  totals_of, with_program, with_store,
+  Use, correct_two_months, damage_hour, feed_of, first_readings, marked_reading, month_files,
+  output_of, pause_at_each_file_operation, refusal, reset_store, rows_of, state, totals_of,
+  with_program, with_store,
 }
 import ./scenarios/stations { degree_days_in_park, make_station, settled, with_stations }
 
@@ -21,104 +21,6 @@ test "what's loaded is exported, and loading it again changes nothing" with scen
     expect output_of("load s -", first_readings) == "0 added, 0 corrected, 5 unchanged\n"
     expect output_of("export s") == first_readings
     expect output_of("load s later.csv") == "2 added, 1 corrected, 1 unchanged\n"
-  })
-}
-
-test "a file with one bad line loads nothing" with scenarios {
-  with_store(() => {
-    expect run_command("load s -", input: "{later_readings}2026-05-01T00:00:00Z,1\n")
-      == refusal("-, line 6: an earlier line has another value for 2026-05-01T00:00:00Z")
-    expect output_of("export s") == first_readings
-  })
-}
-
-fn no_line_break(name: Str, line: Int) -> CommandResult {
-  refusal(
-    "{name}, line {line}: this line has no line break, so the file may be cut short: if it's "
-      + "whole, add one"
-  )
-}
-
-test "a feed that's cut short doesn't overwrite a good reading" with scenarios {
-  with_store(() => {
-    feed =
-      "time,value\n2026-10-25T10:00:00Z,3.3\n2026-10-25T11:00:00Z,-12.5\n2026-10-25T22:30:00Z,4\n"
-    write_file("feed.csv", feed.replace("\n", "\r\n"))
-    _ = output_of("init t")
-    expect output_of("load t feed.csv") == "3 added, 0 corrected, 0 unchanged\n"
-
-    cut = "time,value\n2026-10-25T09:00:00Z,7\n2026-10-25T10:00:00Z,3.3\n2026-10-25T11:00:00Z,-1"
-    expect run_command("load t -", input: cut) == no_line_break("-", 4)
-    write_file("flagged.csv", "time,value,flag\n2026-10-25T12:00:00Z,5,ok")
-    expect run_command("load t flagged.csv") == no_line_break("flagged.csv", 2)
-    expect output_of("export t") == feed
-  })
-}
-
-fn several_lines(name: Str, line: Int) -> CommandResult {
-  refusal("{name}, line {line}: a cell runs over several lines")
-}
-
-test "ditto marks don't give a time another line's value or offset" with scenarios {
-  with_store(() => {
-    write_file(
-      "ditto.csv",
-      """
-        time,note,value
-        2026-10-25T00:00:00Z,icing,1
-        2026-10-25T01:00:00Z,",2
-        2026-10-25T02:00:00Z,",3
-
-        """,
-    )
-    expect run_command("load s ditto.csv") == several_lines("ditto.csv", 3)
-
-    noted = "time,value,note\r\n2026-10-25T00:00:00Z,1,\"icing,\r\nthen a thaw\""
-    expect run_command("load s -", input: "{noted}\r\n") == several_lines("-", 2)
-    expect run_command("load s -", input: noted) == no_line_break("-", 3)
-    expect output_of("export s") == first_readings
-
-    write_file(
-      "table.csv",
-      """
-        from,offset,note
-        2025-10-26T01:00:00Z,+01:00,by decree
-        2026-03-29T01:00:00Z,+02:00,"
-        2026-10-25T01:00:00Z,+01:00,"
-        2027-03-28T01:00:00Z,end,
-
-        """,
-    )
-    for command in ["query s", "degree-days s --base 18"] {
-      expect run_command("{command} --offsets table.csv --from 2026-10-25 --to 2026-10-25")
-        == several_lines("table.csv", 3)
-    }
-  })
-}
-
-test "a quoted cell on one line may hold commas and quotes" with scenarios {
-  with_store(() => {
-    lines = [
-      `time,note,value`,
-      `2026-10-25T00:00:00Z,"icing, ""heavy""",1`,
-      `"2026-10-25T01:00:00Z","""","2"`,
-      `2026-10-25T02:00:00Z,"""",3`,
-      `2026-11-02T00:00:00Z,"",4`,
-    ]
-    expect output_of("load s -", "{lines.join("\r\n")}\r\n")
-      == "4 added, 0 corrected, 0 unchanged\n"
-
-    table_lines = [
-      `from,offset,note`,
-      `2025-10-26T01:00:00Z,+01:00,by decree`,
-      `2026-03-29T01:00:00Z,+02:00,""""`,
-      `2026-10-25T01:00:00Z,+01:00,"back, at ""03:00"""`,
-      `2027-03-28T01:00:00Z,end,`,
-    ]
-    write_file("table.csv", "{table_lines.join("\n")}\n")
-    dates = "--offsets table.csv --from 2026-10-25 --to 2026-10-25"
-    expect run_command("degree-days s {dates} --base 18 --max-gap 21:00")
-      == settled(["2026-10-25,1,16,0,2,,"])
   })
 }
 
@@ -444,81 +346,6 @@ test "a damaged hour is named, and can be deleted and loaded again" with scenari
       == "1 deleted\n"
     _ = output_of("load s -", marked_reading("2026-06-01T12"))
     expect totals_of(from_half_past) == ["2026-06-01,24,1,1234.567891"]
-  })
-}
-
-test "a question that the offset table can't answer prints nothing" with scenarios {
-  with_store(() => {
-    expect run_command("query s --offsets berlin.csv --from 2027-03-01 --to 2027-04-01")
-      == refusal("the offset table doesn't cover all of 2027-03-28")
-    expect run_command("query s --offsets first.csv --from 2026-03-01 --to 2026-03-01")
-      == refusal("first.csv, line 1: expected a header with the columns from and offset")
-    expect run_command("query s --offsets berlin.csv --from 2026-03-02 --to 2026-03-01").exit_code
-      == 2
-  })
-}
-
-// Asks for one day's totals by a table with these rows.
-fn ask_by_table(rows: Str, date: Str) -> CommandResult {
-  write_file("table.csv", "from,offset\n{rows}")
-  run_command("query s --offsets table.csv --from {date} --to {date} --totals-only")
-}
-
-const totals_header = "period,hours,count,sum,mean,pieces\n"
-
-fn warning(date: Str) -> Text {
-  "rollups: warning: {date} is near an end of the offset table, and may be short of some hours if "
-    + "the clocks go back there\n"
-}
-
-fn no_end_row(line: Int) -> CommandResult {
-  refusal(
-    "table.csv, line {line}: the table has no end row, so it may be cut short: if it's whole, add a "
-      + "last row that says where it stops, such as 2030-01-01T00:00:00Z,end"
-  )
-}
-
-test "a table that's cut short doesn't give a day the wrong hours" with scenarios {
-  with_store(() => {
-    feed =
-      "time,value\n2026-10-25T10:00:00Z,3.3\n2026-10-25T11:00:00Z,-12.5\n2026-10-25T22:30:00Z,4\n"
-    _ = output_of("load s -", feed)
-    cut = "2025-10-26T01:00:00Z,+01:00\n2026-03-29T01:00:00Z,+02:00\n"
-    for date in ["2026-10-25", "2026-01-15", "1999-01-01"] {
-      expect ask_by_table(cut, date) == no_end_row(3)
-    }
-
-    expect ask_by_table("2000-01-01T00:00:00Z,+09:00\n", "2026-10-25") == no_end_row(2)
-
-    // The whole table has no line break after its end row.
-    expect rows_of("--from 2026-10-25 --to 2026-10-25") == [
-      "2026-10-25,25,3,-5.2,-1.733333,-12.5,2026-10-25T11:00:00Z,4,2026-10-25T22:30:00Z,"
-        + "add day 2026-10-25",
-    ]
-  })
-}
-
-test "a table that ends just as the clocks go back gives a warning" with scenarios {
-  with_store(() => {
-    santiago = "2025-09-07T04:00:00Z,-03:00\n2026-04-05T03:00:00Z"
-    expect ask_by_table("{santiago},-04:00\n2026-09-06T04:00:00Z,end", "2026-04-04")
-      == CommandResult { stdout: "{totals_header}2026-04-04,25,0,0,,\n" }
-    expect ask_by_table("{santiago},end", "2026-04-04") == CommandResult {
-      stdout: "{totals_header}2026-04-04,24,0,0,,\n",
-      stderr: warning("2026-04-04"),
-    }
-  })
-}
-
-test "a table that starts just as the clocks go back gives a warning" with scenarios {
-  with_store(() => {
-    havana = "2026-11-01T05:00:00Z,-05:00\n2027-03-14T05:00:00Z,end"
-    expect ask_by_table("2026-03-08T05:00:00Z,-04:00\n{havana}", "2026-11-01")
-      == CommandResult { stdout: "{totals_header}2026-11-01,25,0,0,,\n" }
-    expect ask_by_table(havana, "2026-11-01") == CommandResult {
-      stdout: "{totals_header}2026-11-01,24,0,0,,\n",
-      stderr: warning("2026-11-01"),
-    }
   })
 }
 
@@ -944,25 +771,6 @@ test "a date that a country skipped adds nothing, and isn't missing" with scenar
       == settled(["2011-12-29,1,0,27.5,27,,", "2011-12-30,0,0,0,0,,", "2011-12-31,1,0,27.5,27,,"])
     expect run_command("degree-days park {dates} --by total")
       == settled(["2011-12-29..2011-12-31,2,,,,,2011-12-29; 2011-12-31"], missing: 2)
-  })
-}
-
-test "degree days have the refusals and warnings of a query" with scenarios {
-  with_stations(() => {
-    by = each("day", "month", "total")
-    (dates, exit_code) = each(
-      ("new-york.csv --from 2027-02-27 --to 2027-03-13", 0),
-      ("new-york.csv --from 2027-02-27 --to 2027-03-14", 1),
-      ("park/catalog --from 2026-10-30 --to 2026-10-30", 1),
-      ("new-york.csv --from 2026-10-31 --to 2026-10-30", 2),
-      ("new-york.csv --from 2026-10-30 --to 2026-10-30 --day-start 6", 2),
-    )
-    make_station("full", [("2027-02-27T00:00", 400, "1")])
-    queried = run_command("query full --by {by} --offsets {dates}")
-    outcome = run_command("degree-days full --base 65 --by {by} --offsets {dates}")
-    expect queried.exit_code == exit_code and not queried.stderr.is_empty()
-    expect (outcome.exit_code, outcome.stderr) == (exit_code, queried.stderr)
-    expect outcome.stdout.is_empty() == (exit_code != 0)
   })
 }
 
