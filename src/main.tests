@@ -1,27 +1,18 @@
 // These tests run the real main on a simulated machine.
-import csv
 import file_details
 import io
 import sim
 import tasks
 import server/scenarios {
-  CommandResult, check_all_or_nothing, check_concurrent, main_host, read_file_bytes, run_command,
-  start_command, write_file,
+  CommandResult, check_all_or_nothing, check_concurrent, main_host, run_command, start_command,
+  write_file,
 }
 import ./scenarios/helpers {
-  Use, correct_two_months, damage_hour, feed_of, first_readings, marked_reading, month_files,
-  output_of, pause_at_each_file_operation, refusal, reset_store, rows_of, state, totals_of,
-  with_program, with_store,
+  Use, correct_two_months, feed_of, first_readings, month_files, output_of,
+  pause_at_each_file_operation, refusal, reset_store, rows_of, state, totals_of, with_program,
+  with_store,
 }
 import ./scenarios/stations { degree_days_in_park, make_station, settled, with_stations }
-
-test "what's loaded is exported, and loading it again changes nothing" with scenarios {
-  with_store(() => {
-    expect output_of("load s -", first_readings) == "0 added, 0 corrected, 5 unchanged\n"
-    expect output_of("export s") == first_readings
-    expect output_of("load s later.csv") == "2 added, 1 corrected, 1 unchanged\n"
-  })
-}
 
 test "a mistyped name is refused" with scenarios {
   with_store(() => {
@@ -29,132 +20,6 @@ test "a mistyped name is refused" with scenarios {
       == refusal("there's no store here (`rollups init` makes one)")
     expect run_command("load s x.csv") == refusal("x.csv: no such file or folder")
     expect run_command("lode s first.csv").exit_code == 2
-  })
-}
-
-const status_header = "month,readings,awaiting_repair\n"
-
-test "a correction leaves summaries to repair" with scenarios {
-  with_store(() => {
-    _ = output_of("load s later.csv")
-    expect output_of("status s") == "{status_header}2026-03,4,3\n2026-04,2,0\n2026-05,1,0\n"
-    expect output_of("repair s") == "3 repaired\n"
-    expect output_of("status s") == "{status_header}2026-03,4,0\n2026-04,2,0\n2026-05,1,0\n"
-  })
-}
-
-test "a deletion takes its first time and leaves its last" with scenarios {
-  with_store(() => {
-    expect output_of("delete s --from 2026-03-28T05:00:00Z --until 2026-03-29T04:00:00Z")
-      == "2 deleted\n"
-    expect output_of("delete s --from 2026-04-01T00:00:00Z --until end") == "1 deleted\n"
-    expect output_of("export s") == "time,value\n2026-03-28T04:30:00Z,1.5\n2026-03-29T04:00:00Z,4\n"
-    expect output_of("status s") == "{status_header}2026-03,2,3\n"
-    expect run_command(
-      "delete s --from 2026-04-01T00:00:00Z --until 2026-03-01T00:00:00Z"
-    ).exit_code == 2
-  })
-}
-
-// Cuts some bytes off the end of March's file, which is where its summaries are.
-fn cut_march(bytes_lost: Int) {
-  saved = read_file_bytes("s/2026-03.1.month") else panic("the first load wrote this")
-  write_file("s/2026-03.1.month", saved[..max(saved.size - bytes_lost, 0)])
-}
-
-test "damaged summaries await repair" with scenarios {
-  with_store(() => {
-    cut_march(1)
-    expect output_of("status s") == "{status_header}2026-03,4,7\n2026-04,1,0\n"
-    expect output_of("repair s") == "7 repaired\n"
-    expect output_of("export s") == first_readings
-  })
-}
-
-test "a damaged month can be deleted and loaded again" with scenarios {
-  with_store(() => {
-    cut_march(1_000_000)
-    expect run_command(each("status s", "repair s", "load s first.csv")) == refusal(
-      "the file for 2026-03 is damaged or missing: delete all of that month, and load it again"
-    )
-
-    expect output_of("delete s --from 2026-03-01T00:00:00Z --until 2026-04-01T00:00:00Z")
-      == "4 deleted\n"
-    expect output_of("load s first.csv") == "4 added, 0 corrected, 1 unchanged\n"
-    expect output_of("export s") == first_readings
-  })
-}
-
-test "an export that stops at damage says so, and can't be loaded" with scenarios {
-  with_store(() => {
-    write_file("s/2026-04.1.month", "damaged\n")
-    exported = run_command("export s")
-    _ = output_of("init t")
-    expect run_command("load t -", input: exported.stdout)
-      == refusal("-, line 6: {csv.ErrorKind.wrong_cell_count.message()}")
-    expect output_of("export t") == "time,value\n"
-
-    damaged = refusal(
-      "the file for 2026-04 is damaged or missing: delete all of that month, and load it again"
-    )
-    march = first_readings.lines()[..5].join("\n")
-    expect exported == CommandResult { ..damaged, stdout: "{march}\nexport failed\n" }
-  })
-}
-
-// Pipes an export of s into t, which has to take all of the readings or refuse them. Returns
-// whether the export failed.
-fn check_copy() -> Bool {
-  exported = run_command("export s")
-  main_host().edit_disk(disk => { disk.failing_calls = [] })
-  loaded = run_command("load t -", input: exported.stdout)
-  expect loaded.exit_code == exported.exit_code
-  if exported.exit_code == 0 {
-    expect exported.stdout == first_readings
-  } else if not exported.stdout.is_empty() {
-    expect exported.stdout.ends_with("\nexport failed\n")
-    expect first_readings.starts_with(exported.stdout.trim_suffix("export failed\n"))
-  }
-
-  exported.exit_code != 0
-}
-
-test "wherever a store is damaged, its export is loaded whole or not at all" with scenarios {
-  name = "s/{each("catalog", "2026-03.1.month", "2026-04.1.month")}"
-  with_store(() => {
-    _ = output_of("init t")
-    saved = read_file_bytes(name) else panic("the first load wrote this")
-    var failures = 0
-    for at in 0..saved.size {
-      write_file(name, concat([saved[..at], [saved[at] ^ 1], saved[at + 1..]]))
-      if check_copy() { failures += 1 }
-    }
-
-    expect failures > 10
-  })
-}
-
-test "wherever the disk fails an export, it's loaded whole or not at all" with scenarios {
-  with_store(() => {
-    _ = output_of("init t")
-    failures = List.filled_by(60, call => {
-      main_host().edit_disk(disk => { disk.failing_calls = [call] })
-      check_copy()
-    })
-
-    expect failures.has(true) and not failures.last_items(20).has(true)
-  })
-}
-
-test "a damaged catalog stops every command, and asks for the whole folder" with scenarios {
-  with_store(() => {
-    write_file("s/catalog", "damaged")
-    for arguments in Use.all.map(command => Text(command.arguments)) + ["status s", "export s"] {
-      expect run_command(arguments) == refusal(
-        "the store's catalog is damaged: put back the whole folder from a backup, and never the "
-          + "catalog alone"
-      )
-    }
   })
 }
 
@@ -194,27 +59,6 @@ test "a corrected high is right before its repair and after it" with scenarios {
 
     _ = output_of("repair s")
     expect rows_of("--from 2026-03-29 --to 2026-03-29") == ["{numbers},add day 2026-03-29"]
-  })
-}
-
-test "a damaged hour is named, and can be deleted and loaded again" with scenarios {
-  with_store(() => {
-    damage_hour("s", "2026-06-01T12")
-    from_half_past = "--from 2026-06-01 --to 2026-06-01 --day-start 14:30"
-    damaged =
-      refusal("the hour from 2026-06-01T12:00:00Z is damaged: delete all of it, and load it again")
-
-    expect run_command("query s --offsets berlin.csv {from_half_past}") == damaged
-
-    // An export finds it, though the status doesn't.
-    expect run_command("export s")
-      == CommandResult { ..damaged, stdout: "{first_readings}export failed\n" }
-    expect output_of("status s").ends_with("2026-06,1,0\n")
-
-    expect output_of("delete s --from 2026-06-01T12:00:00Z --until 2026-06-01T13:00:00Z")
-      == "1 deleted\n"
-    _ = output_of("load s -", marked_reading("2026-06-01T12"))
-    expect totals_of(from_half_past) == ["2026-06-01,24,1,1234.567891"]
   })
 }
 
@@ -315,41 +159,6 @@ test "two commands at once act as if one ran after the other" with scenarios {
   with_store(() => {
     correct_two_months()
     check_concurrent(first.arguments, second.arguments, reads: state)
-  })
-}
-
-// The mode and the group of a file in s.
-fn permissions_of(name: Str) -> (Int, Int)? {
-  found = main_host().run_function(() => file_details.metadata("s/{name}", follow: false))
-  found.map(file => (file.mode, file.group))
-}
-
-test "whatever the umask, a change gives the catalog's permissions to just the files that it writes"
-    with scenarios {
-  change = each(Use.load, Use.delete, Use.repair)
-  (mode, umask) = (each(0o600, 0o640, 0o664, 0o666), each(0, 0o022, 0o077))
-  with_store(() => {
-    correct_two_months()
-    _ = output_of("load s -", "time,value\n2026-08-01T00:00:00Z,9\n")
-    august = "2026-08.3.month"
-    as_it_was = permissions_of(august)
-
-    // An interrupted change left this, under the name that the next one needs.
-    write_file("s/2026-03.4.month", "unfinished")
-
-    group = 50
-    main_host().run_function(() => {
-      file_details.chown("s/catalog", none, group)
-      file_details.chmod("s/catalog", mode)
-    })
-
-    main_host().edit_disk(disk => { disk.default_umask = umask })
-    _ = output_of(change.arguments)
-
-    expect month_files().has("2026-03.4.month") and month_files().has(august)
-    for name in month_files() + ["catalog"] {
-      expect permissions_of(name) == if name == august { as_it_was } else { (mode, group) }
-    }
   })
 }
 
@@ -705,28 +514,6 @@ test "a fallback has to be a store, even if no day needs it" with scenarios {
     write_file("airport/catalog", "damaged")
     expect degree_days_in_park("10-30", "10-30", "--fallback airport")
       == refusal("airport: {store.Problem.damaged_catalog.message}")
-  })
-}
-
-test "damaged readings that are needed name their store, and aren't a gap" with scenarios {
-  with_stations(() => {
-    (name, time, is_needed) = each(
-      ("park", "2026-11-02T05", true),
-      ("park", "2026-11-01T12", true),
-      ("park", "2026-11-04T05", false),
-      ("airport", "2026-11-01T12", true),
-      ("airport", "2026-11-02T05", false),
-    )
-    sound = degree_days_in_park("10-30", "11-03", "--fallback airport")
-    damage_hour(name, time)
-    expect degree_days_in_park("10-30", "11-03", "--fallback airport")
-      == if is_needed {
-        refusal(
-          "{name}: the hour from {time}:00:00Z is damaged: delete all of it, and load it again"
-        )
-      } else {
-        sound
-      }
   })
 }
 

@@ -1,11 +1,9 @@
 // The tests in this folder run the real main on a simulated machine, with a file for each subject.
 // This has what they share, and stations.tests has the stores for degree days.
-import bytes
 import io
 import sim
-import server/scenarios { CommandResult, main_host, read_file_bytes, run_command, write_file }
+import server/scenarios { CommandResult, main_host, run_command, write_file }
 import ../main
-import ../summary { Value }
 import ../utc
 
 // Runs a command that has to succeed, and returns what it printed.
@@ -75,6 +73,8 @@ pub fn reset_store() {
   correct_two_months()
 }
 
+pub const status_header = "month,readings,awaiting_repair\n"
+
 pub fn month_files() -> List<Text> {
   main_host().run_function(() => io.list_names("s").filter(name => name.ends_with(".month")))
 }
@@ -112,22 +112,6 @@ pub fn feed_of(runs: [(Str, Int, Str)], apart: Duration = 1h) -> Text {
   }
 
   feed
-}
-
-// A reading in this hour, whose value is easy to find in a file.
-pub fn marked_reading(hour: Str) -> Text { "time,value\n{hour}:40:00Z,1234.567891\n" }
-
-// Adds the marked reading to a store that has had one change, and then damages its hour.
-pub fn damage_hour(name: Str, hour: Str) {
-  _ = output_of("load {name} -", marked_reading(hour))
-  path = "{name}/{hour[..7]}.2.month"
-  var saved = read_file_bytes(path) else panic("the load wrote this")
-
-  // The value is stored first in its hour, and only then in its summaries.
-  value = bytes.encode(Value(1234.567891))
-  at = saved.find_bytes(value[value.size - 4..]) else panic("the value is in the file")
-  saved[at] ^= 1
-  write_file(path, saved)
 }
 
 // Runs a command once for each of its file operations, and pauses it just before that one to call
