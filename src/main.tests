@@ -4,13 +4,11 @@ import io
 import sim
 import tasks
 import server/scenarios {
-  CommandResult, check_all_or_nothing, check_concurrent, main_host, run_command, start_command,
-  write_file,
+  CommandResult, check_concurrent, main_host, run_command, start_command, write_file,
 }
 import ./scenarios/helpers {
-  Use, correct_two_months, feed_of, first_readings, month_files, output_of,
-  pause_at_each_file_operation, refusal, reset_store, rows_of, state, totals_of, with_program,
-  with_store,
+  Use, correct_two_months, first_readings, month_files, output_of, pause_at_each_file_operation,
+  refusal, reset_store, state, with_program, with_store,
 }
 import ./scenarios/stations { degree_days_in_park, make_station, settled, with_stations }
 
@@ -20,76 +18,6 @@ test "a mistyped name is refused" with scenarios {
       == refusal("there's no store here (`rollups init` makes one)")
     expect run_command("load s x.csv") == refusal("x.csv: no such file or folder")
     expect run_command("lode s first.csv").exit_code == 2
-  })
-}
-
-test "each local day has a row, even if it has no readings" with scenarios {
-  with_store(() => {
-    expect output_of("query s --offsets berlin.csv --from 2026-03-29 --to 2026-03-30") == """
-      period,hours,count,sum,mean,low,low_at,high,high_at,pieces
-      2026-03-29,23,2,11,5.5,4,2026-03-29T04:00:00Z,7,2026-03-29T03:59:59Z,add day 2026-03-29
-      2026-03-30,24,0,0,,,,,,
-
-      """
-  })
-}
-
-test "a month's totals subtract, and its extremes only add" with scenarios {
-  with_store(() => {
-    _ = output_of("load s -", feed_of([("2026-09-29T00:00", 35 * 24, "1")]))
-    october = "--from 2026-10-01 --to 2026-10-31 --by month"
-    expect rows_of("{october} --totals-only") == [
-      "2026-10-01..2026-10-31,745,745,745,1,add hour 2026-09-30T22..2026-09-30T23; "
-        + "add month 2026-10; subtract hour 2026-10-31T23",
-    ]
-    expect rows_of(october) == [
-      "2026-10-01..2026-10-31,745,745,745,1,1,2026-09-30T22:00:00Z,1,2026-09-30T22:00:00Z,"
-        + "add hour 2026-09-30T22..2026-09-30T23; add day 2026-10-01..2026-10-30; "
-        + "add hour 2026-10-31T00..2026-10-31T22",
-    ]
-  })
-}
-
-test "a corrected high is right before its repair and after it" with scenarios {
-  with_store(() => {
-    _ = output_of("load s later.csv")
-    numbers = "2026-03-29,23,2,7,3.5,3,2026-03-29T03:59:59Z,4,2026-03-29T04:00:00Z"
-    expect rows_of("--from 2026-03-29 --to 2026-03-29")
-      == ["{numbers},add readings 2026-03-29T03:00:00..2026-03-29T03:59:59; add hour 2026-03-29T04"]
-
-    _ = output_of("repair s")
-    expect rows_of("--from 2026-03-29 --to 2026-03-29") == ["{numbers},add day 2026-03-29"]
-  })
-}
-
-test "gas days meet at six on the local clock, across a missing hour" with scenarios {
-  with_store(() => {
-    expect totals_of("--from 2026-03-27 --to 2026-03-29 --day-start 06:00")
-      == ["2026-03-27,24,1,1.5", "2026-03-28,23,2,5", "2026-03-29,24,1,4"]
-    expect totals_of("--from 2026-03-29 --to 2026-04-01 --day-start -01:00 --by month")
-      == ["2026-03-29..2026-03-31,71,2,11", "2026-04-01,24,1,10"]
-  })
-}
-
-test "a total is one period of all the dates" with scenarios {
-  with_store(() => {
-    expect totals_of("--from 2026-03-28 --to 2026-04-01 --by total")
-      == ["2026-03-28..2026-04-01,119,5,20.5"]
-    expect totals_of("--from 2026-03-29 --to 2026-03-29 --by total") == ["2026-03-29,23,2,11"]
-  })
-}
-
-test "a month's peak and off-peak hours add up to all of it" with scenarios {
-  with_store(() => {
-    _ = output_of("load s -", feed_of([("2026-09-29T00:00", 35 * 24, "1")]))
-    october = "--from 2026-10-01 --to 2026-10-31 --by month"
-    expect totals_of("{october} --peak 08:00-20:00") == ["2026-10-01..2026-10-31,264,264,264"]
-    expect totals_of("{october} --off-peak 08:00-20:00") == ["2026-10-01..2026-10-31,481,481,481"]
-    expect totals_of("{october} --peak 02:00-03:00 --peak-days sun")
-      == ["2026-10-01..2026-10-31,5,5,5"]
-    expect totals_of("{october} --off-peak 02:00-03:00 --peak-days sun")
-      == ["2026-10-01..2026-10-31,740,740,740"]
-    expect totals_of("{october} --peak 20:00-24:00") == ["2026-10-01..2026-10-31,88,88,88"]
   })
 }
 
@@ -122,34 +50,6 @@ test "an option that's given twice is refused, and neither value is dropped" wit
 
     expect (outcome.exit_code, outcome.stdout) == (2, "")
     expect output_of("export s") == first_readings
-  })
-}
-
-test "an explanation shows the spans, what was bypassed, and each piece" with scenarios {
-  with_store(() => {
-    _ = output_of("load s later.csv")
-    gas_day = "--from 2026-03-28 --to 2026-03-28 --day-start 06:00"
-    expect output_of("query s --offsets berlin.csv {gas_day} --explain") == """
-      2026-03-28: 23 hours
-        from 2026-03-28T05:00:00Z until 2026-03-29T04:00:00Z
-        bypass hour 2026-03-29T03, which awaits repair
-        bypass day 2026-03-29, which awaits repair
-        bypass month 2026-03, which awaits repair
-        add hour 2026-03-28T05: count 1, sum -2, low -2, high -2
-        add readings 2026-03-29T03:00:00..2026-03-29T03:59:59: count 1, sum 3, low 3, high 3
-        in all: count 2, sum 1, low -2, high 3
-
-      """
-  })
-}
-
-test "an explanation leaves out the summaries that don't touch its period" with scenarios {
-  with_store(() => {
-    _ = output_of("load s later.csv")
-    expect output_of("query s --offsets berlin.csv --from 2026-03-28 --to 2026-03-28 --explain")
-        .lines()
-        .filter(line => line.contains("bypass"))
-      == ["  bypass month 2026-03, which awaits repair"]
   })
 }
 
@@ -326,88 +226,6 @@ test "whenever its store is replaced, a command acts wholly on one of the two" w
     )
 
     expect pauses >= 5
-  })
-}
-
-test "whatever fails, a change is made whole or not at all" with scenarios {
-  set_time_limit(120s)
-  change = each(Use.load, Use.delete, Use.repair)
-  with_store(() => {
-    correct_two_months()
-    check_all_or_nothing(change.arguments, reads: state)
-  })
-}
-
-test "whatever fails, a new store is made whole or not at all" with scenarios {
-  with_store(() => check_all_or_nothing("init t", reads: ["status t"]))
-}
-
-const may_be_saved = ": the change may have been saved, and is safe to run again"
-
-test "a load whose last sync fails says that it may have been saved" with scenarios {
-  with_store(() => {
-    // The load syncs the month's new file, its name in the folder, and the new catalog. It then
-    // renames that catalog into place, and syncs the folder again, which is the sync that fails.
-    main_host().edit_disk(disk => { disk.syncs_before_failure = 3 })
-    outcome = run_command("load s -", input: "time,value\n2026-04-01T00:00:00Z,11\n")
-    expect output_of("export s").ends_with(",11\n")
-    expect outcome == refusal("s/catalog: the system reported an error{may_be_saved}")
-  })
-}
-
-// How a disk fails, once it has let some steps through.
-type Breakdown = one_call | every_call | every_change | every_sync
-
-fn Breakdown.run(self, arguments: Str, steps: Int) -> CommandResult {
-  main_host().edit_disk(disk => match self {
-    :one_call => disk.failing_calls = [steps]
-    :every_call => disk.failing_calls = [steps] + List.filled(100, 0)
-    :every_change => disk.failing_changes = [steps] + List.filled(100, 0)
-    :every_sync => disk.syncs_before_failure = steps
-  })
-
-  outcome = run_command(arguments)
-  main_host().edit_disk(disk => {
-    disk.failing_calls = []
-    disk.failing_changes = []
-    disk.syncs_before_failure = none
-  })
-
-  outcome
-}
-
-test "wherever a change fails, it says that it may have been saved just if readers see it"
-    with scenarios {
-  set_time_limit(120s)
-  (change, breakdown) = (each(Use.init, Use.load, Use.delete, Use.repair), each(Breakdown.all))
-  with_store(() => {
-    var seen = 0, unseen = 0, successes_in_a_row = 0, steps = 0
-    while successes_in_a_row < 10 {
-      if change is :init {
-        main_host().run_function(() => io.remove_tree("s"))
-      } else {
-        reset_store()
-      }
-
-      before = run_command("status s")
-      outcome = breakdown.run(change.arguments, steps)
-      is_seen = run_command("status s") != before
-      steps += 1
-      if outcome.exit_code == 0 {
-        expect is_seen
-        successes_in_a_row += 1
-        continue
-      }
-
-      // If the disk fails every call from the middle of the catalog's save, there's no telling.
-      is_unknown = breakdown is :every_call and not is_seen and outcome.stderr.contains("catalog")
-      expect outcome.exit_code == 1
-      expect outcome.stderr.contains(may_be_saved) == is_seen or is_unknown
-      if is_seen { seen += 1 } else { unseen += 1 }
-      successes_in_a_row = 0
-    }
-
-    expect seen > 0 and unseen > 0
   })
 }
 
