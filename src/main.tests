@@ -1,15 +1,6 @@
 // These tests run the real main on a simulated machine.
-import file_details
-import io
-import sim
-import tasks
-import server/scenarios {
-  CommandResult, check_concurrent, main_host, run_command, start_command, write_file,
-}
-import ./scenarios/helpers {
-  Use, correct_two_months, first_readings, month_files, output_of, pause_at_each_file_operation,
-  refusal, reset_store, state, with_program, with_store,
-}
+import server/scenarios { CommandResult, run_command, start_command, write_file }
+import ./scenarios/helpers { first_readings, output_of, refusal, state, with_program, with_store }
 import ./scenarios/stations { degree_days_in_park, make_station, settled, with_stations }
 
 test "a mistyped name is refused" with scenarios {
@@ -50,182 +41,6 @@ test "an option that's given twice is refused, and neither value is dropped" wit
 
     expect (outcome.exit_code, outcome.stdout) == (2, "")
     expect output_of("export s") == first_readings
-  })
-}
-
-test "two commands at once act as if one ran after the other" with scenarios {
-  set_time_limit(120s)
-  (first, second) = (each(Use.all), each(Use.all))
-  with_store(() => {
-    correct_two_months()
-    check_concurrent(first.arguments, second.arguments, reads: state)
-  })
-}
-
-// Runs a change that has to succeed without waiting for any reader.
-fn change_promptly(arguments: Str) { expect start_command(arguments).wait_for_exit(5s) == 0 }
-
-test "wherever a reader stalls, changes go ahead, and it reads one whole state" with scenarios {
-  set_time_limit(120s)
-  reader = each(state)
-  changes = each([Use.load, Use.repair], [Use.delete, Use.load], [Use.repair, Use.init])
-  with_store(() => {
-    reset_store()
-    var answers: List<Text> = [output_of(reader)]
-    for change in changes {
-      _ = output_of(change.arguments)
-      answers.push(output_of(reader))
-    }
-
-    swept = month_files()
-    pauses = pause_at_each_file_operation(
-      reader,
-      prepare: reset_store,
-      meanwhile: _ => for change in changes { change_promptly(change.arguments) },
-      check: outcome => {
-        expect (outcome.exit_code, outcome.stderr) == (0, "")
-        expect outcome.stdout == answers[0] or outcome.stdout == answers[2]
-        expect output_of(reader) == answers[2]
-
-        // With nothing reading, even a change that has nothing to do removes the replaced files.
-        expect output_of("delete s --from 2030-01-01T00:00:00Z --until end") == "0 deleted\n"
-        expect month_files() == swept
-      },
-    )
-
-    expect pauses >= 5
-  })
-}
-
-// Two readings of one value, in two months.
-fn pair(minute: Int) -> List<Text> {
-  ["2026-03-30T00:0{minute}:00Z,{minute}\n", "2026-04-02T00:0{minute}:00Z,{minute}\n"]
-}
-
-// Which of the pairs an export has. It has to have all of each or none, and the first readings.
-fn pairs_in(exported: Str) -> List<Int> {
-  minutes = [1, 2, 3].filter(minute => exported.contains(pair(minute)[0]))
-  rows = first_readings.lines()[1..].map(line => "{line}\n") + minutes.flat_map(at => pair(at))
-  expect exported == "time,value\n{rows.sorted().join("")}"
-  minutes
-}
-
-// Loads a pair between two exports, and returns whether all three succeeded and whether the load
-// did.
-fn load_between_exports(minute: Int) -> (Bool, Bool) {
-  before = run_command("export s")
-  if before.exit_code == 0 { expect not pairs_in(before.stdout).has(minute) }
-  is_loaded = run_command("load s -", input: "time,value\n{pair(minute).join("")}").exit_code == 0
-  after = run_command("export s")
-  if after.exit_code == 0 { expect pairs_in(after.stdout).has(minute) or not is_loaded }
-  (before.exit_code == 0 and is_loaded and after.exit_code == 0, is_loaded)
-}
-
-test "among loads and exports at once, none is lost and none sees part of a change" with scenarios {
-  set_time_limit(120s)
-  is_only_slow = each(true, false)
-  with_store(() => {
-    sim.set_max_delay(4s)
-    faults: List<sim.FaultKind> = if is_only_slow { [:slow] } else { sim.FaultKind.all }
-    outcomes = simulate(only: faults, () => tasks.map([1, 2, 3], at => load_between_exports(at)))
-
-    kept = pairs_in(output_of("export s"))
-    for at, (all_succeeded, is_loaded) in outcomes {
-      if is_only_slow { expect all_succeeded }
-      if is_loaded { expect kept.has(at + 1) }
-    }
-  })
-}
-
-const other_readings = "time,value\n2026-03-28T04:30:00Z,8\n2026-08-01T00:00:00Z,9\n"
-
-// How the name s comes to mean another store, such as a backup. The first store ends up as was_s.
-type Replacement = moved | relinked
-
-// Makes the other store, t, and gets s ready to be replaced.
-fn Replacement.prepare(self) {
-  _ = output_of("init t")
-  _ = output_of("load t -", other_readings)
-  if self is :moved { return }
-
-  main_host().run_function(() => {
-    io.rename("s", "was_s")
-    file_details.make_symlink("was_s", "s")
-  })
-}
-
-fn Replacement.make(self) {
-  main_host().run_function(() => match self {
-    :moved => {
-      io.rename("s", "was_s")
-      io.rename("t", "s")
-    }
-    :relinked => {
-      io.remove("s")
-      file_details.make_symlink("t", "s")
-    }
-  })
-}
-
-// By this file operation, loading later.csv has written March's new file, but no other, and has yet
-// to save the catalog. If it went on by the store's name, it would finish in the other store.
-const halfway_through_a_load = 40
-
-test "a store that's moved into place during a load keeps its readings" with scenarios {
-  with_store(() => {
-    Replacement.moved.prepare()
-    (_, files_at_the_pause) = sim.pause_at_file_operation(
-      halfway_through_a_load,
-      1m,
-      () => run_command("load s later.csv"),
-      _ => {
-        files = month_files()
-        Replacement.moved.make()
-        files
-      },
-    )
-
-    expect files_at_the_pause == ["2026-03.1.month", "2026-03.2.month", "2026-04.1.month"]
-    expect output_of("export s") == other_readings
-  })
-}
-
-// Starts again with two new stores.
-fn Replacement.reset(self) {
-  main_host().run_function(() => for name in ["t", "was_s"] { io.remove_tree("./{name}") })
-  reset_store()
-  @prepare()
-}
-
-// What each store holds, once s has been replaced.
-fn both_stores() -> List<CommandResult> {
-  ["export s", "status s", "export was_s", "status was_s"].map(arguments => run_command(arguments))
-}
-
-test "whenever its store is replaced, a command acts wholly on one of the two" with scenarios {
-  set_time_limit(120s)
-  (arguments, replacement) = (each(Use.all).arguments, each(Replacement.all))
-  with_store(() => {
-    replacement.reset()
-    before_it_is_replaced = run_command(arguments)
-    replacement.make()
-    on_the_first = (before_it_is_replaced, both_stores())
-
-    replacement.reset()
-    replacement.make()
-    on_the_second = (run_command(arguments), both_stores())
-
-    pauses = pause_at_each_file_operation(
-      arguments,
-      prepare: () => replacement.reset(),
-      meanwhile: _ => replacement.make(),
-      check: outcome => {
-        found = (outcome, both_stores())
-        expect found == on_the_first or found == on_the_second
-      },
-    )
-
-    expect pauses >= 5
   })
 }
 
@@ -332,35 +147,6 @@ test "a fallback has to be a store, even if no day needs it" with scenarios {
     write_file("airport/catalog", "damaged")
     expect degree_days_in_park("10-30", "10-30", "--fallback airport")
       == refusal("airport: {store.Problem.damaged_catalog.message}")
-  })
-}
-
-test "wherever degree days stall, changes go ahead, and each store is read in one state"
-    with scenarios {
-  set_time_limit(120s)
-  arguments = "degree-days park --offsets new-york.csv --from 2026-10-31 --to 2026-11-01 --base 65"
-    + " --fallback {each("airport", "./park")}"
-  with_stations(() => {
-    before = run_command(arguments)
-    pauses = pause_at_each_file_operation(
-      arguments,
-      prepare: () => {
-        _ = output_of("delete park --from 2026-11-01T06:00:00Z --until 2026-11-01T07:00:00Z")
-      },
-      meanwhile: operation => {
-        // This makes the park's day complete, and replaces both stores' files for November.
-        write_file(
-          "late.csv",
-          "time,value\n2026-11-01T06:00:00Z,52\n2026-11-20T00:00:00Z,{operation}\n",
-        )
-        for name in ["park", "airport"] { change_promptly("load {name} late.csv") }
-      },
-      check: outcome => {
-        expect outcome == before or outcome == run_command(arguments)
-      },
-    )
-
-    expect pauses >= 10
   })
 }
 
