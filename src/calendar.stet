@@ -2,7 +2,7 @@
 //
 // What the local clock shows at a second decides which trading day it's in, and whether it's a peak
 // time. So a repeated hour is taken twice and a missing one never, with no special case for either.
-import time { DayNumber }
+import time { Date, DayNumber }
 import ./offsets { Era, Offset, Offsets }
 import ./spans { Span, SpanSet, day }
 
@@ -19,6 +19,12 @@ pub data Calendar { day_start: DayStart = 0, hours: Hours = :all }
 
 // The trading days from `first` to `last`, as days since 1970.
 pub data Period { first: DayNumber, last: DayNumber }
+
+pub fn Period.text(self) -> Text {
+  first = Date.from_day_number(@first)
+  if @first == @last { return "{first}" }
+  "{first}..{Date.from_day_number(@last)}"
+}
 
 pub spec fn Calendar.day_of(self, local: Int) -> Int { (local - @day_start).floor_div(day) }
 

@@ -125,7 +125,7 @@ fn Model.row(self, period: Period, terms: Terms) -> Text {
     temperatures,
   ].map(figures => if missing.is_empty() { printed_sum(figures, terms.places) } else { "" })
 
-  "{report.period_text(period)},{temperatures.size + missing.size},{sums.join(",")},"
+  "{period.text()},{temperatures.size + missing.size},{sums.join(",")},"
     + "{listed(filled)},{listed(missing)}\n"
 }
 

@@ -11,11 +11,10 @@ import ./options { DegreeDays, Deletion, Mistake, Query }
 import ./query { NotCovered, Question }
 import ./readings
 import ./report
-import ./rows { BadLine }
 import ./station { Station, StationFailure }
 import ./store
 import ./upkeep
-import ./user_file { FileChanged }
+import ./user_file { BadFile, FileChanged }
 import ./utc
 
 // A file is only changed by making a store, taking a turn, writing a month's new file or
@@ -43,27 +42,19 @@ type Command =
 
 Command is cli.Cli
 
-data BadFile { name: Text, bad: BadLine }
-
 fn print(text: Str) { io.with_stdout(add => add(text)) }
 
 fn load(folder: Path, file: cli.FileOrDash) {
-  input = if file.file() is some(named) { user_file.read(named) } else { user_file.read_stdin() }
-  batch = readings.parse(input.utf8_lossy()) catch bad { fail BadFile { name: file.text(), bad } }
+  batch = user_file.read(file.file(), readings.parse)
   changes = upkeep.put(folder, batch)
   Console.print(
     "{changes.added} added, {changes.corrected} corrected, {changes.unchanged} unchanged"
   )
 }
 
-fn read_offsets(file: cli.File) -> Offsets {
-  input = user_file.read(file)
-  offsets.parse(input.utf8_lossy()) catch bad { fail BadFile { name: file.text(), bad } }
-}
-
 fn warn_near_an_end(period: Period) {
   io.print_error(
-    "rollups: warning: {report.period_text(period)} is near an end of the offset table, and may "
+    "rollups: warning: {period.text()} is near an end of the offset table, and may "
       + "be short of some hours if the clocks go back there"
   )
 }
@@ -74,7 +65,7 @@ fn answer(folder: Path, asked: Query) {
   claim before print(_) { query.each_answer returned _ }
 
   question = asked.question()
-  offset_table = read_offsets(asked.offsets)
+  offset_table = user_file.read(asked.offsets, offsets.parse)
   goal = question.goal
   var output: Text = if asked.explain { "" } else { report.header(goal) }
   var doubtful = List<Period>()
@@ -139,7 +130,7 @@ fn settle(folder: cli.File, asked: DegreeDays) {
   claim before print(_) { sum_up_periods returned _ }
 
   (question, terms) = (asked.question(), asked.terms())
-  offset_table = read_offsets(asked.offsets)
+  offset_table = user_file.read(asked.offsets, offsets.parse)
   (output, missing) = sum_up_periods(folder, asked, question, terms, offset_table)
   for period in question.periods() {
     if question.calendar.is_near_an_end(offset_table, period) { warn_near_an_end(period) }
@@ -173,16 +164,16 @@ fn main() -> u8 {
   command = cli.read<Command>("rollups", reject_repeats: true) catch e { return cli.report(e) }
   run(command) catch failure {
     message: Text = match failure {
-      Mistake(mistake) => return cli.report(cli.invalid("rollups", mistake.message))
+      Mistake(e) => return cli.report(cli.invalid("rollups", e.message))
       io.Error(e) => e.unquoted()
-      store.Problem(problem) => problem.message
-      store.MaybeSaved(unsure) => unsure.message()
-      BadFile(file) => "{file.name}, line {file.bad.line}: {file.bad.reason}"
-      FileChanged(changed) => changed.message()
-      NotCovered(gap) => "the offset table doesn't cover all of {report.period_text(gap.period)}"
-      DamagedHour(hour) => hour.message()
-      DamagedMonth(damaged) => damaged.message()
-      StationFailure(failed) => "{failed.name}: {failed.message}"
+      store.Problem(e) => e.message
+      store.MaybeSaved(e) => e.message()
+      BadFile(e) => e.message()
+      FileChanged(e) => e.message()
+      NotCovered(e) => e.message()
+      DamagedHour(e) => e.message()
+      DamagedMonth(e) => e.message()
+      StationFailure(e) => e.message()
     }
 
     return io.report(1, "rollups: {system.unquoted_line(message)}")

@@ -25,6 +25,8 @@ pub data Answer { period: Period, times: SpanSet, shares: List<Share>, bypassed:
 
 pub data NotCovered { period: Period }
 
+pub fn NotCovered.message(self) -> Text { "the offset table doesn't cover all of {@period.text()}" }
+
 // Whether the periods run from one day to another, in order and with no gap.
 spec fn run_between(periods: [Period], first: Int, last: Int) -> Bool {
   periods.size > 0

@@ -15,7 +15,7 @@ with Fs, Disk, FileInfo, FileControl = FakeDisk.new()
 fn periods_of(from: Str, to: Str, by: Grouping) -> List<Text> {
   (some(first), some(last)) = (Date.parse(from), Date.parse(to)) else panic("not dates")
   question = Question { from: first, to: last, by, calendar: Calendar {}, goal: :totals }
-  question.periods().map(period => report.period_text(period))
+  question.periods().map(period => period.text())
 }
 
 test "periods go through a new year and a leap day, and reach the first and last dates" {

@@ -1,5 +1,5 @@
 // Answers as text.
-import time { Date, DayNumber }
+import time { DayNumber }
 import ./calendar { Period }
 import ./degree_days { Terms, Working }
 import ./degrees { Degrees, Places, Sums }
@@ -30,12 +30,6 @@ fn degrees_text(units: i128, places: Places?) -> Text {
 
 fn hours(seconds: Int) -> Text {
   millionths((i128(seconds) * 1_000_000).div_round(hour, :half_even) else panic("an hour isn't 0"))
-}
-
-pub fn period_text(period: Period) -> Text {
-  first = Date.from_day_number(period.first)
-  if period.first == period.last { return "{first}" }
-  "{first}..{Date.from_day_number(period.last)}"
 }
 
 // `width` is how much of a timestamp it takes to name one.
@@ -120,7 +114,7 @@ fn extreme_cells(reading: Reading?) -> Text {
 pub fn row(answer: Answer, goal: Goal) -> Text {
   totals = tally.totals_of(answer.shares)
   var cells: List<Text> = [
-    period_text(answer.period),
+    answer.period.text(),
     hours(answer.times.seconds()),
     "{totals.count}",
     millionths(totals.sum),
@@ -143,7 +137,7 @@ fn figures(totals: Totals, extremes: Extremes?) -> Text {
 }
 
 fn explain_spans(period: Period, times: SpanSet) -> Text {
-  var text = "{period_text(period)}: {hours(times.seconds())} hours\n"
+  var text = "{period.text()}: {hours(times.seconds())} hours\n"
   for span in times.spans {
     text.add("  from {utc.text(span.start)} until {utc.text(span.end)}\n")
   }
@@ -195,9 +189,7 @@ fn ranges_of(dates: [DayNumber]) -> List<Period> {
   ranges
 }
 
-fn dates_text(dates: [DayNumber]) -> Text {
-  ranges_of(dates).map(range => period_text(range)).join("; ")
-}
+fn dates_text(dates: [DayNumber]) -> Text { ranges_of(dates).map(range => range.text()).join("; ") }
 
 pub const degree_days_header = "period,days,hdd,cdd,cat,filled,missing\n"
 
@@ -208,7 +200,7 @@ pub fn degree_days_row(period: Period, sums: Sums, places: Places?) -> Text {
     ["", "", ""]
   }
 
-  "{period_text(period)},{sums.days},{figures.join(",")},"
+  "{period.text()},{sums.days},{figures.join(",")},"
     + "{dates_text(sums.filled)},{dates_text(sums.missing)}\n"
 }
 
@@ -254,5 +246,5 @@ pub fn sums_explanation(period: Period, sums: Sums, places: Places?) -> Text {
   figures = sums.degrees.map(
     total => "{explain_degrees(total, places)}, cat {degrees_text(total.temperature, places)}"
   ) else "no sums, with {sums.missing.size} missing"
-  "{period_text(period)} in all: {sums.days.with_noun("day", "days")}, {figures}\n"
+  "{period.text()} in all: {sums.days.with_noun("day", "days")}, {figures}\n"
 }

@@ -13,11 +13,13 @@ import ./tally
 pub type Station { name: Text, snapshot: Snapshot, open: List<OpenMonth> }
 
 // There may be two stores, so a failure says which it's about.
-pub data StationFailure { name: Text, message: Text }
+pub data StationFailure { name: Text, reason: Text }
+
+pub fn StationFailure.message(self) -> Text { "{@name}: {@reason}" }
 
 pub fn Station.new(path: Path, name: Str) -> Station {
   snapshot = Snapshot(path) catch store.Problem(problem) {
-    fail StationFailure { name, message: problem.message }
+    fail StationFailure { name, reason: problem.message }
   }
 
   Station { name, snapshot, open: [] }
@@ -65,8 +67,8 @@ pub fn Station.examine(edit self, day: Period, times: SpanSet, max_gap: MaxGap) 
     :complete(query.answer_for(@snapshot.store, edit @open, day, times, :extremes))
   } catch failure {
     match failure {
-      DamagedHour(hour) => fail StationFailure { name: @name, message: hour.message() }
-      DamagedMonth(month) => fail StationFailure { name: @name, message: month.message() }
+      DamagedHour(hour) => fail StationFailure { name: @name, reason: hour.message() }
+      DamagedMonth(month) => fail StationFailure { name: @name, reason: month.message() }
       else => fail failure
     }
   }
