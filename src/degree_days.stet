@@ -4,7 +4,8 @@ import ./degrees { Day, Method, Outcome, Places, Sums }
 import ./gaps { Gap, MaxGap }
 import ./history { History }
 import ./offsets { Offsets }
-import ./query { Answer, NotCovered }
+import ./periods { NotCovered }
+import ./query { Answer }
 import ./spans { SpanSet }
 import ./station { Station }
 import ./summary { Summary, Value }

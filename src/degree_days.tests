@@ -3,7 +3,7 @@
 import random { Rng }
 import system { FakeDisk }
 import time { Date }
-import ./query { Grouping, Question }
+import ./periods { Grouping, TradingDays }
 import ./report
 import ./spans { Span }
 import ./store
@@ -157,7 +157,7 @@ test "rows match the readings, however the clocks jump and the dates are grouped
     (from, to) = (Date.from_day_number(-rng.below(6)), Date.from_day_number(rng.below(5)))
     calendar = Calendar { day_start: day_start * slot_seconds }
     for by in Grouping.all {
-      for period in Question { from, to, by, calendar, goal: :extremes }.periods() {
+      for period in TradingDays { from, to, by, calendar }.periods() {
         for places in [none, Places.of(turn % 7)] {
           terms.places = places
           sums = stations.sum_up(offset_table, calendar, terms, period, _ => {})

@@ -8,7 +8,8 @@ import ./month { DamagedHour }
 import ./month_file { DamagedMonth }
 import ./offsets { Offsets }
 import ./options { DegreeDays, Deletion, Mistake, Query }
-import ./query { NotCovered, Question }
+import ./periods { NotCovered, TradingDays }
+import ./query
 import ./readings
 import ./report
 import ./station { Station, StationFailure }
@@ -70,7 +71,10 @@ fn answer(folder: Path, asked: Query) {
   var output: Text = if asked.explain { "" } else { report.header(goal) }
   var doubtful = List<Period>()
   store.read(folder, stored => query.each_answer(stored, offset_table, question, found => {
-    if question.calendar.is_near_an_end(offset_table, found.period) { doubtful.push(found.period) }
+    if question.days.calendar.is_near_an_end(offset_table, found.period) {
+      doubtful.push(found.period)
+    }
+
     output.add(
       if asked.explain { report.explanation(found, goal) } else { report.row(found, goal) }
     )
@@ -97,15 +101,15 @@ fn open_stations(own: cli.File, fallback: cli.File?) -> Stations {
 fn sum_up_periods(
   folder: cli.File,
   asked: DegreeDays,
-  question: Question,
+  days: TradingDays,
   terms: Terms,
   offset_table: Offsets,
 ) -> (Text, Int) {
   var stations = open_stations(folder, asked.fallback)
   var output: Text = if asked.explain { "" } else { report.degree_days_header }, missing = 0
   fallback_name = asked.fallback?.text() else ""
-  for period in question.periods() {
-    sums = stations.sum_up(offset_table, question.calendar, terms, period, working => {
+  for period in days.periods() {
+    sums = stations.sum_up(offset_table, days.calendar, terms, period, working => {
       if asked.explain {
         output.add(report.day_explanation(working, terms, folder.text(), fallback_name))
       }
@@ -129,11 +133,11 @@ fn settle(folder: cli.File, asked: DegreeDays) {
   claim never uses files except [files.read, io.Folder.lock]
   claim before print(_) { sum_up_periods returned _ }
 
-  (question, terms) = (asked.question(), asked.terms())
+  (days, terms) = (asked.trading_days(), asked.terms())
   offset_table = user_file.read(asked.offsets, offsets.parse)
-  (output, missing) = sum_up_periods(folder, asked, question, terms, offset_table)
-  for period in question.periods() {
-    if question.calendar.is_near_an_end(offset_table, period) { warn_near_an_end(period) }
+  (output, missing) = sum_up_periods(folder, asked, days, terms, offset_table)
+  for period in days.periods() {
+    if days.calendar.is_near_an_end(offset_table, period) { warn_near_an_end(period) }
   }
 
   if missing > 0 {

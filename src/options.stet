@@ -5,7 +5,8 @@ import ./calendar { Calendar, DayStart, Hours, Peak }
 import ./degree_days { Terms }
 import ./degrees { Method, Places }
 import ./gaps { MaxGap }
-import ./query { Grouping, Question }
+import ./periods { Grouping, TradingDays }
+import ./query { Question }
 import ./spans { Span, day }
 import ./summary { Value }
 import ./utc
@@ -108,19 +109,16 @@ pub fn Query.question(self) -> Question {
   }
 
   Question {
-    from: @from,
-    to: @to,
-    by: @by,
-    calendar: Calendar { day_start, hours },
+    days: TradingDays { from: @from, to: @to, by: @by, calendar: Calendar { day_start, hours } },
     // Pieces that give extremes give totals too, so one plan serves for both.
     goal: if @totals_only { :totals } else { :extremes },
   }
 }
 
-pub fn DegreeDays.question(self) -> Question {
+pub fn DegreeDays.trading_days(self) -> TradingDays {
   if @from > @to { fail Mistake.backwards }
   calendar = Calendar { day_start: parse_day_start(@day_start) }
-  Question { from: @from, to: @to, by: @by, calendar, goal: :extremes }
+  TradingDays { from: @from, to: @to, by: @by, calendar }
 }
 
 pub fn DegreeDays.terms(self) -> Terms {

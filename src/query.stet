@@ -1,10 +1,10 @@
 // Answers a question from a store, a period at a time.
-import time { Date, DayNumber, YearMonth }
-import ./calendar { Calendar, Period }
+import ./calendar { Period }
 import ./history { History, are_in_order, between, have_distinct_times }
 import ./month { is_hour_of }
 import ./month_file { Entry, MonthFile }
 import ./offsets { Offsets }
+import ./periods { NotCovered, TradingDays }
 import ./planner { Goal, Piece, Stock }
 import ./spans { Span, SpanSet, hour }
 import ./store { Store }
@@ -14,68 +14,10 @@ import ./utc
 
 part proofs/query
 
-pub type Grouping = day | month | total
-
-// `from` and `to` are the first and last trading days.
-pub data Question { from: Date, to: Date, by: Grouping, calendar: Calendar, goal: Goal }
-  where from <= to
+pub data Question { days: TradingDays, goal: Goal }
 
 // `bypassed` has the summaries that overlap the period, but await repair.
 pub data Answer { period: Period, times: SpanSet, shares: List<Share>, bypassed: List<Span> }
-
-pub data NotCovered { period: Period }
-
-pub fn NotCovered.message(self) -> Text { "the offset table doesn't cover all of {@period.text()}" }
-
-// Whether the periods run from one day to another, in order and with no gap.
-spec fn run_between(periods: [Period], first: Int, last: Int) -> Bool {
-  periods.size > 0
-    and periods[0].first == first
-    and periods[periods.size - 1].last == last
-    and (every period in periods { period.first <= period.last })
-    and every i in 1..periods.size { periods[i - 1].last + 1 == periods[i].first }
-}
-
-// A month is cut short where the question starts or ends inside it.
-pub fn Question.periods(self) -> List<Period> {
-  claim run_between(result, @from.day_number(), @to.day_number())
-
-  // Each is one day, or goes on until its month or the question ends, or is all of the question.
-  claim every period in result {
-    month_end = Date.from_day_number(period.first).year_month().last_day().day_number()
-    period.last == match @by {
-      :day => period.first
-      :month => min(@to.day_number(), month_end)
-      :total => @to.day_number()
-    }
-  }
-
-  (first, last) = (@from.day_number(), @to.day_number())
-  match @by {
-    :day => List.filled_by(last - first + 1, at => Period { first: first + at, last: first + at })
-    :month => {
-      months = @from.year_month().through(@to.year_month())
-      proof months_run_between(months, @from, @to)
-      months.map(month => month_between(month, first, last))
-    }
-    :total => [Period { first, last }]
-  }
-}
-
-fn month_between(month: YearMonth, first: DayNumber, last: DayNumber) -> Period {
-  Period {
-    first: max(first, month.first_day().day_number()),
-    last: min(last, month.last_day().day_number()),
-  }
-}
-
-// Each day that's asked for is in one period, and no other day is in any.
-pub proof fn periods_take_each_day_once(question: Question, day: Int) {
-  claim question.periods().count(period => period.first <= day <= period.last)
-    == Int(question.from.day_number() <= day <= question.to.day_number())
-
-  each_day_once(question.periods(), question.from.day_number(), question.to.day_number(), day)
-}
 
 pub type OpenMonth { file: MonthFile, stock: Stock, awaiting_repair: List<Span> }
   claim @stock.month == utc.month_span(@file.name)
@@ -378,7 +320,7 @@ pub fn readings_for(stored: Store, edit open: List<OpenMonth>, times: SpanSet) -
 // Whether the local clock, by the table, shows one of a period's chosen hours at this second.
 pub spec fn Question.takes(self, offsets: Offsets, period: Period, second: Int) -> Bool {
   any era in offsets.eras {
-    era.span.has(second) and @calendar.selects(period, second + era.offset)
+    era.span.has(second) and @days.calendar.selects(period, second + era.offset)
   }
 }
 
@@ -416,8 +358,11 @@ fn deliver(answer: Answer, handle: fn(Answer)) { handle(answer) }
 
 pub fn each_answer(stored: Store, offsets: Offsets, question: Question, handle: fn(Answer)) {
   // Each period is answered once, in order.
-  claim before deliver(answer, _) { question.periods().get(deliver.calls.size) == answer.period }
-  claim if succeeds { deliver.calls.size == question.periods().size }
+  claim before deliver(answer, _) {
+    question.days.periods().get(deliver.calls.size) == answer.period
+  }
+
+  claim if succeeds { deliver.calls.size == question.days.periods().size }
 
   // Nothing is subtracted for a low or a high.
   claim before deliver(answer, _) { are_allowed(answer.shares, question.goal) }
@@ -433,12 +378,12 @@ pub fn each_answer(stored: Store, offsets: Offsets, question: Question, handle: 
 
   // Periods come in order, so the next one often needs a month that's still open.
   var open = List<OpenMonth>()
-  for period in question.periods() {
+  for period in question.days.periods() {
     invariant every past: History {
       if files_agreed_with(past.readings) { agree_with(open, past.readings) }
     }
 
-    times = question.calendar.spans(offsets, period) else fail NotCovered { period }
+    times = question.days.calendar.spans(offsets, period) else fail NotCovered { period }
     deliver(answer_for(stored, edit open, period, times, question.goal), handle)
   }
 }

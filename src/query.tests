@@ -3,29 +3,16 @@
 import io
 import random { Rng }
 import system { FakeDisk }
-import ./calendar { Hours, Peak }
+import time { Date, YearMonth }
+import ./calendar { Calendar, Hours, Peak }
 import ./month { Changes, DamagedHour }
 import ./month_file { DamagedMonth }
+import ./periods { Grouping }
 import ./report
 import ./summary { Extremes, Reading, Totals, Value }
 import ./upkeep
 
 with Fs, Disk, FileInfo, FileControl = FakeDisk.new()
-
-fn periods_of(from: Str, to: Str, by: Grouping) -> List<Text> {
-  (some(first), some(last)) = (Date.parse(from), Date.parse(to)) else panic("not dates")
-  question = Question { from: first, to: last, by, calendar: Calendar {}, goal: :totals }
-  question.periods().map(period => period.text())
-}
-
-test "periods go through a new year and a leap day, and reach the first and last dates" {
-  expect periods_of("2027-12-31", "2028-03-02", :month)
-    == ["2027-12-31", "2028-01-01..2028-01-31", "2028-02-01..2028-02-29", "2028-03-01..2028-03-02"]
-  expect periods_of("2028-02-28", "2028-03-01", :day) == ["2028-02-28", "2028-02-29", "2028-03-01"]
-  expect periods_of("0000-01-01", "9999-12-31", :total) == ["0000-01-01..9999-12-31"]
-  expect periods_of("0000-01-01", "0000-01-01", each(Grouping.all)) == ["0000-01-01"]
-  expect periods_of("9999-11-30", "9999-12-31", :month) == ["9999-11-30", "9999-12-01..9999-12-31"]
-}
 
 // The readings are from late November 1969 to early February 1970.
 const earliest = -35 * 86_400
@@ -54,13 +41,14 @@ fn any_question(edit rng: Rng) -> Question {
   for edit is_peak in weekdays { is_peak = rng.below(4) > 0 }
   peak = Peak { from: any_clock_time(edit rng), until: any_clock_time(edit rng), weekdays }
   hours: [Hours; 4] = [:all, :all, :peak(peak), :off_peak(peak)]
-  Question {
+  days = TradingDays {
     from: Date.from_day_number(-rng.below(40)),
     to: Date.from_day_number(rng.below(40)),
     by: Grouping.all[rng.below(3)],
     calendar: Calendar { day_start: any_signed_time(edit rng), hours: hours[rng.below(4)] },
-    goal: Goal.all[rng.below(2)],
   }
+
+  Question { days, goal: Goal.all[rng.below(2)] }
 }
 
 // When each offset starts. The clocks may jump by anything up to two days, either way.
@@ -81,20 +69,20 @@ fn table_text(changes: [(Int, Int)]) -> Text {
 }
 
 // The first day of the period that a reading counts in, if any.
-fn period_of(second: Int, changes: [(Int, Int)], question: Question) -> Date? {
+fn period_of(second: Int, changes: [(Int, Int)], days: TradingDays) -> Date? {
   (_, offset) = changes.last_where(((from, _)) => from <= second) else panic("before the table")
-  date = time.date(Moment.from_seconds(second + offset - question.calendar.day_start))
+  date = time.date(Moment.from_seconds(second + offset - days.calendar.day_start))
   clock = (second + offset).floor_mod(86_400)
-  is_chosen = match question.calendar.hours {
+  is_chosen = match days.calendar.hours {
     :all => true
     :peak(peak) => is_peak_time(peak, date, clock)
     :off_peak(peak) => not is_peak_time(peak, date, clock)
   }
 
-  if not is_chosen or date < question.from or date > question.to { return none }
-  if question.by is :day { return date }
-  if question.by is :total { return question.from }
-  if date.with_day(1) < question.from { question.from } else { date.with_day(1) }
+  if not is_chosen or date < days.from or date > days.to { return none }
+  if days.by is :day { return date }
+  if days.by is :total { return days.from }
+  if date.with_day(1) < days.from { days.from } else { date.with_day(1) }
 }
 
 fn is_peak_time(peak: Peak, date: Date, clock: Int) -> Bool {
@@ -236,7 +224,7 @@ fn check_costs(answer: Answer, stored: [Reading]) {
 fn check_question(model: Model, changes: [(Int, Int)], question: Question) {
   var expected = Map<Date, List<Reading>>()
   for at, value in model.values {
-    period = period_of(at, changes, question) else continue
+    period = period_of(at, changes, question.days) else continue
     expected.get_or_insert(period, []).push(Reading { time: at, value })
   }
 
@@ -311,7 +299,7 @@ test "answers match the readings, through corrections, deletions and repairs" {
 // both December and January.
 fn check_new_years_day(model: Model) {
   date = Date.from_day_number(0)
-  question = Question { from: date, to: date, by: :day, calendar: Calendar {}, goal: :extremes }
+  question = Question { days: TradingDays { from: date, to: date, by: :day }, goal: :extremes }
   all = in_order(model.values)
   offset_table = offsets.parse(table_text([(earliest, 5400)]))
   store.read("s", stored => each_answer(stored, offset_table, question, answer => {
