@@ -66,7 +66,7 @@ fn answer(folder: Path, asked: Query) {
   claim before print(_) { query.each_answer returned _ }
 
   question = asked.question()
-  offset_table = user_file.read(asked.offsets, offsets.parse)
+  offset_table = user_file.read(asked.days.offsets, offsets.parse)
   goal = question.goal
   var output: Text = if asked.explain { "" } else { report.header(goal) }
   var doubtful = List<Period>()
@@ -133,8 +133,8 @@ fn settle(folder: cli.File, asked: DegreeDays) {
   claim never uses files except [files.read, io.Folder.lock]
   claim before print(_) { sum_up_periods returned _ }
 
-  (days, terms) = (asked.trading_days(), asked.terms())
-  offset_table = user_file.read(asked.offsets, offsets.parse)
+  (days, terms) = (asked.days.trading_days(), asked.terms())
+  offset_table = user_file.read(asked.days.offsets, offsets.parse)
   (output, missing) = sum_up_periods(folder, asked, days, terms, offset_table)
   for period in days.periods() {
     if days.calendar.is_near_an_end(offset_table, period) { warn_near_an_end(period) }

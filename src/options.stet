@@ -1,7 +1,7 @@
 // The options of the commands that have any.
 import cli
 import time { Date }
-import ./calendar { Calendar, DayStart, Hours, Peak }
+import ./calendar { Calendar, Peak }
 import ./degree_days { Terms }
 import ./degrees { Method, Places }
 import ./gaps { MaxGap }
@@ -30,50 +30,50 @@ fn span_between(from: Str, until: Str) -> Span? {
   if start < end { Span { start, end } } else { none }
 }
 
-pub data Query {
+// The options that choose trading days, which `query` and `degree-days` share.
+pub data DayOptions {
   offsets: cli.File,          // the offset table, as CSV with the columns from and offset
   from: Date,                 // the first trading day
   to: Date,                   // the last trading day
   by: Grouping = :day,        // what each row is for
   day_start: Text = "00:00",  // when a trading day starts; -01:00 is 23:00 the evening before
-  peak: Text?,                // take only these local hours of the peak days, such as 08:00-20:00
-  off_peak: Text?,            // take all but these local hours of the peak days
-  peak_days: Text?,           // such as mon-sat or sat,sun (default: mon-fri)
-  totals_only: Bool,          // leave out lows and highs, which lets the planner subtract
-  explain: Bool,              // print the exact spans and each piece's figures, in place of CSV
 }
 
-pub Query is cli.Cli {
+pub DayOptions is cli.Cli {
   from as "--from DATE"
   to as "--to DATE"
   by as "--by"
   day_start as "--day-start HH:MM"
+}
+
+pub data Query {
+  days: DayOptions,
+  peak: Text?,        // take only these local hours of the peak days, such as 08:00-20:00
+  off_peak: Text?,    // take all but these local hours of the peak days
+  peak_days: Text?,   // such as mon-sat or sat,sun (default: mon-fri)
+  totals_only: Bool,  // leave out lows and highs, which lets the planner subtract
+  explain: Bool,      // print the exact spans and each piece's figures, in place of CSV
+}
+
+pub Query is cli.Cli {
   peak as "--peak HH:MM-HH:MM"
   off_peak as "--off-peak HH:MM-HH:MM"
   peak_days as "--peak-days DAYS"
 }
 
 pub data DegreeDays {
-  base: Text,                 // the temperature that degrees are counted from
-  offsets: cli.File,          // the offset table, as CSV with the columns from and offset
-  from: Date,                 // the first trading day
-  to: Date,                   // the last trading day
-  by: Grouping = :day,        // what each row is for
-  day_start: Text = "00:00",  // when a trading day starts; -01:00 is 23:00 the evening before
-  method: Method = :mean,     // how a day's temperature is worked out
-  max_gap: Text = "01:00",    // a day is complete if every stretch that's this long has a reading
-  fallback: cli.File?,        // a second station's store, to fill the days that aren't complete
-  fallback_shift: Text?,      // what to add to a filled day's temperature (default: 0)
-  places: Places?,            // round each day's hdd, cdd and cat to this many decimal places
-  explain: Bool,              // print what's needed to check each day, in place of CSV
+  base: Text,  // the temperature that degrees are counted from
+  days: DayOptions,
+  method: Method = :mean,   // how a day's temperature is worked out
+  max_gap: Text = "01:00",  // a day is complete if every stretch that's this long has a reading
+  fallback: cli.File?,      // a second station's store, to fill the days that aren't complete
+  fallback_shift: Text?,    // what to add to a filled day's temperature (default: 0)
+  places: Places?,          // round each day's hdd, cdd and cat to this many decimal places
+  explain: Bool,            // print what's needed to check each day, in place of CSV
 }
 
 pub DegreeDays is cli.Cli {
   base as "--base VALUE"
-  from as "--from DATE"
-  to as "--to DATE"
-  by as "--by"
-  day_start as "--day-start HH:MM"
   method as "--method"
   max_gap as "--max-gap HH:MM"
   fallback as "--fallback STORE"
@@ -94,31 +94,23 @@ pub table Mistake    | message: LogLine {
   shift_alone        | "--fallback-shift needs --fallback"
 }
 
-fn parse_day_start(text: Str) -> DayStart {
-  utc.parse_signed_time(text) else fail Mistake.bad_day_start
+pub fn DayOptions.trading_days(self) -> TradingDays {
+  if @from > @to { fail Mistake.backwards }
+  day_start = utc.parse_signed_time(@day_start) else fail Mistake.bad_day_start
+  TradingDays { from: @from, to: @to, by: @by, calendar: Calendar { day_start } }
 }
 
 pub fn Query.question(self) -> Question {
-  if @from > @to { fail Mistake.backwards }
-  day_start = parse_day_start(@day_start)
-  hours: Hours = match (@peak, @off_peak) {
+  var days = @days.trading_days()
+  days.calendar.hours = match (@peak, @off_peak) {
     (some(_), some(_)) => fail Mistake.peak_and_off_peak
     (some(window), none) => :peak(parse_peak(window, @peak_days))
     (none, some(window)) => :off_peak(parse_peak(window, @peak_days))
     (none, none) => if @peak_days is none { :all } else { fail Mistake.days_without_hours }
   }
 
-  Question {
-    days: TradingDays { from: @from, to: @to, by: @by, calendar: Calendar { day_start, hours } },
-    // Pieces that give extremes give totals too, so one plan serves for both.
-    goal: if @totals_only { :totals } else { :extremes },
-  }
-}
-
-pub fn DegreeDays.trading_days(self) -> TradingDays {
-  if @from > @to { fail Mistake.backwards }
-  calendar = Calendar { day_start: parse_day_start(@day_start) }
-  TradingDays { from: @from, to: @to, by: @by, calendar }
+  // Pieces that give extremes give totals too, so one plan serves for both.
+  Question { days, goal: if @totals_only { :totals } else { :extremes } }
 }
 
 pub fn DegreeDays.terms(self) -> Terms {
