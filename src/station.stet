@@ -4,7 +4,8 @@ import ./gaps { Gap, MaxGap }
 import ./history { History }
 import ./month { DamagedHour }
 import ./month_file { DamagedMonth }
-import ./query { Answer, OpenMonth }
+import ./open_month { OpenMonth, files_agreed_with }
+import ./query { Answer }
 import ./spans { SpanSet }
 import ./store { Snapshot }
 import ./summary { Reading }
@@ -35,7 +36,7 @@ spec fn Station.holds(self, held: [Reading]) -> Bool {
 pub fn Station.examine(edit self, day: Period, times: SpanSet, max_gap: MaxGap) -> Finding {
   // There are figures just if the day is complete, and they're those of its readings in this store.
   claim every past: History {
-    if succeeds and (old self).holds(past.readings) and query.files_agreed_with(past.readings) {
+    if succeeds and (old self).holds(past.readings) and files_agreed_with(past.readings) {
       @holds(past.readings)
         and (result is :complete(_)) == gaps.is_complete(times, past.readings, max_gap)
         and if result is :complete(answer) {

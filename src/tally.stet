@@ -8,6 +8,10 @@ part proofs/tally
 // A piece, and what it holds. That's none if it has no readings.
 pub data Share { piece: Piece, summary: Summary? }
 
+pub spec fn are_allowed(shares: [Share], goal: Goal) -> Bool {
+  goal is :totals or every share in shares { share.piece.is_added }
+}
+
 pub spec fn Share.signed_count(self) -> Int {
   summary = @summary else return 0
   if @piece.is_added { summary.totals.count } else { -summary.totals.count }
