@@ -7,6 +7,7 @@ import ./degree_days { Stations, Terms }
 import ./month { DamagedHour }
 import ./month_file { DamagedMonth }
 import ./offsets { Offsets }
+import ./open_store { OpenStore }
 import ./options { DegreeDays, Deletion, Mistake, Query }
 import ./periods { NotCovered, TradingDays }
 import ./query
@@ -70,7 +71,8 @@ fn answer(folder: Path, asked: Query) {
   goal = question.goal
   var output: Text = if asked.explain { "" } else { report.header(goal) }
   var doubtful = List<Period>()
-  store.read(folder, stored => query.each_answer(stored, offset_table, question, found => {
+  var stored = OpenStore(folder)
+  query.each_answer(edit stored, offset_table, question, found => {
     if question.days.calendar.is_near_an_end(offset_table, found.period) {
       doubtful.push(found.period)
     }
@@ -78,7 +80,9 @@ fn answer(folder: Path, asked: Query) {
     output.add(
       if asked.explain { report.explanation(found, goal) } else { report.row(found, goal) }
     )
-  }))
+  })
+
+  _ = take stored
 
   for period in doubtful { warn_near_an_end(period) }
 

@@ -230,7 +230,8 @@ fn check_question(model: Model, changes: [(Int, Int)], question: Question) {
 
   offset_table = offsets.parse(table_text(changes))
   all = in_order(model.values)
-  store.read("s", stored => each_answer(stored, offset_table, question, answer => {
+  var stored = OpenStore("s")
+  each_answer(edit stored, offset_table, question, answer => {
     readings = expected.swap_remove(Date.from_day_number(answer.period.first)) else []
     expect tally.totals_of(answer.shares)
       == Totals { count: readings.size, sum: readings.sum(reading => reading.value.units) }
@@ -244,7 +245,7 @@ fn check_question(model: Model, changes: [(Int, Int)], question: Question) {
     check_costs(answer, all)
     check_row(report.row(answer, question.goal), question.goal, readings, all)
     check_explanation(answer, question.goal, readings, all)
-  }))
+  })
 
   expect expected.is_empty()
 }
@@ -302,9 +303,10 @@ fn check_new_years_day(model: Model) {
   question = Question { days: TradingDays { from: date, to: date, by: :day }, goal: :extremes }
   all = in_order(model.values)
   offset_table = offsets.parse(table_text([(earliest, 5400)]))
-  store.read("s", stored => each_answer(stored, offset_table, question, answer => {
+  var stored = OpenStore("s")
+  each_answer(edit stored, offset_table, question, answer => {
     check_row(report.row(answer, :extremes), :extremes, all[1..all.size - 1], all)
-  }))
+  })
 }
 
 fn store_around_new_year() -> Model {

@@ -1,6 +1,6 @@
 import io
 import system { FakeDisk }
-import ./spans { Span, hour }
+import ./spans { hour }
 import ./summary { Reading, Totals, Value }
 import ./tally
 import ./upkeep
