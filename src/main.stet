@@ -2,22 +2,16 @@
 import cli
 import io
 import system
-import ./calendar { Period }
-import ./degree_days { Stations, Terms }
 import ./month { DamagedHour }
 import ./month_file { DamagedMonth }
-import ./offsets { Offsets }
-import ./open_store { OpenStore }
 import ./options { DegreeDays, Deletion, Mistake, Query }
-import ./periods { NotCovered, TradingDays }
-import ./query
+import ./periods { NotCovered }
 import ./readings
-import ./report
-import ./station { Station, StationFailure }
+import ./statement
+import ./station { StationFailure }
 import ./store
 import ./upkeep
 import ./user_file { BadFile, FileChanged }
-import ./utc
 
 // A file is only changed by making a store, taking a turn, writing a month's new file or
 // committing.
@@ -44,8 +38,6 @@ type Command =
 
 Command is cli.Cli
 
-fn print(text: Str) { io.with_stdout(add => add(text)) }
-
 fn load(folder: Path, file: cli.FileOrDash) {
   batch = user_file.read(file.file(), readings.parse)
   changes = upkeep.put(folder, batch)
@@ -54,116 +46,16 @@ fn load(folder: Path, file: cli.FileOrDash) {
   )
 }
 
-fn warn_near_an_end(period: Period) {
-  io.print_error(
-    "rollups: warning: {period.text()} is near an end of the offset table, and may "
-      + "be short of some hours if the clocks go back there"
-  )
-}
-
-// Nothing is printed until every period has its answer.
-fn answer(folder: Path, asked: Query) {
-  claim never uses files except [files.read, io.Folder.lock]
-  claim before print(_) { query.each_answer returned _ }
-
-  question = asked.question()
-  offset_table = user_file.read(asked.days.offsets, offsets.parse)
-  goal = question.goal
-  var output: Text = if asked.explain { "" } else { report.header(goal) }
-  var doubtful = List<Period>()
-  var stored = OpenStore(folder)
-  query.each_answer(edit stored, offset_table, question, found => {
-    if question.days.calendar.is_near_an_end(offset_table, found.period) {
-      doubtful.push(found.period)
-    }
-
-    output.add(
-      if asked.explain { report.explanation(found, goal) } else { report.row(found, goal) }
-    )
-  })
-
-  _ = take stored
-
-  for period in doubtful { warn_near_an_end(period) }
-
-  print(output)
-}
-
-// The fallback is opened even if no day needs it, so that a mistyped name is noticed.
-fn open_stations(own: cli.File, fallback: cli.File?) -> Stations {
-  var stations = Stations { own: Station(own.path(), own.text()), fallback: none }
-
-  // If a store were opened twice, one answer could come from two of its states.
-  if fallback is some(other) and not io.is_same_file(own.path(), other.path()) {
-    stations.fallback = Station(other.path(), other.text())
-  }
-
-  stations
-}
-
-// Returns what to print, and how many days are missing.
-fn sum_up_periods(
-  folder: cli.File,
-  asked: DegreeDays,
-  days: TradingDays,
-  terms: Terms,
-  offset_table: Offsets,
-) -> (Text, Int) {
-  var stations = open_stations(folder, asked.fallback)
-  var output: Text = if asked.explain { "" } else { report.degree_days_header }, missing = 0
-  fallback_name = asked.fallback?.text() else ""
-  for period in days.periods() {
-    sums = stations.sum_up(offset_table, days.calendar, terms, period, working => {
-      if asked.explain {
-        output.add(report.day_explanation(working, terms, folder.text(), fallback_name))
-      }
-    })
-
-    missing += sums.missing.size
-    output.add(
-      if asked.explain {
-        report.sums_explanation(period, sums, terms.places)
-      } else {
-        report.degree_days_row(period, sums, terms.places)
-      }
-    )
-  }
-
-  (output, missing)
-}
-
-// Nothing is printed until every period has its sums.
-fn settle(folder: cli.File, asked: DegreeDays) {
-  claim never uses files except [files.read, io.Folder.lock]
-  claim before print(_) { sum_up_periods returned _ }
-
-  (days, terms) = (asked.days.trading_days(), asked.terms())
-  offset_table = user_file.read(asked.days.offsets, offsets.parse)
-  (output, missing) = sum_up_periods(folder, asked, days, terms, offset_table)
-  for period in days.periods() {
-    if days.calendar.is_near_an_end(offset_table, period) { warn_near_an_end(period) }
-  }
-
-  if missing > 0 {
-    io.print_error(
-      "rollups: warning: {missing.with_noun("day is", "days are")} missing, and a period with a "
-        + "missing day has no sums"
-    )
-  }
-
-  print(output)
-}
-
 fn run(command: Command) {
   match command {
     :init(folder) => store.create(folder.path())
     :load(folder, file) => load(folder.path(), file)
-    :query(folder, asked) => answer(folder.path(), asked)
-    :degree_days(folder, asked) => settle(folder, asked)
+    :query(folder, asked) => statement.for_query(folder.path(), asked).print()
+    :degree_days(folder, asked) => statement.for_degree_days(folder, asked).print()
     :delete(folder, deletion) =>
       Console.print("{upkeep.delete(folder.path(), deletion.span())} deleted")
     :repair(folder) => Console.print("{upkeep.repair(folder.path())} repaired")
-    :status(folder) => print(upkeep.status(folder.path()))
+    :status(folder) => io.with_stdout(add => add(upkeep.status(folder.path())))
     :export(folder) => io.with_stdout(add => upkeep.export(folder.path(), add))
   }
 }
