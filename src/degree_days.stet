@@ -19,13 +19,6 @@ pub data Terms {
   places: Places? = none,
 }
 
-pub fn Terms.places_kept(self) -> Places {
-  // Unless places were asked for, none of a temperature's six is lost.
-  claim if @places is some(asked) { result == asked } else { result == 6 }
-
-  @places else degrees.all_places
-}
-
 pub data Stations { own: Station, fallback: Station? }
 
 // Each gap is the first that its store has in the day.
@@ -139,7 +132,7 @@ pub fn Stations.sum_up(
   // The sums are those of just these days.
   claim if succeeds {
     any degrees.add_up(days, _, _) returned _ {
-      result.describe(days, terms.base, terms.places_kept())
+      result.describe(days, terms.base, terms.places)
         and days.size == Stations.find_source.calls.size == max(period.last + 1 - period.first, 0)
         and every i, day in days {
           day.date == period.first + i
@@ -166,5 +159,5 @@ pub fn Stations.sum_up(
     days.push(day)
   }
 
-  degrees.add_up(days, terms.base, terms.places_kept())
+  degrees.add_up(days, terms.base, terms.places)
 }

@@ -31,7 +31,7 @@ pub fn Method.temperature(self, readings: Summary) -> i128 {
   rounded else panic("a summary has a reading")
 }
 
-// How many decimal places a day's degrees are given to.
+// How many decimal places a day's degrees are given to. With none, they're exact.
 pub type Places = Int where 0 <= it <= 6
 
 pub const all_places = 6
@@ -39,26 +39,28 @@ pub const all_places = 6
 // What a 1 in the last place is worth.
 pub fn last_place(places: Places) -> Int { 10.pow(all_places - places) }
 
-spec fn nearest(exact: Int, places: Places) -> Int {
-  step = [1_000_000, 100_000, 10_000, 1000, 100, 10, 1][places]
+spec fn nearest(exact: Int, places: Places?) -> Int {
+  kept = places else return exact
+  step = [1_000_000, 100_000, 10_000, 1000, 100, 10, 1][kept]
   (steps, rest) = (exact.floor_div(step), exact.floor_mod(step))
   goes_up = 2 * rest > step or (2 * rest == step and steps % 2 != 0)
   if goes_up { (steps + 1) * step } else { steps * step }
 }
 
-fn round(exact: i128, places: Places) -> i128 {
+fn round(exact: i128, places: Places?) -> i128 {
   claim result == nearest(exact, places)
 
-  // Rounding loses no more than half of the last place, and nothing if all six are kept.
-  claim 2 * (result - exact).abs() <= last_place(places)
-  claim if places == 6 { result == exact }
+  // Rounding loses no more than half of the last place, and nothing unless some are dropped.
+  claim if places is some(kept) { 2 * (result - exact).abs() <= last_place(kept) }
+  claim if places is none | some(6) { result == exact }
 
-  step = last_place(places)
+  step = last_place(places else return exact)
   (exact.div_round(step, :half_even) else panic("a power of ten isn't 0")) * step
 }
 
-// Of one day, or summed over several.
-pub data Degrees { heating: i128 = 0, cooling: i128 = 0, temperature: i128 = 0 }
+// A day's figures, or their sums over several. `hdd` and `cdd` are the heating and cooling degrees,
+// and `cat` is what the temperatures come to, after any rounding.
+pub data Degrees { hdd: i128 = 0, cdd: i128 = 0, cat: i128 = 0 }
 
 spec fn heating_of(temperature: Int, base: Value) -> Int {
   if temperature < base.units { base.units - temperature } else { 0 }
@@ -69,28 +71,24 @@ spec fn cooling_of(temperature: Int, base: Value) -> Int {
 }
 
 // It's each day that's rounded, and never a sum, so that a period stays the sum of its days.
-pub fn Degrees.of(temperature: i128, base: Value, places: Places) -> Degrees {
-  claim result.temperature == nearest(temperature, places)
-  claim result.heating == nearest(heating_of(temperature, base), places)
-  claim result.cooling == nearest(cooling_of(temperature, base), places)
+pub fn Degrees.of(temperature: i128, base: Value, places: Places?) -> Degrees {
+  claim result.cat == nearest(temperature, places)
+  claim result.hdd == nearest(heating_of(temperature, base), places)
+  claim result.cdd == nearest(cooling_of(temperature, base), places)
 
   // No day pays both sides of a contract, or less than nothing.
-  claim min(result.heating, result.cooling) == 0
+  claim min(result.hdd, result.cdd) == 0
 
   above = temperature - base.units
   Degrees {
-    heating: round(max(-above, 0), places),
-    cooling: round(max(above, 0), places),
-    temperature: round(temperature, places),
+    hdd: round(max(-above, 0), places),
+    cdd: round(max(above, 0), places),
+    cat: round(temperature, places),
   }
 }
 
 fn Degrees.plus(self, other: Degrees) -> Degrees {
-  Degrees {
-    heating: @heating + other.heating,
-    cooling: @cooling + other.cooling,
-    temperature: @temperature + other.temperature,
-  }
+  Degrees { hdd: @hdd + other.hdd, cdd: @cdd + other.cdd, cat: @cat + other.cat }
 }
 
 // What became of a date, with its temperature if it has one.
@@ -107,25 +105,25 @@ pub fn Outcome.temperature(self) -> i128? {
 // `degrees` is none if any day is missing.
 pub data Sums { days: Int, degrees: Degrees?, filled: List<DayNumber>, missing: List<DayNumber> }
 
-spec fn Day.heating(self, base: Value, places: Places) -> Int {
+spec fn Day.hdd(self, base: Value, places: Places?) -> Int {
   if @outcome is :measured(own) | :filled(own) { nearest(heating_of(own, base), places) } else { 0 }
 }
 
-spec fn Day.cooling(self, base: Value, places: Places) -> Int {
+spec fn Day.cdd(self, base: Value, places: Places?) -> Int {
   if @outcome is :measured(own) | :filled(own) { nearest(cooling_of(own, base), places) } else { 0 }
 }
 
-spec fn Day.temperature(self, places: Places) -> Int {
+spec fn Day.cat(self, places: Places?) -> Int {
   if @outcome is :measured(own) | :filled(own) { nearest(own, places) } else { 0 }
 }
 
-spec fn Degrees.are_sums_of(self, days: [Day], base: Value, places: Places) -> Bool {
-  @heating == days.sum(day => day.heating(base, places))
-    and @cooling == days.sum(day => day.cooling(base, places))
-    and @temperature == days.sum(day => day.temperature(places))
+spec fn Degrees.are_sums_of(self, days: [Day], base: Value, places: Places?) -> Bool {
+  @hdd == days.sum(day => day.hdd(base, places))
+    and @cdd == days.sum(day => day.cdd(base, places))
+    and @cat == days.sum(day => day.cat(places))
 }
 
-pub spec fn Sums.describe(self, days: [Day], base: Value, places: Places) -> Bool {
+pub spec fn Sums.describe(self, days: [Day], base: Value, places: Places?) -> Bool {
   @days == days.count(day => day.outcome is not :skipped)
     and @filled == days.filter(day => day.outcome is :filled(_)).map(day => day.date)
     and @missing == days.filter(day => day.outcome is :missing).map(day => day.date)
@@ -133,7 +131,7 @@ pub spec fn Sums.describe(self, days: [Day], base: Value, places: Places) -> Boo
     and if @degrees is some(total) { total.are_sums_of(days, base, places) }
 }
 
-pub fn add_up(days: [Day], base: Value, places: Places) -> Sums {
+pub fn add_up(days: [Day], base: Value, places: Places?) -> Sums {
   claim result.describe(days, base, places)
 
   var total = Degrees {}
@@ -154,7 +152,7 @@ pub fn add_up(days: [Day], base: Value, places: Places) -> Sums {
 }
 
 // Wherever a period is split, its parts settle for just what it does, and hide no missing day.
-pub proof fn parts_add_up_to_the_whole(days: [Day], at: Size, base: Value, places: Places) {
+pub proof fn parts_add_up_to_the_whole(days: [Day], at: Size, base: Value, places: Places?) {
   require at <= days.size
 
   spec whole = add_up(days, base, places)
@@ -162,9 +160,9 @@ pub proof fn parts_add_up_to_the_whole(days: [Day], at: Size, base: Value, place
   spec later = add_up(days[at..], base, places)
   claim whole.days == earlier.days + later.days
   claim match (whole.degrees, earlier.degrees, later.degrees) {
-    (some(all), some(one), some(other)) => all.heating == one.heating + other.heating
-      and all.cooling == one.cooling + other.cooling
-      and all.temperature == one.temperature + other.temperature
+    (some(all), some(one), some(other)) => all.hdd == one.hdd + other.hdd
+      and all.cdd == one.cdd + other.cdd
+      and all.cat == one.cat + other.cat
     (some(_), _, _) => false
     (none, one, other) => one is none or other is none
   }

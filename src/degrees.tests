@@ -18,25 +18,32 @@ fn days_of(outcomes: [Outcome]) -> List<Day> {
 }
 
 test "days of 68 and 60 make 5 heating degree days, though their mean suggests 2" {
-  expect add_up(days_of([:measured(68_000_000), :skipped, :filled(60_000_000)]), 65, all_places)
+  expect add_up(
+    days_of([:measured(68_000_000), :skipped, :filled(60_000_000)]),
+    65,
+    each(none, some(all_places)),
+  )
     == Sums {
       days: 2,
-      degrees: Degrees { heating: 5_000_000, cooling: 3_000_000, temperature: 128_000_000 },
+      degrees: Degrees { hdd: 5_000_000, cdd: 3_000_000, cat: 128_000_000 },
       filled: [2],
       missing: [],
     }
 }
 
 test "a missing day is counted, and leaves no sums" {
-  expect add_up(days_of([:filled(1), :missing, :measured(2)]), 65, all_places)
+  expect add_up(days_of([:filled(1), :missing, :measured(2)]), 65, each(none, some(all_places)))
     == Sums { days: 3, degrees: none, filled: [0], missing: [1] }
 }
 
 test "the largest values are exact" {
   (least, most) = (Int.min_value(), Int.max_value())
   expect temperature_of(each(Method.all), [most, most]) == most
-  expect add_up(days_of([:measured(most), :measured(most)]), Value.units(least), all_places).degrees
-    == Degrees { cooling: 2 * (i128(most) - least), temperature: 2 * i128(most) }
+  expect add_up(
+    days_of([:measured(most), :measured(most)]),
+    Value.units(least),
+    each(none, some(all_places)),
+  ).degrees == Degrees { cdd: 2 * (i128(most) - least), cat: 2 * i128(most) }
 }
 
 test "a figure is rounded to the nearest, with halves to even" {
@@ -49,16 +56,16 @@ test "a figure is rounded to the nearest, with halves to even" {
 }
 
 test "degrees come from the whole temperature and the whole base, and are rounded apart" {
-  expect Degrees.of(2_500_000, 65, 0) == Degrees { heating: 62_000_000, temperature: 2_000_000 }
-  expect Degrees.of(20_600_000, 18.4, 0) == Degrees { cooling: 2_000_000, temperature: 21_000_000 }
+  expect Degrees.of(2_500_000, 65, 0) == Degrees { hdd: 62_000_000, cat: 2_000_000 }
+  expect Degrees.of(20_600_000, 18.4, 0) == Degrees { cdd: 2_000_000, cat: 21_000_000 }
 }
 
 test "a period is the sum of its rounded days" {
   expect add_up(days_of([:measured(-125_000), :skipped, :filled(2_375_000)]), 18, 2).degrees
-    == Degrees { heating: 18_120_000 + 15_620_000, temperature: -120_000 + 2_380_000 }
+    == Degrees { hdd: 18_120_000 + 15_620_000, cat: -120_000 + 2_380_000 }
 }
 
 test "rounding may carry a figure past the largest value" {
   expect Degrees.of(Int.max_value(), Value.units(Int.min_value()), 0)
-    == Degrees { cooling: 18_446_744_073_710_000_000, temperature: 9_223_372_036_855_000_000 }
+    == Degrees { cdd: 18_446_744_073_710_000_000, cat: 9_223_372_036_855_000_000 }
 }

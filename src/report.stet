@@ -195,7 +195,7 @@ pub const degree_days_header = "period,days,hdd,cdd,cat,filled,missing\n"
 
 pub fn degree_days_row(period: Period, sums: Sums, places: Places?) -> Text {
   figures: List<Text> = if sums.degrees is some(total) {
-    [total.heating, total.cooling, total.temperature].map(units => degrees_text(units, places))
+    [total.hdd, total.cdd, total.cat].map(units => degrees_text(units, places))
   } else {
     ["", "", ""]
   }
@@ -211,7 +211,7 @@ fn explain_gap(store: Str, gap: Gap) -> Text {
 }
 
 fn explain_degrees(found: Degrees, places: Places?) -> Text {
-  "hdd {degrees_text(found.heating, places)}, cdd {degrees_text(found.cooling, places)}"
+  "hdd {degrees_text(found.hdd, places)}, cdd {degrees_text(found.cdd, places)}"
 }
 
 // What a counterparty needs to check a day. `own` and `fallback` name the stores.
@@ -238,13 +238,13 @@ pub fn day_explanation(working: Working, terms: Terms, own: Str, fallback: Str) 
 
   text
     + "  temperature {millionths(temperature)} ({method}), base {millionths(terms.base.units)}: "
-    + "{explain_degrees(Degrees.of(temperature, terms.base, terms.places_kept()), terms.places)}\n"
+    + "{explain_degrees(Degrees.of(temperature, terms.base, terms.places), terms.places)}\n"
 }
 
 // The line that follows a period's days.
 pub fn sums_explanation(period: Period, sums: Sums, places: Places?) -> Text {
   figures = sums.degrees.map(
-    total => "{explain_degrees(total, places)}, cat {degrees_text(total.temperature, places)}"
+    total => "{explain_degrees(total, places)}, cat {degrees_text(total.cat, places)}"
   ) else "no sums, with {sums.missing.size} missing"
   "{period.text()} in all: {sums.days.with_noun("day", "days")}, {figures}\n"
 }
