@@ -91,13 +91,14 @@ fn Degrees.plus(self, other: Degrees) -> Degrees {
   Degrees { hdd: @hdd + other.hdd, cdd: @cdd + other.cdd, cat: @cat + other.cat }
 }
 
-// What became of a date, with its temperature if it has one.
-pub type Outcome = skipped | measured(i128) | filled(i128) | missing
+// What became of a date. A filled day has the fallback's own temperature, and what's added to it.
+pub type Outcome = skipped | measured(i128) | filled(unshifted: i128, shift: Value) | missing
 pub data Day { date: DayNumber, outcome: Outcome }
 
 pub fn Outcome.temperature(self) -> i128? {
   match self {
-    :measured(temperature) | :filled(temperature) => temperature
+    :measured(temperature) => temperature
+    :filled(unshifted, shift) => unshifted + shift.units
     :skipped | :missing => none
   }
 }
@@ -105,16 +106,22 @@ pub fn Outcome.temperature(self) -> i128? {
 // `degrees` is none if any day is missing.
 pub data Sums { days: Int, degrees: Degrees?, filled: List<DayNumber>, missing: List<DayNumber> }
 
+// The temperature that a day's figures have to come from.
+spec fn Day.counts_as(self) -> Int? {
+  if @outcome is :measured(own) { return own }
+  if @outcome is :filled(unshifted, shift) { unshifted + shift.units } else { none }
+}
+
 spec fn Day.hdd(self, base: Value, places: Places?) -> Int {
-  if @outcome is :measured(own) | :filled(own) { nearest(heating_of(own, base), places) } else { 0 }
+  if @counts_as() is some(own) { nearest(heating_of(own, base), places) } else { 0 }
 }
 
 spec fn Day.cdd(self, base: Value, places: Places?) -> Int {
-  if @outcome is :measured(own) | :filled(own) { nearest(cooling_of(own, base), places) } else { 0 }
+  if @counts_as() is some(own) { nearest(cooling_of(own, base), places) } else { 0 }
 }
 
 spec fn Day.cat(self, places: Places?) -> Int {
-  if @outcome is :measured(own) | :filled(own) { nearest(own, places) } else { 0 }
+  if @counts_as() is some(own) { nearest(own, places) } else { 0 }
 }
 
 spec fn Degrees.are_sums_of(self, days: [Day], base: Value, places: Places?) -> Bool {
@@ -125,7 +132,7 @@ spec fn Degrees.are_sums_of(self, days: [Day], base: Value, places: Places?) -> 
 
 pub spec fn Sums.describe(self, days: [Day], base: Value, places: Places?) -> Bool {
   @days == days.count(day => day.outcome is not :skipped)
-    and @filled == days.filter(day => day.outcome is :filled(_)).map(day => day.date)
+    and @filled == days.filter(day => day.outcome is :filled(_, _)).map(day => day.date)
     and @missing == days.filter(day => day.outcome is :missing).map(day => day.date)
     and (@degrees is none) == (any day in days { day.outcome is :missing })
     and if @degrees is some(total) { total.are_sums_of(days, base, places) }
@@ -146,7 +153,7 @@ pub fn add_up(days: [Day], base: Value, places: Places?) -> Sums {
   Sums {
     days: days.count(day => day.outcome is not :skipped),
     degrees: if missing.is_empty() { total } else { none },
-    filled: days.filter(day => day.outcome is :filled(_)).map(day => day.date),
+    filled: days.filter(day => day.outcome is :filled(_, _)).map(day => day.date),
     missing,
   }
 }

@@ -19,7 +19,7 @@ fn days_of(outcomes: [Outcome]) -> List<Day> {
 
 test "days of 68 and 60 make 5 heating degree days, though their mean suggests 2" {
   expect add_up(
-    days_of([:measured(68_000_000), :skipped, :filled(60_000_000)]),
+    days_of([:measured(68_000_000), :skipped, :filled(58_500_000, 1.5)]),
     65,
     each(none, some(all_places)),
   )
@@ -32,7 +32,7 @@ test "days of 68 and 60 make 5 heating degree days, though their mean suggests 2
 }
 
 test "a missing day is counted, and leaves no sums" {
-  expect add_up(days_of([:filled(1), :missing, :measured(2)]), 65, each(none, some(all_places)))
+  expect add_up(days_of([:filled(1, 0), :missing, :measured(2)]), 65, each(none, some(all_places)))
     == Sums { days: 3, degrees: none, filled: [0], missing: [1] }
 }
 
@@ -61,7 +61,7 @@ test "degrees come from the whole temperature and the whole base, and are rounde
 }
 
 test "a period is the sum of its rounded days" {
-  expect add_up(days_of([:measured(-125_000), :skipped, :filled(2_375_000)]), 18, 2).degrees
+  expect add_up(days_of([:measured(-125_000), :skipped, :filled(2_375_000, 0)]), 18, 2).degrees
     == Degrees { hdd: 18_120_000 + 15_620_000, cat: -120_000 + 2_380_000 }
 }
 

@@ -2,11 +2,12 @@
 import time { DayNumber }
 import ./calendar { Period }
 import ./degree_days { Terms, Working }
-import ./degrees { Degrees, Places, Sums }
+import ./degrees { Degrees, Outcome, Places, Sums }
 import ./gaps { Gap }
 import ./planner { Goal, Piece }
 import ./query { Answer }
 import ./spans { Span, SpanSet, day, hour }
+import ./station { Finding }
 import ./summary { Extremes, Reading, Totals }
 import ./tally { Share }
 import ./utc
@@ -210,35 +211,41 @@ fn explain_gap(store: Str, gap: Gap) -> Text {
   "  not complete in {store}: no reading between {after} and {before}\n"
 }
 
+// `if_complete` says what a complete day means for this store, as in "filled from".
+fn explain_finding(finding: Finding?, if_complete: Str, store: Str) -> Text {
+  match finding {
+    some(:complete(answer)) => "  {if_complete} {store}\n{explain_pieces(answer, :extremes)}"
+    some(:incomplete(gap)) => explain_gap(store, gap)
+    none => ""
+  }
+}
+
 fn explain_degrees(found: Degrees, places: Places?) -> Text {
   "hdd {degrees_text(found.hdd, places)}, cdd {degrees_text(found.cdd, places)}"
+}
+
+fn explain_outcome(outcome: Outcome, terms: Terms) -> Text {
+  method: Text = match outcome {
+    :skipped => return "  skipped: the clocks never showed this day\n"
+    :missing => return "  missing\n"
+    :measured(_) => terms.method.name
+    :filled(unshifted, shift) =>
+      "{terms.method.name} {millionths(unshifted)}, shifted by {millionths(shift.units)}"
+  }
+
+  temperature = outcome.temperature() else panic("a measured or filled day has one")
+  figures = Degrees.of(temperature, terms.base, terms.places)
+  "  temperature {millionths(temperature)} ({method}), base {millionths(terms.base.units)}: "
+    + "{explain_degrees(figures, terms.places)}\n"
 }
 
 // What a counterparty needs to check a day. `own` and `fallback` name the stores.
 pub fn day_explanation(working: Working, terms: Terms, own: Str, fallback: Str) -> Text {
   date = working.day.date
-  source: Text = match working.source {
-    :skipped => "  skipped: the clocks never showed this day\n"
-    :own(answer) => "  complete in {own}\n{explain_pieces(answer, :extremes)}"
-    :fallback(own_gap, answer) =>
-      "{explain_gap(own, own_gap)}  filled from {fallback}\n{explain_pieces(answer, :extremes)}"
-    :missing(own_gap, none) => "{explain_gap(own, own_gap)}  missing\n"
-    :missing(own_gap, some(gap)) =>
-      "{explain_gap(own, own_gap)}{explain_gap(fallback, gap)}  missing\n"
-  }
-
-  text = explain_spans(Period { first: date, last: date }, working.times) + source
-  temperature = working.day.outcome.temperature() else return text
-  shift = terms.fallback_shift.units
-  method: Text = if working.source is :fallback(_, _) {
-    "{terms.method.name} {millionths(temperature - shift)}, shifted by {millionths(shift)}"
-  } else {
-    terms.method.name
-  }
-
-  text
-    + "  temperature {millionths(temperature)} ({method}), base {millionths(terms.base.units)}: "
-    + "{explain_degrees(Degrees.of(temperature, terms.base, terms.places), terms.places)}\n"
+  explain_spans(Period { first: date, last: date }, working.times)
+    + explain_finding(working.findings.own, "complete in", own)
+    + explain_finding(working.findings.fallback, "filled from", fallback)
+    + explain_outcome(working.day.outcome, terms)
 }
 
 // The line that follows a period's days.

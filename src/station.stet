@@ -27,6 +27,7 @@ pub fn Station.new(path: Path, name: Str) -> Station {
   Station { name, stored }
 }
 
+// The gap is the first that the store has in the day.
 pub type Finding = complete(Answer) | incomplete(Gap)
 
 // Whether `found` has the readings at these times, in order, and no others.
