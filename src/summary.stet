@@ -91,11 +91,6 @@ pub fn Summary.plus(self, other: Summary) -> Summary {
   Summary { totals: @totals.plus(other.totals), extremes: @extremes.plus(other.extremes) }
 }
 
-pub proof fn summaries_add_up(a: Summary, b: Summary, of_a: [Reading], of_b: [Reading]) {
-  require a.describes(of_a), b.describes(of_b)
-  claim a.plus(b).describes(of_a + of_b)
-}
-
 pub fn summarize(readings: [Reading]) -> Summary? {
   claim (result is none) == readings.is_empty()
   claim if result is some(summary) { summary.describes(readings) }

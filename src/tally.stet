@@ -1,5 +1,5 @@
 // Adds up a plan's pieces, once each has been read.
-import ./planner { Goal, Piece, Stock, plan, times_counted }
+import ./planner { Goal, Piece, times_counted }
 import ./spans { SpanSet }
 import ./summary { Extremes, Reading, Summary, Totals }
 
@@ -69,56 +69,6 @@ pub spec fn Share.is_true_to(self, readings: [Reading]) -> Bool {
   if @summary is some(summary) { summary.describes(inside) } else { inside.size == 0 }
 }
 
-// Whether `shares` are the pieces that the planner chose for a month with these readings, each of
-// them read correctly.
-pub spec fn are_read_from(
-  shares: [Share],
-  pieces: [Piece],
-  stock: Stock,
-  readings: [Reading],
-) -> Bool {
-  shares.map(share => share.piece) == pieces
-    and (every share in shares { share.is_true_to(readings) })
-    and every reading in readings {
-      stock.month.has(reading.time) and stock.may_hold(reading.time)
-    }
-}
-
-// Whatever is added or subtracted, the count and the sum are those of the wanted readings.
-pub proof fn totals_match_the_readings(
-  stock: Stock,
-  wanted: SpanSet,
-  goal: Goal,
-  shares: [Share],
-  readings: [Reading],
-) {
-  require stock.month.start % spans.hour == 0, stock.month.end % spans.hour == 0
-  require are_read_from(shares, plan(stock, wanted, goal), stock, readings)
-
-  spec chosen = readings.filter(reading => wanted.has(reading.time))
-  claim totals_of(shares).count == chosen.size
-  claim totals_of(shares).sum == chosen.sum(reading => reading.value.units)
-
-  counts_match(wanted, shares, readings)
-  sums_match(wanted, shares, readings)
-}
-
-// The low and the high are those of the wanted readings, and never a neighbor's.
-pub proof fn extremes_match_the_readings(
-  stock: Stock,
-  wanted: SpanSet,
-  shares: [Share],
-  readings: [Reading],
-) {
-  require stock.month.start % spans.hour == 0, stock.month.end % spans.hour == 0
-  require are_read_from(shares, plan(stock, wanted, :extremes), stock, readings)
-
-  spec chosen = readings.filter(reading => wanted.has(reading.time))
-  claim if extremes_of(shares) is some(found) { found.describes(chosen) } else { chosen.size == 0 }
-
-  extremes_match(wanted, shares, readings, extremes_of(shares))
-}
-
 // Whether each share is right, and together they count each wanted reading once and no other.
 pub spec fn count_each_once(wanted: SpanSet, shares: [Share], readings: [Reading]) -> Bool {
   (every share in shares { share.is_true_to(readings) }) and every reading in readings {
@@ -126,7 +76,8 @@ pub spec fn count_each_once(wanted: SpanSet, shares: [Share], readings: [Reading
   }
 }
 
-// The same as the two lemmas above, for shares from any number of months.
+// Whatever is added or subtracted, the count and the sum are those of the wanted readings. If
+// nothing is subtracted, so are the low and the high.
 pub proof fn shares_match_the_readings(wanted: SpanSet, shares: [Share], readings: [Reading]) {
   require count_each_once(wanted, shares, readings)
 

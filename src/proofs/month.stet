@@ -251,9 +251,7 @@ proof fn adding_is_right(
     prove is_cell(cell, month)
     if cell.has(start) {
       filter_all(added, reading => cell.start <= reading.time < cell.end)
-      if not earlier.has(cell) {} else if earlier.get(cell) is some(was) {
-        own.joining_is_right(was, summary, had, added)
-      }
+      if earlier.get(cell) is some(was) { own.joining_is_right(was, summary, had, added) }
     } else {
       filter_none(added, reading => cell.start <= reading.time < cell.end)
     }
